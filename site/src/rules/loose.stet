@@ -1,0 +1,112 @@
+// A horse with no rider, which picks its own way and its own pace.
+import ./ground { Ground, Line, across_of, trail_width }
+import ./horse { Horse, walk }
+
+pub const frayed_nerves = 1_000
+const shy_ticks = 50
+
+const usual_pace = 11_500
+const chasing_pace = 14_000
+
+// Two horses that are nearer than this are touching.
+pub const body_length = 2_400
+pub const body_width = 900
+
+pub type Loose {
+  pub readonly horse: Horse,
+  // The line that it's on, or making for.
+  pub readonly line: Line,
+  // It shies when these are frayed, and then for this many more ticks.
+  pub readonly nerves: Int = 0,
+  pub readonly shying: Int = 0,
+  // Where across the trail it would run if nothing were in the way.
+  wish: Int,
+  ticks: Int = 0,
+}
+
+pub spec fn Loose.heads_for_open(self, ground: Ground) -> Bool {
+  ground.is_open(@horse.along, @line)
+}
+
+pub fn Loose.new(take horse: Horse, wish: Int, ground: Ground) -> Loose {
+  claim result.heads_for_open(ground)
+  claim result.horse == horse
+
+  line = ground.pick_line(horse.along, horse.across, wish)
+  Loose { horse, line, wish }
+}
+
+// One tick of a fresh horse, which likes the mount's company but is wary of its rider.
+pub fn Loose.run_with(edit self, mount: Horse, ground: Ground) {
+  @mind_rider(mount)
+  target = @pace_beside(mount)
+  is_hurried = @shying > 0 or @horse.speed < target - 1_500
+  @horse.ease_toward(target, if is_hurried { 130 } else { 30 })
+  @advance(ground)
+}
+
+// One tick of a horse whose work is done.
+pub fn Loose.drop_back(edit self, ground: Ground) {
+  @horse.ease_toward(walk, 45)
+  @advance(ground)
+}
+
+pub fn Loose.shy_from(edit self, mount: Horse) {
+  away = if @horse.across < mount.across { -2_500 } else { 2_500 }
+  @wish = (@horse.across + away).clamp(0, trail_width)
+  @shying = shy_ticks
+  @nerves = 0
+}
+
+pub fn are_touching(a: Horse, b: Horse) -> Bool {
+  (a.along - b.along).abs() < body_length and (a.across - b.across).abs() < body_width
+}
+
+// Any horse dislikes being rushed at or leaned on. The shyer ones also mind a rider who lingers.
+fn Loose.mind_rider(edit self, mount: Horse) {
+  is_near =
+    (mount.along - @horse.along).abs() < 3_500 and (mount.across - @horse.across).abs() < 2_500
+  if not is_near or @shying > 0 {
+    @nerves = max(@nerves - 5, 0)
+    return
+  }
+
+  shyness = Int(@horse.nature.shyness)
+  @nerves += shyness
+  if (mount.speed - @horse.speed).abs() > 3_000 { @nerves += 6 * (shyness + 1) }
+  if are_touching(mount, @horse) { @nerves += 6 * (shyness + 1) }
+  if @nerves >= frayed_nerves { @shy_from(mount) }
+}
+
+// It settles below the mount's top speed, so that even a spent horse can catch it.
+fn Loose.pace_beside(self, mount: Horse) -> Int {
+  whim = sway(@ticks, period: 350, reach: 150 * Int(@horse.nature.shyness))
+  settled = min(usual_pace, mount.top_speed() - 2_000) + whim
+  lead = @horse.along - mount.along
+  if @shying > 0 { return settled + 3_000 }
+  if lead > 11_000 { return min(settled, mount.speed - 500) }
+  if lead < -6_000 { return min(mount.speed + 1_500, chasing_pace) }
+  settled
+}
+
+// Moves toward the line that it last picked, and then picks again by what it can see from there.
+fn Loose.advance(edit self, ground: Ground) {
+  spec aim = across_of(old @line)
+  claim @heads_for_open(ground)
+  claim @horse.number == old @horse.number
+  claim @horse.across == aim or (@horse.across - aim).abs() < (old @horse.across - aim).abs()
+
+  is_urgent = @shying > 0 or ground.is_blocked(@horse.along, @horse.across)
+  most = if is_urgent { 70 } else { 22 }
+  @horse.drift = (across_of(@line) - @horse.across).clamp(-most, most)
+  @horse.run(@horse.nature.stride, ground)
+  @ticks += 1
+  @shying = max(@shying - 1, 0)
+  whim = sway(@ticks, period: 600, reach: 350 * Int(@horse.nature.shyness))
+  @line = ground.pick_line(@horse.along, @horse.across, @wish + whim)
+}
+
+// Goes evenly from `reach` to `-reach` and back, once in each period.
+fn sway(ticks: Int, period: Int, reach: Int) -> Int {
+  (ticks.floor_mod(period) * 4 - 2 * period).abs() * reach / period - reach
+}
