@@ -1,0 +1,178 @@
+// One ride, from the start to the town. Only this file can change which horse carries the mail.
+import ./change { Gap, are_matched, can_change, gap_between, limits_for }
+import ./ground { trail_width }
+import ./horse { Aids, Horse, Nature, easy_gallop, walk }
+import ./loose { Loose, are_touching, body_width }
+import ./route { Route, Station, changing_ground, route_length }
+
+// A groom lets go when the rider is this far short of the station.
+const release_lead = 17_000
+
+pub const step_ticks = 26
+pub const balk_ticks = 50
+
+// A step or a balk takes some ticks to play out, and these hold how many are left. They're only
+// for show and delay: the mail changes horses in the instant that a step begins.
+pub type Seat = steady | stepping(Int) | balking(Int)
+
+// Both horses, as they were at the moment of a change.
+pub data Crossing { from: Horse, to: Horse, ticks: Int }
+pub type Outcome = changed(Crossing) | missed
+
+pub type Attempt = crossed | balked | ignored
+
+pub type Ride {
+  pub readonly route: Route,
+  // The horse that carries the rider and the mailbag. No other field says where either of them is.
+  pub readonly mount: Horse,
+  // The horse to change to, and the last one to be left behind.
+  pub readonly fresh: Loose? = none,
+  pub readonly spare: Loose? = none,
+  // How it went at each station so far.
+  pub readonly outcomes: List<Outcome> = [],
+  pub readonly seat: Seat = :steady,
+  pub readonly ticks: Int = 0,
+  pub readonly balks: Int = 0,
+  pub readonly stumbles: Int = 0,
+}
+  // The horse with the mail is never also running loose.
+  claim @mount.number <= @outcomes.size
+  claim if @fresh is some(fresh) { fresh.horse.number == @outcomes.size + 1 }
+  claim if @spare is some(spare) { spare.horse.number != @mount.number }
+  // Every loose horse is always making for open ground.
+  claim if @fresh is some(fresh) { fresh.heads_for_open(@route.ground) }
+  claim if @spare is some(spare) { spare.heads_for_open(@route.ground) }
+
+pub fn Ride.new(take route: Route) -> Ride {
+  mount = Horse {
+    number: 0,
+    nature: route.first_horse,
+    along: 0,
+    across: 6_000,
+    speed: easy_gallop,
+  }
+
+  Ride { route, mount }
+}
+
+pub fn Ride.is_delivered(self) -> Bool { @mount.along >= route_length }
+
+// The station whose horse is running loose, or else the next one to come.
+pub fn Ride.station(self) -> Station? { @route.stations.get(@outcomes.size) }
+
+// How far the rider has left in which to make this change.
+pub fn Ride.ground_left(self) -> Int? {
+  (try @route.stations.get(@outcomes.size)).along + changing_ground - @mount.along
+}
+
+// What the gauges show.
+pub data Reading { gap: Gap, limits: Gap }
+
+pub fn reading_of(mount: Horse, fresh: Horse) -> Reading {
+  Reading { gap: gap_between(mount, fresh), limits: limits_for(fresh.nature.shyness) }
+}
+
+pub fn Ride.reading(self) -> Reading? { @fresh.map(fresh => reading_of(@mount, fresh.horse)) }
+
+// The rider tries to step across. If the horses aren't matched, the rider stays in the saddle and
+// the fresh horse shies.
+pub fn Ride.step_across(edit self) -> Attempt {
+  spec before = old self
+
+  // A change succeeds just when a seated rider sees all three readings within their limits,
+  claim (result == :crossed)
+    == (before.seat == :steady
+      and before.reading() is some(shown)
+      and shown.gap.distance <= shown.limits.distance
+      and shown.gap.speed <= shown.limits.speed
+      and shown.gap.stride <= shown.limits.stride)
+
+  // and the horses really are that close, before any rounding.
+  claim if result == :crossed and before.reading() is some(shown) {
+    are_matched(before.mount, @mount, shown.limits)
+  }
+
+  // The mail goes to the fresh horse and leaves the old one, or else it stays where it was.
+  claim if result == :crossed {
+    before.fresh?.horse == some(@mount) and @spare?.horse == some(before.mount) and @fresh is none
+  } else {
+    @mount == before.mount and @outcomes == before.outcomes
+  }
+
+  if @seat != :steady { return :ignored }
+  var fresh = @fresh else return :ignored
+  if not can_change(@mount, fresh.horse) {
+    fresh.shy_from(@mount)
+    @fresh = fresh
+    @seat = :balking(balk_ticks)
+    @balks += 1
+    return :balked
+  }
+
+  @outcomes.push(:changed(Crossing { from: @mount, to: fresh.horse, ticks: @ticks }))
+  nearest_edge = if @mount.across < fresh.horse.across { 0 } else { trail_width }
+  @spare = Loose(@mount, nearest_edge, @route.ground)
+  @mount = fresh.horse
+  @fresh = none
+  @seat = :stepping(step_ticks)
+  :crossed
+}
+
+pub fn Ride.tick(edit self, aids: Aids) {
+  // Time alone never moves the mail to another horse, and the mail never stops short of the town.
+  claim @mount.number == old @mount.number
+  claim old @is_delivered() or @mount.along > old @mount.along
+
+  if @is_delivered() { return }
+  @ticks += 1
+  @seat = @seat.settled()
+  @mount.obey(aids, @route.ground)
+  if @mount.stumbling == horse.stumble_ticks { @stumbles += 1 }
+  if edit @spare is some(spare) { spare.drop_back(@route.ground) }
+  if edit @fresh is some(fresh) {
+    fresh.run_with(@mount, @route.ground)
+    make_room(edit @mount, fresh.horse)
+  }
+
+  @release_horse()
+  @turn_horse_home()
+}
+
+fn Seat.settled(self) -> Seat {
+  match self {
+    :stepping(left) if left > 1 => :stepping(left - 1)
+    :balking(left) if left > 1 => :balking(left - 1)
+    else => :steady
+  }
+}
+
+// It's always the mount that gives way, so a rider can't push a loose horse into an obstacle.
+fn make_room(edit mount: Horse, other: Horse) {
+  if not are_touching(mount, other) { return }
+  clear = other.across + (if mount.across < other.across { -body_width } else { body_width })
+  mount.across = (mount.across + (clear - mount.across).clamp(-150, 150)).clamp(0, trail_width)
+}
+
+pub const yard_across = 1_000
+
+fn Ride.release_horse(edit self) {
+  if @fresh is not none { return }
+  station = @station() else return
+  if @mount.along < station.along - release_lead { return }
+  released = Horse {
+    number: @outcomes.size + 1,
+    nature: station.horse,
+    along: station.along,
+    across: yard_across,
+    speed: walk,
+  }
+
+  @fresh = Loose(released, 4_000, @route.ground)
+}
+
+fn Ride.turn_horse_home(edit self) {
+  if @fresh is not none and @ground_left() is some(left) and left <= 0 {
+    @spare = @fresh.take()
+    @outcomes.push(:missed)
+  }
+}

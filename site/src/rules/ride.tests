@@ -1,0 +1,64 @@
+fn at_first_release() -> Ride {
+  var ride = Ride(Route(1))
+  while ride.fresh is none { ride.tick(Aids {}) }
+  ride
+}
+
+// A ride whose mount is a meter to the side of the fresh horse, and in step with it.
+fn matched() -> Ride {
+  var ride = at_first_release()
+  for _ in 0..150 { ride.tick(Aids {}) }
+  other = ride.fresh?.horse else panic("the fresh horse has gone")
+  ride.mount = Horse { ..other, number: 0, nature: ride.mount.nature, across: other.across + 1_000 }
+  ride
+}
+
+test "the groom lets go while the horse is still ahead of the rider" {
+  ride = at_first_release()
+  expect ride.fresh?.horse.along == 130_000
+  expect 113_000 <= ride.mount.along < 113_200
+}
+
+test "there's nothing to step onto before the first station" {
+  var ride = Ride(Route(1))
+  expect ride.step_across() == :ignored
+  expect ride == Ride(Route(1))
+}
+
+test "a matched rider crosses once, and leaves the old horse loose" {
+  var ride = matched()
+  expect ride.step_across() == :crossed
+  expect ride.step_across() == :ignored
+  expect (ride.mount.number, ride.outcomes.size, ride.balks) == (1, 1, 0)
+  expect ride.spare?.horse.number == 0
+}
+
+test "a rider who is out of step balks, and can't try again for a second" {
+  var ride = matched()
+  ride.mount.phase = (ride.mount.phase + 2_000) % 10_000
+  expect ride.step_across() == :balked
+  expect ride.fresh?.shying == 50
+  for _ in 0..50 {
+    expect ride.step_across() == :ignored
+    ride.tick(Aids {})
+  }
+
+  expect (ride.mount.number, ride.balks, ride.seat) == (0, 1, :steady)
+}
+
+test "a rider who steers into the fresh horse is held off" {
+  var ride = matched()
+  for _ in 0..40 { ride.tick(Aids { steer: -1 }) }
+  expect ride.fresh?.horse.across == ride.mount.across - 900
+}
+
+test "a rider who never changes misses every horse, and still delivers" {
+  var ride = Ride(Route(1))
+  while not ride.is_delivered() { ride.tick(Aids { pace: 1 }) }
+  expect ride.outcomes == List.filled(5, Outcome.missed)
+  expect ride.mount.number == 0 and ride.stumbles > 0
+
+  delivered = copy ride
+  ride.tick(Aids {})
+  expect ride == delivered
+}
