@@ -1,0 +1,77 @@
+// What a good rider would do next. The page shows this as a hint, and the autopilot follows it.
+import ./change { stride_lead }
+import ./ground
+import ./horse { Aids, Horse }
+import ./ride { Ride, reading_of }
+
+pub type Advice = urge | rein | steer_up | steer_down | lengthen | shorten | hold | step
+
+// The one thing that matters most: first getting close, then the speed, and then the stride.
+pub fn advise(mount: Horse, fresh: Horse) -> Advice {
+  reading = reading_of(mount, fresh)
+  (gap, limits) = (reading.gap, reading.limits)
+  if not gap.meets(limits, :distance) { return close_in(mount, fresh) }
+  if not gap.meets(limits, :speed) {
+    return if mount.speed < fresh.speed { :urge } else { :rein }
+  }
+
+  if gap.meets(limits, :stride) { return :step }
+  if stride_lead(mount, fresh) > 0 { :lengthen } else { :shorten }
+}
+
+// The coach says to step exactly when a step would succeed.
+pub proof fn advice_is_safe(mount: Horse, fresh: Horse) {
+  claim (advise(mount, fresh) == :step) == change.can_change(mount, fresh)
+}
+
+// The nearer the fresh horse is, the more gently the rider should be gaining on it.
+fn close_in(mount: Horse, fresh: Horse) -> Advice {
+  gaining = ((fresh.along - mount.along) * 2 / 3).clamp(-2_500, 2_500)
+  too_slow_by = fresh.speed + gaining - mount.speed
+  aside = fresh.across - mount.across
+  is_wide = aside.abs() > 1_400
+  slack = if is_wide { 1_200 } else { 400 }
+  if too_slow_by > slack and mount.speed < mount.top_speed() { return :urge }
+  if too_slow_by < -slack and mount.speed > horse.lope { return :rein }
+  if not is_wide { return :hold }
+  if aside < 0 { :steer_up } else { :steer_down }
+}
+
+table aids_for(advice: Advice) -> Aids {
+  :urge       => Aids { pace: 1 }
+  :rein       => Aids { pace: -1 }
+  :steer_up   => Aids { steer: -1 }
+  :steer_down => Aids { steer: 1 }
+  :lengthen   => Aids { stride: 1 }
+  :shorten    => Aids { stride: -1 }
+  else        => Aids {}
+}
+
+// A rider should begin to slow down this far short of a station, to about this speed.
+const approach = 45_000
+const approach_speed = 12_000
+
+pub fn is_nearing_station(ride: Ride) -> Bool {
+  ride.station() is some(station) and station.along - ride.mount.along < approach
+}
+
+// Rides one tick with nobody at the keys, as the title screen does.
+pub fn autopilot(edit ride: Ride) {
+  mount = ride.mount
+  advice: Advice = if ride.fresh is some(fresh) {
+    advise(mount, fresh.horse)
+  } else if is_nearing_station(ride) and mount.speed > approach_speed {
+    :rein
+  } else {
+    :urge
+  }
+
+  var aids = aids_for(advice)
+  if ride.route.ground.is_blocked(mount.along, mount.across) {
+    line = ride.route.ground.pick_line(mount.along, mount.across, mount.across)
+    aids.steer = (ground.across_of(line) - mount.across).sign()
+  }
+
+  if advice == :step { _ = ride.step_across() }
+  ride.tick(aids)
+}

@@ -1,0 +1,45 @@
+import random
+import ./route { Route, Seed }
+import ./samples { sample_horse }
+
+test "the coach mends distance first, then speed, then stride" {
+  mount = sample_horse()
+  expect advise(mount, sample_horse(along: 9_000, phase: 3_000)) == :urge
+  expect advise(mount, sample_horse(along: -9_000)) == :rein
+  expect advise(mount, sample_horse(along: 3_000, speed: 8_000)) == :hold
+  expect advise(mount, sample_horse(across: 1_000)) == :steer_up
+  expect advise(mount, sample_horse(across: 9_000)) == :steer_down
+  expect advise(mount, sample_horse(speed: 12_000, phase: 3_000)) == :urge
+  expect advise(mount, sample_horse(phase: 3_000)) == :shorten
+  expect advise(mount, sample_horse(phase: 7_000)) == :lengthen
+}
+
+test "following the coach makes every change on any route" (seed: Seed) {
+  var ride = Ride(Route(seed))
+  while not ride.is_delivered() { autopilot(edit ride) }
+  expect (ride.mount.number, ride.balks) == (5, 0)
+  expect not ride.outcomes.has(:missed)
+}
+
+// That a loose horse heads for open ground is proved. This checks that it gets there in time.
+test "no fresh horse hits an obstacle, however it's chased and startled" (seed: Seed) {
+  var ride = Ride(Route(seed)), rng = random.new(seed), steer = 0
+  while not ride.is_delivered() {
+    if rng.chance(0.05) { steer = rng.between(-1, 1) }
+    if rng.chance(0.01) { _ = ride.step_across() }
+    pace = ride.fresh.map(fresh => aids_for(advise(ride.mount, fresh.horse)).pace) else 1
+    ride.tick(Aids { pace, steer })
+    expect (ride.fresh?.horse.stumbling else 0) == 0
+  }
+}
+
+test "a horse that's left behind hits nothing once it has had room to turn" (seed: Seed) {
+  var ride = Ride(Route(seed))
+  while not ride.is_delivered() {
+    autopilot(edit ride)
+    if ride.spare is some(spare) and ride.outcomes.last() is some(:changed(crossing)) {
+      has_tripped = spare.horse.stumbling == horse.stumble_ticks
+      expect not has_tripped or spare.horse.along - crossing.from.along < 12_000
+    }
+  }
+}
