@@ -1,7 +1,7 @@
 // A route is the ground and the horses that a seed stands for.
 import random { Rng }
 import ./ground { Ground, Kind, Obstacle, line_count, trail_width }
-import ./horse { Coat, Nature, Shyness }
+import ./horse { Coat, Nature, Shyness, ticks_per_second }
 
 pub const last_seed = 9_999
 pub type Seed = Int where 1 <= it <= last_seed, "Routes are numbered from 1 to 9999."
@@ -13,6 +13,9 @@ const between_stations = 380_000
 // How far a fresh horse runs with the rider before it turns for home.
 pub const changing_ground = 310_000
 pub const route_length = first_station + station_count * between_stations
+
+// The mail is due this long after the start.
+pub const due_ticks = 160 * ticks_per_second
 
 const horse_names: List<Text> = [
   "Juniper", "Biscuit", "Comet", "Dolly", "Ember", "Flint", "Ginger", "Hazel", "Jasper", "Lark",

@@ -1,0 +1,38 @@
+// The canvas, and the loop that runs the game and paints it.
+import browser
+import ./game
+import ./paint/scene
+
+// After a longer gap between frames, the game slows down rather than jumping ahead.
+const longest_frame_ms = 200.0
+
+pub view Stage() {
+  <canvas role="img" aria-label="The trail" on.mount={await animate(element)}></canvas>
+}
+
+fn animate(canvas: HTMLCanvasElement) {
+  pen = canvas.get_context("2d") else return
+  var last_frame = await Window.next_frame()
+  loop {
+    now = await Window.next_frame()
+    seconds = min(now - last_frame, longest_frame_ms) / 1000.0
+    last_frame = now
+    game.advance(seconds)
+    (width, height) = fit_to_screen(canvas, pen)
+    if width > 0.0 and height > 0.0 { scene.draw(pen, width, height, game.ride) }
+  }
+}
+
+// Gives the canvas as many pixels as the screen has under it, and returns its size in CSS pixels.
+fn fit_to_screen(canvas: HTMLCanvasElement, pen: CanvasRenderingContext2D) -> (F64, F64) {
+  (width, height) = (F64(canvas.client_width), F64(canvas.client_height))
+  ratio = min(window.device_pixel_ratio, 2.0)
+  (columns, rows) = ((width * ratio).to_int_clamped(), (height * ratio).to_int_clamped())
+  if canvas.width != columns or canvas.height != rows {
+    canvas.width = columns
+    canvas.height = rows
+  }
+
+  pen.set_transform(ratio, 0, 0, ratio, 0, 0)
+  (width, height)
+}
