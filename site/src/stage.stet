@@ -1,6 +1,7 @@
 // The canvas, and the loop that runs the game and paints it.
 import browser
 import ./game
+import ./paint/camera { Camera }
 import ./paint/scene
 
 // After a longer gap between frames, the game slows down rather than jumping ahead.
@@ -13,14 +14,24 @@ pub view Stage() {
 fn animate(canvas: HTMLCanvasElement) {
   pen = canvas.get_context("2d") else return
   var last_frame = await Window.next_frame()
+  var closeness = 0.0
   loop {
     now = await Window.next_frame()
     seconds = min(now - last_frame, longest_frame_ms) / 1000.0
     last_frame = now
     game.advance(seconds)
     (width, height) = fit_to_screen(canvas, pen)
-    if width > 0.0 and height > 0.0 { scene.draw(pen, width, height, game.ride) }
+    if width == 0.0 or height == 0.0 { continue }
+    closeness += (wanted_closeness() - closeness) * 1.5 * seconds
+    scene.draw(pen, Camera { width, height, closeness }, game.ride, game.part_tick)
   }
+}
+
+// The camera closes in as the two horses come level.
+fn wanted_closeness() -> F64 {
+  fresh = game.ride.fresh else return 0.0
+  apart = camera.meters((fresh.horse.along - game.ride.mount.along).abs())
+  ((7.0 - apart) / 4.0).clamp(0.0, 1.0)
 }
 
 // Gives the canvas as many pixels as the screen has under it, and returns its size in CSS pixels.

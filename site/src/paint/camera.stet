@@ -12,7 +12,7 @@ pub data Camera {
   width: F64,
   height: F64,
   // The point along the trail that it follows.
-  along: F64,
+  along: F64 = 0.0,
   // From 0 in open riding to 1 when it has closed in on a change.
   closeness: F64 = 0.0,
 }
@@ -50,13 +50,14 @@ pub fn Camera.cells(self, across: F64, size: F64) -> (Int, Int) {
 }
 
 // Whether something that reaches this many meters each way from `along` may show.
-pub fn Camera.sees(self, along: F64, reach: F64) -> Bool {
+fn Camera.sees(self, along: F64, reach: F64) -> Bool {
   (x, margin) = (@point(along, 0.0).0, reach * @scale(0.0))
   -margin < x < @width + margin
 }
 
 // Runs `draw` with the origin on the ground at this place, in meters, and with y pointing up.
 pub fn Camera.stand(self, pen: Pen, along: F64, across: F64, draw: fn()) {
+  if not @sees(along, 8.0) { return }
   (x, y) = @point(along, across)
   pen.save()
   pen.translate(x, y)

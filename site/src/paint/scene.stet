@@ -1,20 +1,93 @@
 // Puts a whole frame together, from the back to the front.
 import browser
-import ../rules/ride { Ride }
+import math { pi }
+import ../rules/loose { Loose, frayed_nerves }
+import ../rules/ride { Ride, balk_ticks, step_ticks }
 import ../rules/route { due_ticks }
-import ./camera { Camera, meters }
+import ./camera { Camera }
+import ./colors
+import ./figure
 import ./grass
 import ./light { Light }
-import ./shapes { Pen }
+import ./pose { Pose }
+import ./rider
+import ./shapes { Pen, mix }
 import ./sky
 
-pub fn draw(pen: Pen, width: F64, height: F64, ride: Ride) {
-  camera = Camera { width, height, along: meters(ride.mount.along) }
+// The rider moves with the back of `pose`, and is `lift` meters clear of its saddle.
+data Perch { pose: Pose, stretch: F64 = 0.0, lift: F64 = 0.0, depth: F64 }
+
+type Piece = horse(Pose, blanket: Text) | rider(Perch)
+
+// `lens` is the camera, before it has been pointed at the rider.
+pub fn draw(pen: Pen, lens: Camera, ride: Ride, part_tick: F64) {
+  perch = perch_of(ride, part_tick)
+  camera = Camera { ..lens, along: perch.pose.along }
   light = Light { lateness: F64(ride.ticks) / F64(due_ticks) }
   seed = ride.route.seed
   pen.line_cap = :round
   pen.line_join = :round
   sky.draw(pen, camera, light, seed)
   grass.draw(pen, camera, light, seed)
+
+  var pieces = horses_of(ride, part_tick)
+  pieces.push(:rider(perch))
+  pieces.sort_with((a, b) => a.depth() < b.depth())
+  for piece in pieces { piece.draw(pen, camera) }
   grass.draw_verge(pen, camera, light, seed)
+}
+
+fn horses_of(ride: Ride, part_tick: F64) -> List<Piece> {
+  var horses: List<Piece> = [:horse(Pose(ride.mount, part_tick), colors.mount)]
+  if ride.fresh is some(fresh) {
+    horses.push(:horse(wary_pose(fresh, part_tick), colors.fresh))
+  }
+
+  if ride.spare is some(spare) { horses.push(:horse(Pose(spare.horse, part_tick), "#8b7d68")) }
+  horses
+}
+
+// A nervous horse carries its head higher and higher, until it shies.
+fn wary_pose(fresh: Loose, part_tick: F64) -> Pose {
+  alarm = max(F64(fresh.nerves) / F64(frayed_nerves), min(F64(fresh.shying) / 15.0, 1.3))
+  Pose { ..Pose(fresh.horse, part_tick), head_lift: 0.45 * alarm }
+}
+
+fn perch_of(ride: Ride, part_tick: F64) -> Perch {
+  mount = Pose(ride.mount, part_tick)
+  if ride.seat is :stepping(left) and ride.spare is some(spare) {
+    from = Pose(spare.horse, part_tick)
+    done = 1.0 - (F64(left) - part_tick) / F64(step_ticks)
+    (along, across) = (mix(from.along, mount.along, done), mix(from.across, mount.across, done))
+    arch = (done * pi).sin()
+    depth = max(from.across, mount.across)
+    return Perch { pose: Pose { ..mount, along, across }, stretch: arch, lift: 0.5 * arch, depth }
+  }
+
+  if ride.seat is :balking(left) {
+    wobble = ((F64(left) - part_tick) / F64(balk_ticks) * pi).sin()
+    return Perch { pose: mount, stretch: wobble, lift: 0.1 * wobble, depth: mount.across }
+  }
+
+  Perch { pose: mount, depth: mount.across }
+}
+
+fn Piece.depth(self) -> F64 {
+  match self {
+    :horse(pose, _) => pose.across
+    :rider(perch) => perch.depth
+  }
+}
+
+fn Piece.draw(self, pen: Pen, camera: Camera) {
+  match self {
+    :horse(pose, blanket) => camera.stand(pen, pose.along, pose.across, () => {
+      figure.draw_shadow(pen, pose)
+      figure.draw(pen, pose, blanket)
+    })
+    :rider(perch) => camera.stand(pen, perch.pose.along, perch.pose.across, () => {
+      pen.translate(0.0, perch.lift)
+      figure.on_back(pen, perch.pose, () => rider.draw(pen, perch.pose, perch.stretch))
+    })
+  }
 }

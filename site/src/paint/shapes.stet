@@ -52,3 +52,22 @@ pub fn line(pen: Pen, color: Str, width: F64, points: [Point]) {
   for point in points { pen.line_to(point.0, point.1) }
   pen.stroke()
 }
+
+// A stroke with round ends that tapers from one radius to another.
+pub fn limb(pen: Pen, color: Str, from: Point, from_radius: F64, to: Point, to_radius: F64) {
+  heading = (to.1 - from.1).atan2(to.0 - from.0)
+  pen.fill_style = color
+  pen.begin_path()
+  pen.arc(from.0, from.1, from_radius, heading + tau / 4.0, heading - tau / 4.0)
+  pen.arc(to.0, to.1, to_radius, heading - tau / 4.0, heading + tau / 4.0)
+  pen.fill()
+}
+
+// Runs `draw` with the origin moved to `pivot`, and turned by `angle`.
+pub fn hinged(pen: Pen, pivot: Point, angle: F64, draw: fn()) {
+  pen.save()
+  pen.translate(pivot.0, pivot.1)
+  pen.rotate(angle)
+  draw()
+  pen.restore()
+}
