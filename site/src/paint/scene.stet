@@ -1,23 +1,27 @@
 // Puts a whole frame together, from the back to the front.
 import browser
 import math { pi }
+import ../rules/ground { Obstacle }
 import ../rules/loose { Loose, frayed_nerves }
-import ../rules/ride { Ride, balk_ticks, step_ticks }
+import ../rules/ride { Ride, balk_ticks, step_ticks, yard_across }
 import ../rules/route { due_ticks }
-import ./camera { Camera }
+import ./buildings
+import ./camera { Camera, meters }
 import ./colors
 import ./figure
 import ./grass
 import ./light { Light }
+import ./obstacles
 import ./pose { Pose }
 import ./rider
 import ./shapes { Pen, mix }
 import ./sky
+import ./tracks
 
 // The rider moves with the back of `pose`, and is `lift` meters clear of its saddle.
 data Perch { pose: Pose, stretch: F64 = 0.0, lift: F64 = 0.0, depth: F64 }
 
-type Piece = horse(Pose, blanket: Text) | rider(Perch)
+type Piece = horse(Pose, blanket: Text) | rider(Perch) | obstacle(Obstacle)
 
 // `lens` is the camera, before it has been pointed at the rider.
 pub fn draw(pen: Pen, lens: Camera, ride: Ride, part_tick: F64) {
@@ -29,9 +33,18 @@ pub fn draw(pen: Pen, lens: Camera, ride: Ride, part_tick: F64) {
   pen.line_join = :round
   sky.draw(pen, camera, light, seed)
   grass.draw(pen, camera, light, seed)
+  buildings.draw(pen, camera, ride.route)
+  for station in ride.route.stations {
+    buildings.draw_groom(pen, camera, station, is_holding: ride.waiting_station() == station)
+  }
+
+  tracks.draw(pen, camera, ride.mount)
+  if ride.fresh is some(fresh) { tracks.draw(pen, camera, fresh.horse) }
+  if ride.spare is some(spare) { tracks.draw(pen, camera, spare.horse) }
 
   var pieces = horses_of(ride, part_tick)
   pieces.push(:rider(perch))
+  for one in ride.route.ground.placed { pieces.push(:obstacle(one.obstacle)) }
   pieces.sort_with((a, b) => a.depth() < b.depth())
   for piece in pieces { piece.draw(pen, camera) }
   grass.draw_verge(pen, camera, light, seed)
@@ -44,6 +57,11 @@ fn horses_of(ride: Ride, part_tick: F64) -> List<Piece> {
   }
 
   if ride.spare is some(spare) { horses.push(:horse(Pose(spare.horse, part_tick), "#8b7d68")) }
+  if ride.waiting_station() is some(station) {
+    (along, across) = (meters(station.along), meters(yard_across))
+    horses.push(:horse(Pose { coat: station.horse.coat, along, across }, colors.fresh))
+  }
+
   horses
 }
 
@@ -76,6 +94,7 @@ fn Piece.depth(self) -> F64 {
   match self {
     :horse(pose, _) => pose.across
     :rider(perch) => perch.depth
+    :obstacle(obstacle) => meters(obstacle.across)
   }
 }
 
@@ -89,5 +108,6 @@ fn Piece.draw(self, pen: Pen, camera: Camera) {
       pen.translate(0.0, perch.lift)
       figure.on_back(pen, perch.pose, () => rider.draw(pen, perch.pose, perch.stretch))
     })
+    :obstacle(obstacle) => obstacles.draw(pen, camera, obstacle)
   }
 }

@@ -60,6 +60,11 @@ pub fn Ride.is_delivered(self) -> Bool { @mount.along >= route_length }
 // The station whose horse is running loose, or else the next one to come.
 pub fn Ride.station(self) -> Station? { @route.stations.get(@outcomes.size) }
 
+// The next station, while its groom still has hold of the horse.
+pub fn Ride.waiting_station(self) -> Station? {
+  if @fresh is none { @station() } else { none }
+}
+
 // How far the rider has left in which to make this change.
 pub fn Ride.ground_left(self) -> Int? {
   (try @route.stations.get(@outcomes.size)).along + changing_ground - @mount.along
@@ -156,8 +161,7 @@ fn make_room(edit mount: Horse, other: Horse) {
 pub const yard_across = 1_000
 
 fn Ride.release_horse(edit self) {
-  if @fresh is not none { return }
-  station = @station() else return
+  station = @waiting_station() else return
   if @mount.along < station.along - release_lead { return }
   released = Horse {
     number: @outcomes.size + 1,
