@@ -1,6 +1,144 @@
 @import "stet/look";
 
-@palette { color: #a8352a }
+@palette { color: #b02e22 }
 
-.game { position: fixed; inset: 0; }
-canvas { display: block; width: 100%; height: 100%; }
+:root {
+  --font-sans: Georgia, "Liberation Serif", serif;
+  --font-heading: var(--font-sans);
+  --radius: 6px;
+  --paper: #f8efd8;
+  --ink: #35241a;
+  --faded-ink: #75604b;
+  --leather: #2f2017;
+  --stitch: #6b4e37;
+  --sand: #cdb690;
+  --gold: #f3c35b;
+  --mount: #c62f22;
+  --fresh: #1d6fa5;
+  --met: #7fd67a;
+}
+
+/* The frame */
+
+.game {
+  position: fixed;
+  inset: 0;
+  display: grid;
+  grid-template: minmax(11rem, 1fr) auto / minmax(0, 1fr);
+  overflow-y: auto;
+  background: var(--leather);
+  color: var(--ink);
+  font-variant-numeric: lining-nums tabular-nums;
+  outline: none;
+}
+.game p { margin: 0; }
+.stage { position: relative; overflow: hidden; }
+.stage canvas { position: absolute; width: 100%; height: 100%; }
+
+/* The title */
+
+.title { position: absolute; inset: 5% 1rem auto; text-align: center; }
+.title p { color: var(--ink); font-size: 0.85rem; letter-spacing: 0.25em; text-transform: uppercase; }
+.title h1 { color: var(--ink); font-size: clamp(2rem, min(11vw, 10vh), 6rem); line-height: 1; }
+.title em { display: block; color: #96231a; font-size: 0.62em; }
+
+.briefing {
+  display: grid;
+  grid-template-columns: auto auto;
+  gap: 0.9rem 3rem;
+  justify-content: center;
+  padding: 1.25rem 1.5rem 1.5rem;
+  border-top: 4px double var(--stitch);
+  background: var(--paper);
+}
+.pitch { font-size: 1.15rem; }
+.setting-out { grid-area: 1 / 2 / 3; display: grid; gap: 0.5rem; align-content: center; }
+.setting-out .primary { min-height: 3rem; font-size: 1.25rem; }
+
+.how { display: grid; grid-template-columns: repeat(4, auto); gap: 0.75rem 1.5rem; margin: 0; padding: 0; }
+.how li { margin: 0; font-size: 1rem; list-style-position: inside; }
+.how li::marker { color: var(--mount); font-weight: bold; }
+.how li > span { display: flex; gap: 0.3rem; align-items: center; margin-top: 0.25rem; color: var(--faded-ink); white-space: nowrap; }
+.how kbd kbd { min-width: 1.6rem; border: 1px solid var(--sand); background: #fffaf0; color: var(--ink); font-size: 0.9rem; text-align: center; }
+
+/* The clock and the map */
+
+.top-bar { position: absolute; inset: 0.75rem 0.75rem auto; display: flex; gap: 0.5rem; align-items: start; }
+.top-bar button { border: 0; background: var(--paper); color: var(--ink); }
+.clock { display: grid; width: 6.5rem; padding: 0.35rem 0; border-radius: var(--radius); background: var(--paper); text-align: center; }
+.clock b { font-size: 1.7rem; line-height: 1.05; }
+.clock small { color: var(--faded-ink); }
+
+.route-map { position: relative; flex: 1; margin: 1.05rem 1.25rem 0; border-top: 3px dotted var(--paper); }
+.route-map i, .route-map .mail { position: absolute; top: -1.5px; translate: -50% -50%; border: 2px solid var(--paper); border-radius: 50%; }
+.route-map i { width: 1rem; height: 1rem; background: var(--fresh); }
+.route-map .changed { background: #3f9a45; }
+.route-map .missed { background: var(--ink); scale: 0.7; }
+.route-map .mail { display: grid; padding: 0.25rem; background: var(--mount); color: white; }
+.route-map small { position: absolute; top: 0.8rem; right: 0; color: white; font-size: 0.95rem; font-weight: bold; text-shadow: 0 1px 3px rgb(20 30 60 / 0.8); white-space: nowrap; }
+
+/* The dashboard */
+
+.dashboard {
+  display: grid;
+  grid-template: "stride panel reins" 8.5rem / 11rem minmax(0, 46rem) 15rem;
+  gap: 0.6rem 1.5rem;
+  justify-content: center;
+  padding: 0.8rem 1rem;
+  outline: 1px dashed var(--stitch);
+  outline-offset: -5px;
+  color: var(--paper);
+  user-select: none;
+  -webkit-user-select: none;
+}
+.pad { display: grid; gap: 0.35rem; touch-action: none; }
+.stride-pad { grid-area: stride; grid-template: 1fr 1fr / 1fr 1fr; }
+.rein-pad { grid-area: reins; grid-template: 1fr 1fr / 1fr 1.25fr 1fr; }
+.control.step { grid-column: span 2; }
+.control.rein { grid-area: 1 / 1 / 3; }
+.control.urge { grid-area: 1 / 3 / 3; }
+.control {
+  display: grid;
+  gap: 0.15rem;
+  place-content: center;
+  place-items: center;
+  min-width: 0;
+  border: 1px solid var(--stitch);
+  border-radius: var(--radius);
+  background: #473123;
+  color: var(--paper);
+  font-size: 0.9rem;
+  line-height: 1.1;
+  text-align: center;
+}
+.control[aria-pressed="true"], .control.step:active { background: var(--gold); color: var(--ink); }
+
+/* Dialogs */
+
+dialog { background: var(--paper); color: var(--ink); font-size: 1rem; }
+dialog footer { flex-wrap: wrap; background: var(--paper); }
+.paused h2 { font-size: 1.6rem; }
+.paused .how { grid-template-columns: 1fr 1fr; margin: 1rem 0; }
+
+/* Smaller screens */
+
+@media (max-width: 1050px) {
+  .how { grid-template-columns: 1fr 1fr; column-gap: 0.5rem; }
+  .dashboard { grid-template-columns: 9rem minmax(0, 1fr) 11rem; column-gap: 0.75rem; }
+}
+
+@media (max-width: 800px) and (orientation: portrait) {
+  .briefing { grid-template-columns: minmax(0, 1fr); padding: 1rem; }
+  .setting-out { grid-area: auto; }
+  .dashboard { grid-template: "panel panel" 8rem "stride reins" 7.5rem / 4fr 5fr; padding-inline: 0.75rem; }
+}
+
+@media (max-height: 500px) {
+  .briefing { gap: 0.4rem 1.5rem; padding: 0.6rem 1rem; }
+  .pitch { font-size: 1rem; }
+  .dashboard { grid-template-rows: 7rem; padding-block: 0.6rem; }
+}
+
+@media (pointer: coarse) {
+  .control .key, .how kbd { display: none; }
+}

@@ -1,10 +1,73 @@
-import test_tabs { css, open_tab, wait }
+import test_tabs { css, open_tab, role, wait }
+import ./playing { is_held, open_game, start_ride }
 
 with test_tabs
 
 test "the page paints a blue sky over green grass" {
   tab = open_tab("/")
   wait(100ms)
-  (sky, grass) = (tab.color_at(css("canvas"), 5.0, 5.0), tab.color_at(css("canvas"), 5.0, 600.0))
+  (sky, grass) = (tab.color_at(css("canvas"), 5.0, 5.0), tab.color_at(css("canvas"), 5.0, 450.0))
   expect sky.b > sky.r + 50 and grass.g > grass.b + 50
+}
+
+test "the clock starts from zero, however long the title has shown" {
+  tab = open_game()
+  wait(3s)
+  tab.click("Take the mail")
+  expect tab.texts(role(:timer)) == ["0:00.0"]
+  wait(2s)
+  expect tab.texts(role(:timer)) == ["0:02.0"]
+}
+
+test "a pause stops the clock, and lets go of the keys" {
+  tab = start_ride()
+  tab.key_down("right")
+  wait(1s)
+  expect is_held(tab, "Urge")
+  tab.press("escape")
+  wait(5s)
+  tab.click("Ride on")
+  expect tab.texts(role(:timer)) == ["0:01.0"] and not is_held(tab, "Urge")
+}
+
+test "leaving the tab pauses the ride, which can then be started over or given up" {
+  tab = start_ride()
+  wait(1s)
+  tab.hide()
+  tab.show()
+  tab.click("Start over")
+  expect tab.texts(role(:timer)) == ["0:00.0"]
+  tab.click("Pause")
+  tab.click("Give up")
+  expect tab.is_focused("Take the mail")
+}
+
+test "Space doesn't press the Pause button that still has the focus" {
+  tab = start_ride()
+  tab.click("Pause")
+  expect tab.is_visible("Ride on")
+  tab.press("escape")
+  tab.press("space")
+  expect not tab.is_visible("Ride on")
+}
+
+test "two fingers hold two controls, until they're lifted or interrupted" {
+  tab = start_ride()
+  tab.finger_down("Urge", 10.0, 10.0, finger: 1)
+  tab.finger_down("Shorten", 10.0, 10.0, finger: 2)
+  expect is_held(tab, "Urge") and is_held(tab, "Shorten")
+  tab.finger_up(finger: 1)
+  expect not is_held(tab, "Urge") and is_held(tab, "Shorten")
+  tab.cancel_touch()
+  expect not is_held(tab, "Shorten")
+}
+
+test "a mouse that's let go away from its button lets go of the control" {
+  tab = start_ride()
+  tab.hover("Rein")
+  tab.pointer_down()
+  tab.point_at(css("canvas"), 100.0, 100.0)
+  expect is_held(tab, "Rein")
+  tab.pointer_up()
+  expect not is_held(tab, "Rein")
 }

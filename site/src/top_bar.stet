@@ -1,0 +1,37 @@
+// The clock and the map of the route, above the trail.
+import icons { Icon }
+import ./game
+import ./rules/route { due_ticks, route_length }
+import ./words
+
+pub view TopBar() {
+  <header class="top-bar">
+    <p class="clock">
+      <b role="timer">{words.clock(game.ride.ticks)}</b>
+      <small>"Due at {words.clock(due_ticks)}"</small>
+    </p>
+    <RouteMap/>
+    <button class="icon" aria-label="Pause" on.click={game.pause()}>
+      <Icon name={icons.pause}/>
+    </button>
+  </header>
+}
+
+view RouteMap() {
+  <div class="route-map" role="img" aria-label="{game.ride.outcomes.size} of 5 stations behind you">
+    for index, station in game.ride.route.stations key index {
+      outcome = game.ride.outcomes.get(index)
+      <i
+        class.changed={outcome is some(:changed(_))}
+        class.missed={outcome is some(:missed)}
+        style.left="{percent_along(station.along)}%"
+      ></i>
+    }
+    <span class="mail" style.left="{percent_along(game.ride.mount.along)}%">
+      <Icon name={icons.mail}/>
+    </span>
+    <small>{game.ride.route.town}</small>
+  </div>
+}
+
+fn percent_along(along: Int) -> F64 { F64(along * 1_000 / route_length) / 10.0 }
