@@ -39,7 +39,7 @@
 
 .title { position: absolute; inset: 5% 1rem auto; text-align: center; }
 .title p { color: var(--ink); font-size: 0.85rem; letter-spacing: 0.25em; text-transform: uppercase; }
-.title h1 { color: var(--ink); font-size: clamp(2rem, min(11vw, 10vh), 6rem); line-height: 1; }
+.title h1 { color: var(--ink); font-size: clamp(2rem, min(11vw, 10vh), 6rem); line-height: 1; letter-spacing: 0; }
 .title em { display: block; color: #96231a; font-size: 0.62em; }
 
 .briefing {
@@ -112,6 +112,44 @@
   text-align: center;
 }
 .control[aria-pressed="true"], .control.step:active { background: var(--gold); color: var(--ink); }
+.control.ready { background: var(--met); color: var(--ink); box-shadow: 0 0 1rem var(--met); }
+
+.panel { grid-area: panel; display: grid; grid-template: auto minmax(0, 1fr) / repeat(3, minmax(0, 1fr)); gap: 0.35rem; container-type: inline-size; }
+.last-leg { grid-column: span 3; place-self: center; font-size: 1.6rem; }
+.horses { grid-column: span 3; display: grid; grid-template-columns: 1fr 1fr; gap: 1.25rem; }
+.panel .mount { --color: #ff7a63; }
+.panel .fresh { --color: #6ebdf2; }
+.horse { display: grid; grid-template-columns: 8.5rem 1fr; font-size: 1rem; white-space: nowrap; }
+.horse b { color: var(--color); }
+.level { display: flex; gap: 0.4rem; align-items: center; color: var(--sand); font-size: 0.85rem; }
+.level span { flex: 1; height: 0.5rem; overflow: hidden; border-radius: 1rem; background: #54402f; }
+.level i { display: block; height: 100%; background: var(--color); }
+
+.gauge {
+  display: grid;
+  grid-template: auto minmax(0, 1fr) auto / auto auto;
+  align-items: baseline;
+  padding: 0.25rem 0.5rem 0.15rem;
+  border: 1px solid var(--stitch);
+  border-radius: var(--radius);
+  background: #1e140e;
+  line-height: 1.3;
+  white-space: nowrap;
+}
+.gauge.met { border-color: var(--met); background: #1d3319; color: var(--met); }
+.gauge h2 { margin: 0; color: inherit; font-size: 1rem; }
+.gauge .reading { font-size: 1.1rem; font-weight: bold; text-align: right; }
+.gauge .limit { grid-column: span 2; color: var(--sand); font-size: 0.9rem; text-align: center; }
+.gauge svg { grid-column: span 2; align-self: stretch; width: 100%; height: 100%; }
+.gauge .zone { fill: var(--met); opacity: 0.28; }
+.gauge :is(.mount, .fresh) { fill: none; stroke: var(--color); stroke-width: 2.5; stroke-linecap: round; }
+.gauge circle:is(.mount, .fresh) { stroke-width: 4; }
+
+@container (max-width: 32rem) {
+  .horse { grid-template-columns: 1fr; font-size: 0.9rem; line-height: 1.15; }
+  .gauge { padding-inline: 0.25rem; }
+  .gauge :is(h2, .reading, .limit) { font-size: 0.75rem; }
+}
 
 /* Dialogs */
 

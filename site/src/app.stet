@@ -1,6 +1,7 @@
 // A game in which the player rides a mail relay, and changes horses without stopping.
 import widgets/shortcuts { Command }
-import ./controls { HoldButton }
+import ./controls
+import ./dashboard { Dashboard }
 import ./game
 import ./menus
 import ./stage { Stage }
@@ -40,33 +41,4 @@ view Page() {
     if game.phase == :title { <menus.Briefing/> } else { <Dashboard/> }
     if game.phase == :paused { <menus.Paused/> }
   </main>
-}
-
-view Dashboard() {
-  <section class="dashboard">
-    <div class="pad stride-pad">
-      <HoldButton control={:lengthen}/>
-      <HoldButton control={:shorten}/>
-      <StepButton/>
-    </div>
-    <div class="pad rein-pad">
-      <HoldButton control={:rein}/>
-      <HoldButton control={:steer_up}/>
-      <HoldButton control={:steer_down}/>
-      <HoldButton control={:urge}/>
-    </div>
-  </section>
-}
-
-// A step is timed by the press, and not the release. A click with no count comes from a keyboard.
-view StepButton() {
-  <button
-    class="plain control step"
-    aria-label="Step across"
-    on.pointerdown={if event.button == 0 { game.step_across() }}
-    on.click={if event.click_count == 0 { game.step_across() }}
-  >
-    <b class="key">"Space"</b>
-    <span>"Step across"</span>
-  </button>
 }

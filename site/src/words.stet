@@ -1,7 +1,22 @@
 // The rules' numbers, as the page writes them.
+import ./rules/change { Gap, Measure }
 import ./rules/horse { ticks_per_second }
 
-pub fn tenths(count: Int) -> Text { "{count / 10}.{count % 10}" }
+pub table measure_name(measure: Measure) -> Str {
+  :distance => "Distance"
+  :speed    => "Speed"
+  :stride   => "Stride"
+}
+
+pub fn amount(gap: Gap, measure: Measure) -> Text {
+  match measure {
+    :distance => "{tenths(gap.distance)} m"
+    :speed => "{tenths(gap.speed)} km/h"
+    :stride => "{gap.stride}%"
+  }
+}
+
+fn tenths(count: Int) -> Text { "{count / 10}.{count % 10}" }
 
 // Minutes, seconds and tenths. It's rounded up, so that a late ride never shows the due time.
 pub fn clock(ticks: Int) -> Text {

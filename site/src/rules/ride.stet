@@ -79,6 +79,14 @@ pub fn reading_of(mount: Horse, fresh: Horse) -> Reading {
 
 pub fn Ride.reading(self) -> Reading? { @fresh.map(fresh => reading_of(@mount, fresh.horse)) }
 
+// The limits that the gauges show, from well before the station until the change is over.
+pub fn Ride.limits(self) -> Gap? {
+  claim if @reading() is some(shown) { result == some(shown.limits) }
+
+  if @reading() is some(shown) { return shown.limits }
+  @station().map(station => limits_for(station.horse.shyness))
+}
+
 // The rider tries to step across. If the horses aren't matched, the rider stays in the saddle and
 // the fresh horse shies.
 pub fn Ride.step_across(edit self) -> Attempt {
