@@ -77,6 +77,24 @@
 .route-map .mail { display: grid; padding: 0.25rem; background: var(--mount); color: white; }
 .route-map small { position: absolute; top: 0.8rem; right: 0; color: white; font-size: 0.95rem; font-weight: bold; text-shadow: 0 1px 3px rgb(20 30 60 / 0.8); white-space: nowrap; }
 
+/* What the page says */
+
+.hint {
+  position: absolute;
+  top: 24%;
+  left: 50%;
+  translate: -50%;
+  padding: 0.2em 0.9em;
+  border-radius: 2em;
+  background: rgb(47 32 23 / 0.82);
+  color: var(--paper);
+  font-size: clamp(1rem, min(5vw, 3.2vh), 1.6rem);
+  white-space: nowrap;
+}
+.hint.ready { background: var(--met); color: var(--ink); font-weight: bold; scale: 1.2; }
+.toasts { --toasts-inset: 4.5rem 0 auto 0; margin-inline: auto; }
+.toast { background: var(--paper); color: var(--ink); font-size: 1.05rem; }
+
 /* The dashboard */
 
 .dashboard {

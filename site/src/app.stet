@@ -1,8 +1,10 @@
 // A game in which the player rides a mail relay, and changes horses without stopping.
 import widgets/shortcuts { Command }
+import widgets/toasts { ToastList }
 import ./controls
 import ./dashboard { Dashboard }
 import ./game
+import ./hints
 import ./menus
 import ./stage { Stage }
 import ./top_bar { TopBar }
@@ -37,8 +39,12 @@ view Page() {
     <div class="stage">
       <Stage/>
       if game.phase == :title { <menus.Title/> } else { <TopBar/> }
+      if game.phase == :riding {
+        <p class="hint" class.ready={game.ride.is_ready()}>{hints.next_move(game.ride)}</p>
+      }
     </div>
     if game.phase == :title { <menus.Briefing/> } else { <Dashboard/> }
     if game.phase == :paused { <menus.Paused/> }
+    <ToastList/>
   </main>
 }

@@ -37,7 +37,7 @@ pub view Dashboard() {
 view StepButton() {
   <button
     class="plain control step"
-    class.ready={game.ride.reading() is some(shown) and shown.gap.is_within(shown.limits)}
+    class.ready={game.ride.is_ready()}
     aria-label="Step across"
     on.pointerdown={if event.button == 0 { game.step_across() }}
     on.click={if event.click_count == 0 { game.step_across() }}

@@ -1,5 +1,7 @@
 // The state of the page, and the clock that moves the ride on.
+import widgets/toasts
 import ./controls
+import ./hints
 import ./rules/coach
 import ./rules/horse { ticks_per_second }
 import ./rules/ride { Ride }
@@ -48,7 +50,23 @@ task pause_when_left {
 }
 
 pub fn step_across() {
-  if @phase == :riding { _ = @ride.step_across() }
+  if @phase != :riding { return }
+  reading = @ride.reading() else return
+  match @ride.step_across() {
+    :crossed => announce(hints.praise(reading, @ride.mount), :success)
+    :balked => announce(hints.excuse(reading), :warning)
+    :ignored => return
+  }
+}
+
+fn announce(news: Str, kind: toasts.Kind) { toasts.show(news, kind: kind, duration: 3s) }
+
+fn ride_one_tick() {
+  fresh_name = @ride.fresh?.horse.nature.name
+  @ride.tick(controls.aids)
+  if fresh_name is some(name) and @ride.fresh is none {
+    announce("Too late. {name} has turned for home.", :warning)
+  }
 }
 
 pub fn advance(seconds: F64) {
@@ -56,7 +74,7 @@ pub fn advance(seconds: F64) {
   @part_tick += seconds * F64(ticks_per_second)
   while @part_tick >= 1.0 {
     @part_tick -= 1.0
-    if @phase == :title { coach.autopilot(edit @ride) } else { @ride.tick(controls.aids) }
+    if @phase == :title { coach.autopilot(edit @ride) } else { ride_one_tick() }
   }
 
   if not @ride.is_delivered() { return }

@@ -1,5 +1,5 @@
 // Steps that the page tests share.
-import test_tabs { BrowserTab, open_tab, wait }
+import test_tabs { BrowserTab, css, open_tab, wait }
 
 // A small window and few frames make a ride quick to paint. A frame is then five ticks.
 pub fn open_game(address: Str = "/") -> BrowserTab {
@@ -18,4 +18,30 @@ pub fn start_ride(address: Str = "/") -> BrowserTab {
 
 pub fn is_held(tab: BrowserTab, control: Str) -> Bool {
   tab.attribute(control, "aria-pressed") == "true"
+}
+
+const keys_for_hints: List<(Text, Text)> = [
+  ("Urge on", "right"),
+  ("Rein in", "left"),
+  ("Steer up", "up"),
+  ("Steer down", "down"),
+  ("Lengthen", "a"),
+  ("Shorten", "d"),
+]
+
+// Rides by the page's own words, until they say to step across.
+pub fn follow_hints(tab: BrowserTab) {
+  for _ in 0..400 {
+    hint = tab.texts(css(".hint"))[0]
+    if hint == "Step across!" { return }
+    if keys_for_hints.first_where(pair => hint.starts_with(pair.0)) is some((_, key)) {
+      tab.key_down(key)
+      wait(200ms)
+      tab.key_up(key)
+    } else {
+      wait(if hint.ends_with(" m") { 1s } else { 200ms })
+    }
+  }
+
+  panic("the hints never said to step")
 }

@@ -51,8 +51,10 @@ table aids_for(advice: Advice) -> Aids {
 const approach = 45_000
 const approach_speed = 12_000
 
-pub fn is_nearing_station(ride: Ride) -> Bool {
-  ride.station() is some(station) and station.along - ride.mount.along < approach
+pub fn should_ease_off(ride: Ride) -> Bool {
+  ride.mount.speed > approach_speed
+    and ride.station() is some(station)
+    and station.along - ride.mount.along < approach
 }
 
 // Rides one tick with nobody at the keys, as the title screen does.
@@ -60,7 +62,7 @@ pub fn autopilot(edit ride: Ride) {
   mount = ride.mount
   advice: Advice = if ride.fresh is some(fresh) {
     advise(mount, fresh.horse)
-  } else if is_nearing_station(ride) and mount.speed > approach_speed {
+  } else if should_ease_off(ride) {
     :rein
   } else {
     :urge

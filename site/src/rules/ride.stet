@@ -87,6 +87,11 @@ pub fn Ride.limits(self) -> Gap? {
   @station().map(station => limits_for(station.horse.shyness))
 }
 
+// Whether the page lights up to say that now is the moment.
+pub fn Ride.is_ready(self) -> Bool {
+  @seat == :steady and @fresh is some(fresh) and can_change(@mount, fresh.horse)
+}
+
 // The rider tries to step across. If the horses aren't matched, the rider stays in the saddle and
 // the fresh horse shies.
 pub fn Ride.step_across(edit self) -> Attempt {
@@ -104,6 +109,8 @@ pub fn Ride.step_across(edit self) -> Attempt {
   claim if result == :crossed and before.reading() is some(shown) {
     are_matched(before.mount, @mount, shown.limits)
   }
+
+  claim (result == :crossed) == before.is_ready()
 
   // The mail goes to the fresh horse and leaves the old one, or else it stays where it was.
   claim if result == :crossed {

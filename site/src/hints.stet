@@ -1,0 +1,53 @@
+// What the page says to the rider along the way.
+import ./rules/change { Measure }
+import ./rules/coach { Advice }
+import ./rules/horse { Horse }
+import ./rules/ride { Reading, Ride }
+import ./words
+
+// The hint starts counting down when a fresh horse has this little ground left.
+const last_chance = 100_000
+
+pub fn next_move(ride: Ride) -> Text {
+  if ride.seat is :balking(_) { return "Hold on!" }
+  if ride.fresh is some(fresh) { return toward(fresh.horse, ride) }
+  station = ride.station() else return "Ride for the post office!"
+  ahead = "{station.name} in {words.distance(station.along - ride.mount.along)}"
+  if coach.should_ease_off(ride) { "{ahead}: rein in" } else { ahead }
+}
+
+fn toward(fresh: Horse, ride: Ride) -> Text {
+  advice = coach.advise(ride.mount, fresh)
+  if advice != :step and ride.ground_left() is some(left) and left <= last_chance {
+    return "{wording(advice)} ({words.distance(left)} left)"
+  }
+
+  wording(advice)
+}
+
+table wording(advice: Advice) -> Str {
+  :urge       => "Urge on"
+  :rein       => "Rein in"
+  :steer_up   => "Steer up"
+  :steer_down => "Steer down"
+  :lengthen   => "Lengthen your stride"
+  :shorten    => "Shorten your stride"
+  :hold       => "Hold this pace"
+  :step       => "Step across!"
+}
+
+pub fn praise(reading: Reading, new_mount: Horse) -> Text {
+  "{reading.gap.grade(reading.limits).label} change! {new_mount.nature.name} has the mail."
+}
+
+pub fn excuse(reading: Reading) -> Text {
+  unmet = Measure.all.filter(measure => not reading.gap.meets(reading.limits, measure))
+  faults = unmet.map(measure => "{words.amount(reading.gap, measure)} {fault(measure)}")
+  "Not yet: {faults.join(", ")}."
+}
+
+table fault(measure: Measure) -> Str {
+  :distance => "apart"
+  :speed    => "off the pace"
+  :stride   => "out of step"
+}
