@@ -75,7 +75,7 @@
 .route-map .changed { background: #3f9a45; }
 .route-map .missed { background: var(--ink); scale: 0.7; }
 .route-map .mail { display: grid; padding: 0.25rem; background: var(--mount); color: white; }
-.route-map small { position: absolute; top: 0.8rem; right: 0; color: white; font-size: 0.95rem; font-weight: bold; text-shadow: 0 1px 3px rgb(20 30 60 / 0.8); white-space: nowrap; }
+.route-map small { position: absolute; top: 1rem; right: -0.75rem; padding: 0 0.5rem; border-radius: 1rem; background: var(--paper); color: var(--ink); white-space: nowrap; }
 
 /* What the page says */
 
@@ -92,8 +92,11 @@
   white-space: nowrap;
 }
 .hint.ready { background: var(--met); color: var(--ink); font-weight: bold; scale: 1.2; }
-.toasts { --toasts-inset: 4.5rem 0 auto 0; margin-inline: auto; }
+
+/* Only the latest news shows, so that it can't pile up over the horses. */
+.toasts { --toasts-inset: 0.25rem 0 auto 0; margin-inline: auto; }
 .toast { background: var(--paper); color: var(--ink); font-size: 1.05rem; }
+.toast:has(~ .toast) { display: none; }
 
 /* The dashboard */
 

@@ -11,7 +11,7 @@ import ./rules/route { Route }
 pub type Phase = title | riding | paused | delivered
 
 pub var phase = Phase.title
-pub var ride = Ride(Route(1860))
+pub var ride = demonstration(Route(1860))
 
 // The part of a tick that has passed since the last one. The rules move in whole ticks, so a ride
 // is the same at any frame rate.
@@ -24,8 +24,15 @@ pub fn start() {
 }
 
 pub fn show_title() {
-  @ride = Ride(@ride.route)
+  @ride = demonstration(@ride.route)
   enter(:title)
+}
+
+// A ride that's already at the first station, so that a change is the first thing seen.
+fn demonstration(take route: Route) -> Ride {
+  var shown = Ride(route)
+  while shown.fresh is none { coach.autopilot(edit shown) }
+  shown
 }
 
 pub fn pause() {

@@ -10,6 +10,7 @@ import ./camera { Camera, meters }
 import ./colors
 import ./figure
 import ./grass
+import ./guides
 import ./light { Light }
 import ./obstacles
 import ./pose { Pose }
@@ -28,11 +29,24 @@ pub fn draw(pen: Pen, lens: Camera, ride: Ride, part_tick: F64) {
   perch = perch_of(ride, part_tick)
   camera = Camera { ..lens, along: perch.pose.along }
   light = Light { lateness: F64(ride.ticks) / F64(due_ticks) }
-  seed = ride.route.seed
   pen.line_cap = :round
   pen.line_join = :round
-  sky.draw(pen, camera, light, seed)
-  grass.draw(pen, camera, light, seed)
+  draw_country(pen, camera, light, ride)
+  draw_guides_below(pen, camera, ride, part_tick)
+
+  var pieces = horses_of(ride, part_tick)
+  pieces.push(:rider(perch))
+  for one in ride.route.ground.placed { pieces.push(:obstacle(one.obstacle)) }
+  pieces.sort_with((a, b) => a.depth() < b.depth())
+  for piece in pieces { piece.draw(pen, camera) }
+
+  grass.draw_verge(pen, camera, light, ride.route.seed)
+  draw_guides_above(pen, camera, ride, part_tick)
+}
+
+fn draw_country(pen: Pen, camera: Camera, light: Light, ride: Ride) {
+  sky.draw(pen, camera, light, ride.route.seed)
+  grass.draw(pen, camera, light, ride.route.seed)
   buildings.draw(pen, camera, ride.route)
   for station in ride.route.stations {
     buildings.draw_groom(pen, camera, station, is_holding: ride.waiting_station() == station)
@@ -41,13 +55,23 @@ pub fn draw(pen: Pen, lens: Camera, ride: Ride, part_tick: F64) {
   tracks.draw(pen, camera, ride.mount)
   if ride.fresh is some(fresh) { tracks.draw(pen, camera, fresh.horse) }
   if ride.spare is some(spare) { tracks.draw(pen, camera, spare.horse) }
+}
 
-  var pieces = horses_of(ride, part_tick)
-  pieces.push(:rider(perch))
-  for one in ride.route.ground.placed { pieces.push(:obstacle(one.obstacle)) }
-  pieces.sort_with((a, b) => a.depth() < b.depth())
-  for piece in pieces { piece.draw(pen, camera) }
-  grass.draw_verge(pen, camera, light, seed)
+fn draw_guides_below(pen: Pen, camera: Camera, ride: Ride, part_tick: F64) {
+  (some(loose), some(reading)) = (ride.fresh, ride.reading()) else return
+  (mount, fresh) = (Pose(ride.mount, part_tick), Pose(loose.horse, part_tick))
+  guides.draw_reach(pen, camera, mount, fresh, reading)
+  guides.draw_ribbon(pen, camera, loose.horse, fresh, colors.fresh)
+  guides.draw_ribbon(pen, camera, ride.mount, mount, colors.mount)
+}
+
+fn draw_guides_above(pen: Pen, camera: Camera, ride: Ride, part_tick: F64) {
+  for one in ride.route.ground.visible_from(ride.mount.along) {
+    guides.draw_warning(pen, camera, ride.mount, one.obstacle)
+  }
+
+  (some(loose), some(reading)) = (ride.fresh, ride.reading()) else return
+  guides.draw_lamps(pen, camera, Pose(ride.mount, part_tick), Pose(loose.horse, part_tick), reading)
 }
 
 fn horses_of(ride: Ride, part_tick: F64) -> List<Piece> {

@@ -27,7 +27,7 @@ const station_names: List<Text> = [
   "Mud Wells", "Red Butte", "Three Crossings", "Cottonwood", "Gopher Flat",
 ]
 
-const town_names: List<Text> = ["Fort Patience", "Sweetwater", "Last Chance", "Fairview", "Amity"]
+const town_names: List<Text> = ["Fort Patience", "Sweetwater", "Prairie Rose", "Fairview", "Amity"]
 
 // The rider starts on the first of these, and the changes get harder along the way.
 const shyness_in_order: List<Shyness> = [:steady, :steady, :watchful, :watchful, :shy, :skittish]

@@ -1,0 +1,36 @@
+import test_tabs { BrowserTab, TestColor, css, wait }
+import ./playing { start_ride }
+
+with test_tabs
+
+// How far down the canvas a color first shows in a column, if it does.
+fn find_down(tab: BrowserTab, x: F64, color: TestColor) -> Int? {
+  for y in 150..350 by 2 {
+    if tab.color_at(css("canvas"), x, F64(y)) == color { return y }
+  }
+
+  none
+}
+
+test "steering down carries the red mailbag down the canvas" {
+  set_time_limit(1m)
+  red = TestColor { r: 0xc6, g: 0x2f, b: 0x22, a: 255 }
+  tab = start_ride()
+  wait(2s)
+  before = find_down(tab, 86.0, red) else panic("there's no mailbag")
+  tab.key_down("down")
+  wait(2s)
+
+  // It's 4 m to the near edge, and a meter across is about 14 pixels.
+  expect find_down(tab, 86.0, red) is some(after) and 40 <= after - before <= 65
+}
+
+test "the fresh horse's lamps stay on the canvas when it's far ahead" {
+  set_time_limit(1m)
+  blue = TestColor { r: 0x1d, g: 0x6f, b: 0xa5, a: 255 }
+  tab = start_ride()
+  wait(1s)
+  expect find_down(tab, 360.0, blue) is none
+  wait(15s)
+  expect find_down(tab, 360.0, blue) is not none
+}
