@@ -33,13 +33,19 @@ test "urging shows in the mount's speed and wind, and reining brings it down to 
 
 test "the readings and the marks show where the horses are" {
   tab = start_ride()
-  wait(16s)
+  wait(15s)
+  tab.key_down("up")
+  wait(1s)
 
   // The same ride, measured here in floats.
   var twin = Ride(Route(1860))
-  for _ in 0..800 { twin.tick(Aids {}) }
+  for tick in 0..800 {
+    twin.tick(Aids { steer: if tick < 750 { 0 } else { -1 } })
+  }
+
   (mount, fresh) = (twin.mount, twin.fresh?.horse else panic("no horse is loose"))
-  meters = F64(mount.along - fresh.along).hypot(F64(mount.across - fresh.across)) / 1000.0
+  aside = F64(mount.across - fresh.across) / 1000.0
+  meters = (F64(mount.along - fresh.along) / 1000.0).hypot(aside)
   faster = F64(mount.speed - fresh.speed) * 0.0036
   turn = F64(mount.phase - fresh.phase) / 10_000.0
   sooner = (turn - turn.round()) * 100.0
@@ -50,7 +56,7 @@ test "the readings and the marks show where the horses are" {
     "{sooner.abs().ceil().to_fixed(0)}%",
   ]
   expect number_in(tab, ".distance .mount", "cx") == -50.0
-  expect number_in(tab, ".distance .mount", "cy") == 16.0
+  expect number_in(tab, ".distance .mount", "cy").is_near(aside * 8.0, 0.01)
   expect number_in(tab, ".speed .mount", "x1").is_near(faster * 5.0, 0.01)
   expect number_in(tab, ".stride circle.mount", "cx").is_near(sooner, 0.01)
   expect tab.count(css(".met"))

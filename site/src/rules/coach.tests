@@ -43,3 +43,31 @@ test "a horse that's left behind hits nothing once it has had room to turn" (see
     }
   }
 }
+
+// A ride by someone who only reads the hints, and acts on each 0.3 seconds late.
+fn ride_slow_to_react(seed: Seed) -> Ride {
+  var ride = Ride(Route(seed)), heard = List.filled(15, Advice.hold)
+  while not ride.is_delivered() {
+    between: Advice = if should_ease_off(ride) { :rein } else { :urge }
+    heard.push(ride.fresh.map(fresh => advise(ride.mount, fresh.horse)) else between)
+    advice = heard.remove(0)
+    if advice == :step { _ = ride.step_across() }
+    ride.tick(aids_for(advice))
+  }
+
+  ride
+}
+
+test "a rider who is slow to react can still make most of the changes" {
+  expect ride_slow_to_react(each(1..=20)).outcomes.count(outcome => outcome == :missed) <= 1
+}
+
+test "good riding is on time, and riding one horse all the way is late" (seed: Seed) {
+  var good = Ride(Route(seed)), stubborn = Ride(Route(seed))
+  for _ in 0..route.due_ticks {
+    autopilot(edit good)
+    stubborn.tick(Aids { pace: 1 })
+  }
+
+  expect good.is_delivered() and not stubborn.is_delivered()
+}

@@ -126,5 +126,6 @@ fn Horse.keep_footing(edit self, ground: Ground) {
   } else if ground.trips(@along, @across) {
     @stumbling = stumble_ticks
     @ease_toward(lope, 6_000)
+    @wind = max(@wind - full_wind / 10, 0)
   }
 }

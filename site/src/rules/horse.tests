@@ -35,10 +35,10 @@ test "steering stops at the trail's edges" {
   expect ridden(200, Aids { steer: 1 }).across == 10_000
 }
 
-test "a horse that's ridden over a boulder stumbles and slows" {
+test "a horse that's ridden over a boulder stumbles, and loses speed and wind" {
   var trail = Ground()
   _ = trail.place(Obstacle { kind: :boulder, along: 4_000, across: 5_000 }, 0)
   expect ridden(10, Aids {}, trail).stumbling == 0
   mount = ridden(11, Aids {}, trail)
-  expect (mount.stumbling, mount.speed) == (30, 7_000)
+  expect (mount.stumbling, mount.speed, mount.wind / 1_000) == (30, 7_000, 89)
 }

@@ -15,7 +15,7 @@ pub const changing_ground = 310_000
 pub const route_length = first_station + station_count * between_stations
 
 // The mail is due this long after the start.
-pub const due_ticks = 160 * ticks_per_second
+pub const due_ticks = 155 * ticks_per_second
 
 const horse_names: List<Text> = [
   "Juniper", "Biscuit", "Comet", "Dolly", "Ember", "Flint", "Ginger", "Hazel", "Jasper", "Lark",
@@ -75,7 +75,7 @@ fn lay_ground(edit rng: Rng, stations: [Station]) -> Ground {
   var laid = Ground(), along = 70_000
   while along < route_length - 50_000 {
     if not stations.any(station => -40_000 < along - station.along < 60_000) {
-      add_clump(edit laid, edit rng, along, tries: 3 + 4 * along / route_length)
+      add_clump(edit laid, edit rng, along, tries: 4 + 4 * along / route_length)
     }
 
     along += 48_000 + rng.below(25_000)
