@@ -179,6 +179,45 @@ dialog footer { flex-wrap: wrap; background: var(--paper); }
 .paused h2 { font-size: 1.6rem; }
 .paused .how { grid-template-columns: 1fr 1fr; margin: 1rem 0; }
 
+/* The delivery slip */
+
+dialog.slip {
+  width: min(62rem, 100vw - 1rem);
+  max-width: none;
+  border: 8px solid;
+  border-image: repeating-linear-gradient(-45deg, var(--mount) 0 14px, var(--paper) 0 24px, var(--fresh) 0 38px, var(--paper) 0 48px) 8;
+  border-radius: 0;
+}
+.slip::backdrop { background: rgb(40 20 30 / 0.25); backdrop-filter: none; }
+.slip header { display: flex; flex-wrap: wrap; gap: 0.5rem 1.5rem; align-items: center; padding-bottom: 0.9rem; border-bottom: 4px double var(--stitch); outline: none; }
+.slip hgroup { flex: 1 1 16rem; }
+.slip hgroup p { color: var(--faded-ink); font-size: 0.85rem; letter-spacing: 0.15em; text-transform: uppercase; }
+.slip h2 { font-size: clamp(1.4rem, 4vw, 2rem); }
+.total { font-size: clamp(2.2rem, 6vw, 3.2rem); font-weight: bold; line-height: 1; }
+.stamp { display: grid; padding: 0.2rem 0.8rem; rotate: -6deg; border: 4px double; border-radius: var(--radius); color: #2b7034; line-height: 1.15; text-align: center; }
+.stamp.late { color: var(--mount); }
+.stamp b { font-size: 1.5rem; font-variant-caps: small-caps; letter-spacing: 0.08em; }
+.stamp small { color: inherit; }
+
+.changes { display: grid; grid-template-columns: repeat(auto-fill, minmax(15rem, 1fr)); gap: 1.1rem 1.5rem; margin-top: 1rem; }
+.change h3 { display: flex; justify-content: space-between; margin: 0 0 0.25rem; font-size: 1.1rem; }
+.change em { color: var(--faded-ink); font-weight: normal; }
+.change .seamless { color: #2b7034; font-weight: bold; }
+.change :is(.from, .missed) { color: var(--mount); }
+.change .to { color: var(--fresh); }
+.change svg, .no-prints { display: grid; width: 100%; aspect-ratio: 36 / 11; border: 1px solid var(--sand); background: #efe0bb; }
+.no-prints { place-content: center; border-style: dashed; background: none; color: var(--faded-ink); font-style: italic; }
+.change path { fill: currentColor; }
+.change .shoe { fill: none; stroke: currentColor; stroke-width: 1.8; }
+.change :is(.leap, .landing) { fill: var(--paper); stroke: var(--ink); stroke-width: 2; stroke-linecap: round; }
+.change .names { margin: 0.2rem 0; }
+.change dl { display: grid; grid-template-columns: repeat(3, 1fr); margin: 0; line-height: 1.2; }
+.change dt { color: var(--faded-ink); font-size: 0.8rem; }
+.slip dd { margin: 0; }
+.tally { display: grid; grid-template-columns: 1fr; gap: 0.5rem; align-content: center; margin: 0; }
+.tally div { display: flex; justify-content: space-between; border-bottom: 1px dotted var(--faded-ink); }
+.tally dd { font-weight: bold; }
+
 /* Smaller screens */
 
 @media (max-width: 1050px) {

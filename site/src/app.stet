@@ -6,6 +6,7 @@ import ./dashboard { Dashboard }
 import ./game
 import ./hints
 import ./menus
+import ./slip { Slip }
 import ./stage { Stage }
 import ./top_bar { TopBar }
 
@@ -45,6 +46,7 @@ view Page() {
     </div>
     if game.phase == :title { <menus.Briefing/> } else { <Dashboard/> }
     if game.phase == :paused { <menus.Paused/> }
+    if game.phase == :delivered { <Slip ride={game.ride}/> }
     <ToastList/>
   </main>
 }

@@ -2,7 +2,6 @@
 // a green zone that shows the limit, and the mount's red mark moves the way that its keys point.
 import math { tau }
 import ./rules/change { Gap, Measure, stride_lead }
-import ./rules/horse { Horse }
 import ./rules/ride { Ride }
 import ./words
 
@@ -18,9 +17,9 @@ pub view Gauge(ride: Ride, measure: Measure) {
     <p class="reading">{gap.map(known => words.amount(known, measure)) else "–"}</p>
     <svg viewBox="-100 -20 200 40" preserveAspectRatio="xMidYMid slice" aria-hidden="true">
       match measure {
-        :distance => <Radar mount={ride.mount} fresh={ride.fresh?.horse} limits={limits}/>
-        :speed => <Needle mount={ride.mount} fresh={ride.fresh?.horse} limits={limits}/>
-        :stride => <Waves mount={ride.mount} fresh={ride.fresh?.horse} limits={limits}/>
+        :distance => <Radar ride={ride} limits={limits}/>
+        :speed => <Needle ride={ride} limits={limits}/>
+        :stride => <Waves ride={ride} limits={limits}/>
       }
     </svg>
     <p class="limit">"limit {words.amount(limits, measure)}"</p>
@@ -31,9 +30,10 @@ pub view Gauge(ride: Ride, measure: Measure) {
 const mark_reach = 50.0
 
 // The two horses from above, at 8 units to a meter.
-view Radar(mount: Horse, fresh: Horse?, limits: Gap) {
+view Radar(ride: Ride, limits: Gap) {
   <circle class="zone" r={F64(limits.distance) * 8.0 / 10.0}/>
-  if fresh is some(other) {
+  if ride.fresh is some(fresh) {
+    (mount, other) = (ride.mount, fresh.horse)
     x = (F64(mount.along - other.along) * 0.008).clamp(-mark_reach, mark_reach)
     y = (F64(mount.across - other.across) * 0.008).clamp(-20.0, 20.0)
     <circle class="fresh" r="2"/>
@@ -42,9 +42,10 @@ view Radar(mount: Horse, fresh: Horse?, limits: Gap) {
 }
 
 // The difference in speed, at 5 units to a km/h.
-view Needle(mount: Horse, fresh: Horse?, limits: Gap) {
+view Needle(ride: Ride, limits: Gap) {
   <rect class="zone" x={F64(limits.speed) / -2.0} y="-20" width={limits.speed} height="40"/>
-  if fresh is some(other) {
+  if ride.fresh is some(fresh) {
+    (mount, other) = (ride.mount, fresh.horse)
     x = (F64(mount.speed - other.speed) * 0.018).clamp(-mark_reach, mark_reach)
     <line class="fresh" y1="-20" y2="20"/>
     <line class="mount" x1={x} x2={x} y1="-12" y2="12"/>
@@ -52,9 +53,10 @@ view Needle(mount: Horse, fresh: Horse?, limits: Gap) {
 }
 
 // The rise and fall of the two backs, at 100 units to a stride.
-view Waves(mount: Horse, fresh: Horse?, limits: Gap) {
+view Waves(ride: Ride, limits: Gap) {
   <rect class="zone" x={-limits.stride} y="-20" width={2 * limits.stride} height="40"/>
-  if fresh is some(other) {
+  if ride.fresh is some(fresh) {
+    (mount, other) = (ride.mount, fresh.horse)
     x = F64(stride_lead(mount, other)) / 100.0
     <polyline class="fresh" points={wave}/>
     <polyline class="mount" points={wave} transform="translate({x})"/>

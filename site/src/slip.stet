@@ -1,0 +1,112 @@
+// The delivery slip, with the time and a hoofprint diagram for every change.
+import widgets/dialog { AlertDialog }
+import ./diagram { Diagram, Track }
+import ./game
+import ./rules/change { Measure }
+import ./rules/ride { Crossing, Ride, reading_of }
+import ./rules/route { Station, due_ticks }
+import ./words
+
+pub view Slip(ride: Ride) {
+  <AlertDialog class="slip" aria-label="Delivery slip" on.close={game.show_title()}>
+    // The focus starts here, so that a late press of Space can't throw the slip away.
+    <header tabindex="-1" autofocus>
+      <hgroup>
+        <p>"Overland Mail · Route {ride.route.seed}"</p>
+        <h2>"Received at {ride.route.town}"</h2>
+      </hgroup>
+      <p class="total">{words.clock(ride.ticks)}</p>
+      <Stamp ticks={ride.ticks}/>
+    </header>
+    <div class="changes">
+      for index, outcome in ride.outcomes key index {
+        station = ride.route.stations.get(index) else continue
+        match outcome {
+          :changed(crossing) => <Change station={station} crossing={crossing}/>
+          :missed => <Miss station={station}/>
+        }
+      }
+      <Tally ride={ride}/>
+    </div>
+    <footer>
+      <button on.click={game.show_title()}>"Close"</button>
+      <button class="primary" on.click={game.start()}>"Ride it again"</button>
+    </footer>
+  </AlertDialog>
+}
+
+view Stamp(ticks: Int) {
+  <p class="stamp" class.late={ticks > due_ticks}>
+    <b>
+      if ticks > due_ticks { "Late" } else { "On time" }
+    </b>
+    <small>"due {words.clock(due_ticks)}"</small>
+  </p>
+}
+
+view Change(station: Station, crossing: Crossing) {
+  reading = reading_of(crossing.from, crossing.to)
+  grade = reading.gap.grade(reading.limits)
+
+  <article class="change">
+    <h3>{station.name} <em class={grade.name}>{grade.label}</em></h3>
+    <Hoofprints crossing={crossing}/>
+    <p class="names">
+      <b class="from">{crossing.from.nature.name}</b>
+      " to "
+      <b class="to">{crossing.to.nature.name}</b>
+      " at {words.clock(crossing.ticks)}"
+    </p>
+    <dl>
+      for measure in Measure.all {
+        <div>
+          <dt>{words.measure_name(measure)}</dt>
+          <dd>{words.amount(reading.gap, measure)}</dd>
+        </div>
+      }
+    </dl>
+  </article>
+}
+
+view Miss(station: Station) {
+  <article class="change">
+    <h3>{station.name} <em class="missed">"Missed"</em></h3>
+    <p class="no-prints">"{station.horse.name} went home unridden."</p>
+  </article>
+}
+
+view Hoofprints(crossing: Crossing) {
+  drawn = Diagram(crossing)
+  (from, to) = (drawn.from.horse, drawn.to.horse)
+
+  <svg
+    viewBox="0 0 {diagram.width} {diagram.height}"
+    role="img"
+    aria-label="The hoofprints of {crossing.from.nature.name} and {crossing.to.nature.name}"
+  >
+    <g class="from"><Trail track={drawn.from}/></g>
+    <g class="to"><Trail track={drawn.to}/></g>
+    <line class="leap" x1={from.x} y1={from.y} x2={to.x} y2={to.y}/>
+    <circle class="landing" cx={to.x} cy={to.y} r="3.5"/>
+  </svg>
+}
+
+const horseshoe = "M-3-2.6h2.4a2.6 2.6 0 0 1 0 5.2h-2.4"
+const horse_from_above = "M-31 0Q-24-3-18-1Q-17-8-6-7Q8-8 13-3L22-2L22-5L25-2.5L33-1.5V1.5L25 2.5L22 5L22 2L13 3Q8 8-6 7Q-17 8-18 1Q-24 3-31 0"
+
+view Trail(track: Track) {
+  for index, spot in track.prints key index {
+    <path class="shoe" d={horseshoe} transform="translate({spot.x} {spot.y})"/>
+  }
+  <path d={horse_from_above} transform="translate({track.horse.x} {track.horse.y})"/>
+}
+
+view Tally(ride: Ride) {
+  made = ride.outcomes.count(outcome => outcome != :missed)
+
+  <dl class="tally">
+    <div><dt>"Changes made"</dt><dd>"{made} of {ride.outcomes.size}"</dd></div>
+    <div><dt>"False steps"</dt><dd>{ride.balks}</dd></div>
+    <div><dt>"Stumbles"</dt><dd>{ride.stumbles}</dd></div>
+  </dl>
+}

@@ -1,0 +1,57 @@
+import test_tabs { BrowserTab, css, role, wait }
+import ./playing { follow_hints, start_ride }
+import ./rules/route { Route }
+
+with test_tabs
+
+// What the page showed at the moment of a change.
+data Seen { readings: List<Text>, time: Text }
+
+fn make_change(tab: BrowserTab) -> Seen {
+  follow_hints(tab)
+  seen = Seen { readings: tab.texts(css(".reading")), time: tab.texts(role(:timer))[0] }
+  tab.press("space")
+  seen
+}
+
+fn ride_to_town(tab: BrowserTab) {
+  tab.key_down("right")
+  for _ in 0..30 {
+    if tab.count(css(".slip")) == 1 { return }
+    wait(10s)
+  }
+
+  panic("the mail never arrived")
+}
+
+test "the slip records two changes as they were made, and three that were missed" {
+  set_time_limit(5m)
+  route = Route(1860)
+  names = route.stations.map(station => station.horse.name)
+  tab = start_ride()
+  tab.set_frame_rate(5)
+  (first, second) = (make_change(tab), make_change(tab))
+  ride_to_town(tab)
+  tab.press("space")
+
+  expect tab.texts(css(".total")) == tab.texts(css(".clock b"))
+  expect tab.texts(css(".total"))[0] > "2:35.0" and tab.texts(css(".stamp b")) == ["Late"]
+  expect tab.texts(css(".change dd")) == first.readings + second.readings
+  expect tab.texts(css(".names")) == [
+    "{route.first_horse.name} to {names[0]} at {first.time}",
+    "{names[0]} to {names[1]} at {second.time}",
+  ]
+  expect tab.texts(css(".no-prints")) == names[2..].map(name => "{name} went home unridden.")
+  expect tab.texts(css(".tally dd"))[..2] == ["2 of 5", "0"]
+
+  // Fifteen meters is a little over two strides, of four prints each.
+  for place in [1, 2] {
+    for horse in ["from", "to"] {
+      expect 8 <= tab.count(css(".change:nth-child({place}) .{horse} .shoe")) <= 12
+    }
+  }
+
+  expect not tab.overflows_horizontally(css(".slip"))
+  tab.click("Ride it again")
+  expect tab.texts(role(:timer)) == ["0:00.0"] and tab.count(css(".route-map .changed")) == 0
+}
