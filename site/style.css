@@ -52,8 +52,10 @@
   background: var(--paper);
 }
 .pitch { font-size: 1.15rem; }
-.setting-out { grid-area: 1 / 2 / 3; display: grid; gap: 0.5rem; align-content: center; }
-.setting-out .primary { min-height: 3rem; font-size: 1.25rem; }
+.setting-out { grid-area: 1 / 2 / 3; display: grid; grid-template-columns: 1fr auto auto; gap: 0.5rem; align-content: center; align-items: start; }
+.setting-out label { display: flex; flex-wrap: wrap; gap: 0 0.4rem; align-items: center; width: 8rem; }
+.setting-out input { width: 4.75rem; }
+.setting-out .primary { grid-column: span 3; justify-self: stretch; min-height: 3rem; font-size: 1.25rem; }
 
 .how { display: grid; grid-template-columns: repeat(4, auto); gap: 0.75rem 1.5rem; margin: 0; padding: 0; }
 .how li { margin: 0; font-size: 1rem; list-style-position: inside; }
@@ -176,7 +178,7 @@
 
 dialog { background: var(--paper); color: var(--ink); font-size: 1rem; }
 dialog footer { flex-wrap: wrap; background: var(--paper); }
-.paused h2 { font-size: 1.6rem; }
+dialog h2 { font-size: 1.6rem; }
 .paused .how { grid-template-columns: 1fr 1fr; margin: 1rem 0; }
 
 /* The delivery slip */

@@ -1,24 +1,36 @@
 // The state of the page, and the clock that moves the ride on.
+import router
 import widgets/toasts
 import ./controls
 import ./hints
+import ./logbook
 import ./rules/coach
 import ./rules/horse { ticks_per_second }
 import ./rules/ride { Ride }
-import ./rules/route { Route }
+import ./rules/route { Route, Seed, last_seed }
+
+const usual_route = 1860
 
 // Behind the title, the autopilot shows how it's done.
 pub type Phase = title | riding | paused | delivered
 
 pub var phase = Phase.title
-pub var ride = demonstration(Route(1860))
+pub var ride = demonstration(Route(route_in_address() else usual_route))
 
 // The part of a tick that has passed since the last one. The rules move in whole ticks, so a ride
 // is the same at any frame rate.
 pub var part_tick = 0.0
 
-pub fn start() {
-  @ride = Ride(@ride.route)
+fn route_in_address() -> Seed? { Seed.of(try (try router.query("route")).to_int()) }
+
+pub fn random_route() -> Seed { 1 + Random.below(last_seed) }
+
+pub fn start_over() { start(@ride.route.seed) }
+
+// The route goes in the address, so that it can be sent to a friend.
+pub fn start(seed: Seed) {
+  router.replace("?route={seed}")
+  @ride = Ride(Route(seed))
   @part_tick = 0.0
   enter(:riding)
 }
@@ -85,5 +97,10 @@ pub fn advance(seconds: F64) {
   }
 
   if not @ride.is_delivered() { return }
-  if @phase == :title { show_title() } else { enter(:delivered) }
+  if @phase == :title { show_title() } else { deliver() }
+}
+
+fn deliver() {
+  logbook.record(@ride)
+  enter(:delivered)
 }

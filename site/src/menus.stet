@@ -1,7 +1,10 @@
 // The title, and the dialog of a paused ride.
+import icons { Icon }
 import widgets/dialog { Dialog }
 import widgets/shortcuts { KeyCaps }
 import ./game
+import ./logbook { Logbook }
+import ./rules/route { Seed }
 
 pub view Title() {
   <hgroup class="title">
@@ -17,10 +20,30 @@ pub view Briefing() {
       " A groom lets each one go ahead of you."
     </p>
     <HowToRide/>
-    <div class="setting-out">
-      <button class="primary" autofocus on.click={game.start()}>"Take the mail"</button>
-    </div>
+    <SettingOut/>
   </section>
+}
+
+view SettingOut() {
+  var route: Seed? = game.ride.route.seed
+  var shows_logbook = false
+
+  <form class="setting-out" on.submit={if @route is some(seed) { game.start(seed) }}>
+    <button class="primary" autofocus disabled={@route is none}>"Take the mail"</button>
+    <label>"Route" <input inputmode="numeric" placeholder="1–9999" value={edit @route}/></label>
+    <button
+      type="button"
+      class="icon"
+      aria-label="Pick a route at random"
+      on.click={@route = game.random_route()}
+    >
+      <Icon name={icons.dices}/>
+    </button>
+    <button type="button" on.click={@shows_logbook = true}>"Logbook"</button>
+  </form>
+  if @shows_logbook {
+    <Logbook on.choose={game.start(value)} on.close={@shows_logbook = false}/>
+  }
 }
 
 view HowToRide() {
@@ -46,7 +69,7 @@ pub view Paused() {
     </p>
     <footer>
       <button on.click={game.show_title()}>"Give up"</button>
-      <button on.click={game.start()}>"Start over"</button>
+      <button on.click={game.start_over()}>"Start over"</button>
       <button class="primary" autofocus on.click={game.resume()}>"Ride on"</button>
     </footer>
   </Dialog>

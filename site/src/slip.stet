@@ -2,6 +2,7 @@
 import widgets/dialog { AlertDialog }
 import ./diagram { Diagram, Track }
 import ./game
+import ./logbook
 import ./rules/change { Measure }
 import ./rules/ride { Crossing, Ride, reading_of }
 import ./rules/route { Station, due_ticks }
@@ -30,7 +31,8 @@ pub view Slip(ride: Ride) {
     </div>
     <footer>
       <button on.click={game.show_title()}>"Close"</button>
-      <button class="primary" on.click={game.start()}>"Ride it again"</button>
+      <button on.click={game.start(game.random_route())}>"New route"</button>
+      <button class="primary" on.click={game.start_over()}>"Ride it again"</button>
     </footer>
   </AlertDialog>
 }
@@ -102,11 +104,12 @@ view Trail(track: Track) {
 }
 
 view Tally(ride: Ride) {
-  made = ride.outcomes.count(outcome => outcome != :missed)
-
   <dl class="tally">
-    <div><dt>"Changes made"</dt><dd>"{made} of {ride.outcomes.size}"</dd></div>
+    <div><dt>"Changes made"</dt><dd>"{ride.changes_made()} of {ride.outcomes.size}"</dd></div>
     <div><dt>"False steps"</dt><dd>{ride.balks}</dd></div>
     <div><dt>"Stumbles"</dt><dd>{ride.stumbles}</dd></div>
+    if logbook.best_time(ride.route.seed) is some(best) {
+      <div><dt>"Best on this route"</dt><dd>{best}</dd></div>
+    }
   </dl>
 }

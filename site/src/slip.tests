@@ -52,6 +52,12 @@ test "the slip records two changes as they were made, and three that were missed
   }
 
   expect not tab.overflows_horizontally(css(".slip"))
+  total = tab.texts(css(".total"))[0]
+  expect tab.texts(css(".tally dd"))[3] == total
   tab.click("Ride it again")
   expect tab.texts(role(:timer)) == ["0:00.0"] and tab.count(css(".route-map .changed")) == 0
+
+  tab.reload()
+  tab.click("Logbook")
+  expect tab.texts(css("tbody tr")) == ["Route 1860 {total} 2"]
 }

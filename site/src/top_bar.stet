@@ -1,6 +1,7 @@
 // The clock and the map of the route, above the trail.
 import icons { Icon }
 import ./game
+import ./rules/ride { Outcome }
 import ./rules/route { due_ticks, route_length }
 import ./words
 
@@ -20,7 +21,7 @@ pub view TopBar() {
 view RouteMap() {
   <div class="route-map" role="img" aria-label="{game.ride.outcomes.size} of 5 stations behind you">
     for index, station in game.ride.route.stations key index {
-      outcome = game.ride.outcomes.get(index)
+      outcome: read Outcome? = game.ride.outcomes.get(index)
       <i
         class.changed={outcome is some(:changed(_))}
         class.missed={outcome is some(:missed)}

@@ -57,6 +57,8 @@ pub fn Ride.new(take route: Route) -> Ride {
 
 pub fn Ride.is_delivered(self) -> Bool { @mount.along >= route_length }
 
+pub fn Ride.changes_made(self) -> Int { @outcomes.count(outcome => outcome != :missed) }
+
 // The station whose horse is running loose, or else the next one to come.
 pub fn Ride.station(self) -> Station? { @route.stations.get(@outcomes.size) }
 

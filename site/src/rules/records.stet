@@ -1,0 +1,39 @@
+// The best delivery on each route that has been ridden.
+import json { Json }
+import ./route { Seed }
+
+pub data Delivery { route: Seed, ticks: u32, changes: u8 }
+pub Delivery is Json
+
+pub data Records { best: List<Delivery> = [] }
+pub Records is Json
+
+pub fn Records.best_on(self, route: Seed) -> Delivery? {
+  @best.first_where(delivery => delivery.route == route)
+}
+
+pub fn Records.add(edit self, delivery: Delivery) {
+  // The new time, and every old one, is either kept or beaten on its own route.
+  claim any kept in @best {
+    kept.route == delivery.route and kept.ticks <= delivery.ticks
+  }
+
+  claim every earlier in old @best {
+    any kept in @best { kept.route == earlier.route and kept.ticks <= earlier.ticks }
+  }
+
+  match @best.find_where(other => other.route == delivery.route) {
+    some(index) => if delivery.ticks < @best[index].ticks { @best[index] = delivery }
+    none => @best.push(delivery)
+  }
+}
+
+test "each route keeps its quickest delivery" {
+  var records = Records {}
+  records.add(Delivery { route: 7, ticks: 9_000, changes: 3 })
+  records.add(Delivery { route: 8, ticks: 7_000, changes: 5 })
+  records.add(Delivery { route: 7, ticks: 8_000, changes: 4 })
+  records.add(Delivery { route: 7, ticks: 8_500, changes: 5 })
+  expect records.best_on(7) == Delivery { route: 7, ticks: 8_000, changes: 4 }
+  expect records.best.size == 2 and records.best_on(9) is none
+}
