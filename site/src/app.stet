@@ -7,14 +7,16 @@ import ./game
 import ./hints
 import ./menus
 import ./slip { Slip }
+import ./sound
 import ./stage { Stage }
 import ./top_bar { TopBar }
 
-type Shortcut = step_across | pause
+type Shortcut = step_across | pause | sound
 
 const commands = [
   Command { id: Shortcut.step_across, label: "Step across", keys: "space" },
   Command { id: Shortcut.pause, label: "Pause", keys: "escape" },
+  Command { id: Shortcut.sound, label: "Sound", keys: "m" },
 ]
 
 var listener = shortcuts.Listener()
@@ -27,6 +29,7 @@ fn press_key(event: KeyEvent) {
   match shortcut {
     :step_across => game.step_across()
     :pause => game.pause()
+    :sound => sound.toggle()
   }
 }
 

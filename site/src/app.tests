@@ -71,3 +71,13 @@ test "a mouse that's let go away from its button lets go of the control" {
   tab.pointer_up()
   expect not is_held(tab, "Rein")
 }
+
+test "the sound stays off after a reload, and M turns it back on" {
+  tab = start_ride()
+  tab.click("Sound")
+  tab.reload()
+  tab.click("Take the mail")
+  expect tab.attribute("Sound", "aria-pressed") == "false"
+  tab.press("m")
+  expect tab.attribute("Sound", "aria-pressed") == "true"
+}

@@ -8,6 +8,7 @@ import ./rules/coach
 import ./rules/horse { ticks_per_second }
 import ./rules/ride { Ride }
 import ./rules/route { Route, Seed, last_seed }
+import ./sound
 
 const usual_route = 1860
 
@@ -29,6 +30,7 @@ pub fn start_over() { start(@ride.route.seed) }
 
 // The route goes in the address, so that it can be sent to a friend.
 pub fn start(seed: Seed) {
+  sound.wake()
   router.replace("?route={seed}")
   @ride = Ride(Route(seed))
   @part_tick = 0.0
@@ -72,8 +74,14 @@ pub fn step_across() {
   if @phase != :riding { return }
   reading = @ride.reading() else return
   match @ride.step_across() {
-    :crossed => announce(hints.praise(reading, @ride.mount), :success)
-    :balked => announce(hints.excuse(reading), :warning)
+    :crossed => {
+      sound.change_call()
+      announce(hints.praise(reading, @ride.mount), :success)
+    }
+    :balked => {
+      sound.thud()
+      announce(hints.excuse(reading), :warning)
+    }
     :ignored => return
   }
 }
@@ -82,7 +90,12 @@ fn announce(news: Str, kind: toasts.Kind) { toasts.show(news, kind: kind, durati
 
 fn ride_one_tick() {
   fresh_name = @ride.fresh?.horse.nature.name
+  stumbles = @ride.stumbles
   @ride.tick(controls.aids)
+
+  sound.hoofbeats(@ride.mount, pitch: 210.0, volume: 0.2)
+  if @ride.fresh is some(fresh) { sound.hoofbeats(fresh.horse, pitch: 330.0, volume: 0.13) }
+  if @ride.stumbles > stumbles { sound.thud() }
   if fresh_name is some(name) and @ride.fresh is none {
     announce("Too late. {name} has turned for home.", :warning)
   }
@@ -101,6 +114,7 @@ pub fn advance(seconds: F64) {
 }
 
 fn deliver() {
+  sound.arrival_call()
   logbook.record(@ride)
   enter(:delivered)
 }

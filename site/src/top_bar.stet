@@ -3,6 +3,7 @@ import icons { Icon }
 import ./game
 import ./rules/ride { Outcome }
 import ./rules/route { due_ticks, route_length }
+import ./sound
 import ./words
 
 pub view TopBar() {
@@ -12,6 +13,9 @@ pub view TopBar() {
       <small>"Due at {words.clock(due_ticks)}"</small>
     </p>
     <RouteMap/>
+    <button class="icon" aria-label="Sound" aria-pressed={sound.is_on} on.click={sound.toggle()}>
+      <Icon name={if sound.is_on { icons.volume_2 } else { icons.volume_x }}/>
+    </button>
     <button class="icon" aria-label="Pause" on.click={game.pause()}>
       <Icon name={icons.pause}/>
     </button>
