@@ -57,7 +57,7 @@ pub fn draw_lamps(pen: Pen, camera: Camera, mount: Pose, fresh: Pose, reading: R
 pub fn draw_warning(pen: Pen, camera: Camera, mount: Horse, obstacle: Obstacle) {
   (x, y) = camera.point(meters(obstacle.along), meters(obstacle.across))
   if x < camera.width { return }
-  color = if obstacle.trips(obstacle.along, mount.across) { colors.mount } else { "#6b5a3a" }
+  color = if obstacle.is_in_path(mount.across) { colors.mount } else { "#6b5a3a" }
   middle = camera.width - 20.0
   polygon(pen, color, [(middle - 13.0, y + 9.0), (middle, y - 14.0), (middle + 13.0, y + 9.0)])
   line(pen, "white", 2.5, [(middle, y - 6.0), (middle, y + 0.5)])

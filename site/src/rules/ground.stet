@@ -14,6 +14,9 @@ const rear_sight = 2_500
 // The room that a horse wants between its spine and an obstacle's edge.
 const berth = 700
 
+// A horse needs about this much ground in which to pass in front of an obstacle.
+pub const turning_room = 12_000
+
 pub type Across = Int where 0 <= it <= trail_width
 
 // A loose horse runs on one of these lines, which are half a meter apart. The outer ones leave
@@ -39,11 +42,15 @@ pub fn Obstacle.blocks(self, across: Across) -> Bool {
   (@across - across).abs() < @kind.radius + berth
 }
 
+pub fn Obstacle.is_in_path(self, across: Int) -> Bool {
+  (@across - across).abs() < @kind.radius + 150
+}
+
 pub fn Obstacle.trips(self, along: Int, across: Across) -> Bool {
   // Nothing trips a horse unseen, or on ground that looked open.
   claim if result { @is_visible_from(along) and @blocks(across) }
 
-  (@along - along).abs() < @kind.radius + 1_200 and (@across - across).abs() < @kind.radius + 150
+  (@along - along).abs() < @kind.radius + 1_200 and @is_in_path(across)
 }
 
 // An obstacle, and a line that leads past it and all its neighbors.
@@ -88,6 +95,14 @@ pub fn Ground.is_blocked(self, along: Int, across: Across) -> Bool {
 
 pub fn Ground.trips(self, along: Int, across: Across) -> Bool {
   @placed.any(one => one.obstacle.trips(along, across))
+}
+
+// Whether a move across the trail would put a horse in the path of an obstacle that's close by.
+pub fn Ground.is_rash_move(self, along: Int, from: Int, to: Int) -> Bool {
+  @placed.any(one => {
+    is_close = along - rear_sight <= one.obstacle.along <= along + turning_room
+    is_close and one.obstacle.is_in_path(to) and not one.obstacle.is_in_path(from)
+  })
 }
 
 // The open line that best suits a horse that is at `along` and `across`, and would like to be at

@@ -1,5 +1,5 @@
 // A horse with no rider, which picks its own way and its own pace.
-import ./ground { Ground, Line, across_of, trail_width }
+import ./ground { Ground, Line, across_of, trail_width, turning_room }
 import ./horse { Horse, walk }
 
 pub const frayed_nerves = 1_000
@@ -94,11 +94,23 @@ fn Loose.advance(edit self, ground: Ground) {
   spec aim = across_of(old @line)
   claim @heads_for_open(ground)
   claim @horse.number == old @horse.number
-  claim @horse.across == aim or (@horse.across - aim).abs() < (old @horse.across - aim).abs()
+
+  // It never swerves into the path of an obstacle that's close by.
+  claim not ground.is_rash_move(old @horse.along, old @horse.across, @horse.across)
+
+  // It never moves away from its line, and it gets nearer unless an obstacle is close by.
+  claim (@horse.across - aim).abs() <= (old @horse.across - aim).abs()
+  claim if @horse.across != aim and @horse.across == old @horse.across {
+    any one in ground.placed {
+      (one.obstacle.along - old @horse.along).abs() <= turning_room
+    }
+  }
 
   is_urgent = @shying > 0 or ground.is_blocked(@horse.along, @horse.across)
   most = if is_urgent { 70 } else { 22 }
-  @horse.drift = (across_of(@line) - @horse.across).clamp(-most, most)
+  drift = (across_of(@line) - @horse.across).clamp(-most, most)
+  is_rash = ground.is_rash_move(@horse.along, @horse.across, @horse.across + drift)
+  @horse.drift = if is_rash { 0 } else { drift }
   @horse.run(@horse.nature.stride, ground)
   @ticks += 1
   @shying = max(@shying - 1, 0)

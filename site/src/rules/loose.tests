@@ -53,3 +53,16 @@ test "a spent horse can still catch a fresh one" {
 
   expect mount.along > fresh.horse.along
 }
+
+test "a horse that's left in a narrow gap runs through it, and doesn't swerve into either side" {
+  var trail = Ground()
+  for across in [4_000, 6_200] {
+    expect trail.place(Obstacle { kind: :boulder, along: 4_000, across }, 0)
+  }
+
+  var spare = Loose(sample_horse(), 0, trail)
+  for _ in 0..100 {
+    spare.drop_back(trail)
+    expect spare.horse.stumbling == 0
+  }
+}
