@@ -83,7 +83,7 @@
 
 .hint {
   position: absolute;
-  top: 24%;
+  top: max(3.75rem, 17%);
   left: 50%;
   translate: -50%;
   padding: 0.2em 0.9em;
@@ -142,7 +142,8 @@
 .horses { grid-column: span 3; display: grid; grid-template-columns: 1fr 1fr; gap: 1.25rem; }
 .panel .mount { --color: #ff7a63; }
 .panel .fresh { --color: #6ebdf2; }
-.horse { display: grid; grid-template-columns: 8.5rem 1fr; font-size: 1rem; white-space: nowrap; }
+.horse { display: grid; grid-template-columns: 13rem 1fr; font-size: 1rem; white-space: nowrap; }
+.horse small { color: var(--sand); font-size: 0.8em; }
 .horse b { color: var(--color); }
 .level { display: flex; gap: 0.4rem; align-items: center; color: var(--sand); font-size: 0.85rem; }
 .level span { flex: 1; height: 0.5rem; overflow: hidden; border-radius: 1rem; background: #54402f; }
@@ -168,8 +169,12 @@
 .gauge :is(.mount, .fresh) { fill: none; stroke: var(--color); stroke-width: 2.5; stroke-linecap: round; }
 .gauge circle:is(.mount, .fresh) { stroke-width: 4; }
 
+@container (max-width: 42rem) {
+  .horse { grid-template-columns: minmax(0, 1fr); overflow: hidden; font-size: 0.9rem; line-height: 1.15; }
+}
+
 @container (max-width: 32rem) {
-  .horse { grid-template-columns: 1fr; font-size: 0.9rem; line-height: 1.15; }
+  .horses { gap: 0.5rem; }
   .gauge { padding-inline: 0.25rem; }
   .gauge :is(h2, .reading, .limit) { font-size: 0.75rem; }
 }

@@ -51,7 +51,11 @@ view Mount() {
   mount = game.ride.mount
 
   <div class="horse mount">
-    <p><b>{mount.nature.name}</b>" {words.pace(mount.speed)}"</p>
+    <p>
+      <b>{mount.nature.name}</b>
+      " {words.pace(mount.speed)} "
+      <small>{words.stride(mount.nature.stride)}</small>
+    </p>
     <Level label="Wind" percent={mount.wind * 100 / full_wind}/>
   </div>
 }
@@ -60,7 +64,11 @@ view NextHorse() {
   station = game.ride.station() else return
 
   <div class="horse fresh">
-    <p><b>{station.horse.name}</b>" {station.horse.shyness.name}"</p>
+    <p>
+      <b>{station.horse.name}</b>
+      " {station.horse.shyness.name} "
+      <small>{words.stride(station.horse.stride)}</small>
+    </p>
     <Level label="Nerves" percent={(game.ride.fresh?.nerves else 0) * 100 / frayed_nerves}/>
   </div>
 }

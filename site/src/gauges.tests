@@ -20,15 +20,16 @@ test "before a station, the gauges show its horse's limits and no readings" {
 
 test "urging shows in the mount's speed and wind, and reining brings it down to a lope" {
   tab = start_ride()
-  name = Route(1860).first_horse.name
+  first = Route(1860).first_horse
+  (name, stride) = (first.name, (F64(first.stride) / 1000.0).to_fixed(1))
   tab.key_down("right")
   wait(2s)
-  expect tab.texts(css(".horse.mount p")) == ["{name} 54 km/h"]
+  expect tab.texts(css(".horse.mount p")) == ["{name} 54 km/h {stride} m stride"]
   expect number_in(tab, ".mount .level", "aria-valuenow") == 96.0
   tab.key_up("right")
   tab.key_down("left")
   wait(3s)
-  expect tab.texts(css(".horse.mount p")) == ["{name} 25 km/h"]
+  expect tab.texts(css(".horse.mount p")) == ["{name} 25 km/h {stride} m stride"]
 }
 
 test "the readings and the marks show where the horses are" {

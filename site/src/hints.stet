@@ -13,7 +13,11 @@ pub fn next_move(ride: Ride) -> Text {
   if ride.fresh is some(fresh) { return toward(fresh.horse, ride) }
   station = ride.station() else return "Ride for the post office!"
   ahead = "{station.name} in {words.distance(station.along - ride.mount.along)}"
-  if coach.should_ease_off(ride) { "{ahead}: rein in" } else { ahead }
+  match coach.advise_between_stations(ride) {
+    :urge => "{ahead}: urge on"
+    :rein => "{ahead}: rein in"
+    else => ahead
+  }
 }
 
 fn toward(fresh: Horse, ride: Ride) -> Text {

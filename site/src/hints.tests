@@ -16,7 +16,7 @@ test "doing as the hints say turns all three gauges green, and makes the change"
   set_time_limit(2m)
   tab = start_ride()
   route = Route(1860)
-  expect tab.texts(css(".hint")) == ["{route.stations[0].name} in 130 m"]
+  expect tab.texts(css(".hint")) == ["{route.stations[0].name} in 130 m: urge on"]
   follow_hints(tab)
   expect tab.count(css(".met")) == 3 and tab.count(css(".step.ready")) == 1
 

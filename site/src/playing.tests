@@ -21,12 +21,12 @@ pub fn is_held(tab: BrowserTab, control: Str) -> Bool {
 }
 
 const keys_for_hints: List<(Text, Text)> = [
-  ("Urge on", "right"),
-  ("Rein in", "left"),
-  ("Steer up", "up"),
-  ("Steer down", "down"),
-  ("Lengthen", "a"),
-  ("Shorten", "d"),
+  ("urge on", "right"),
+  ("rein in", "left"),
+  ("steer up", "up"),
+  ("steer down", "down"),
+  ("lengthen", "a"),
+  ("shorten", "d"),
 ]
 
 // Rides by the page's own words, until they say to step across.
@@ -34,7 +34,7 @@ pub fn follow_hints(tab: BrowserTab) {
   for _ in 0..400 {
     hint = tab.texts(css(".hint"))[0]
     if hint == "Step across!" { return }
-    if keys_for_hints.first_where(pair => hint.starts_with(pair.0)) is some((_, key)) {
+    if keys_for_hints.first_where(pair => hint.lower_ascii().contains(pair.0)) is some((_, key)) {
       tab.key_down(key)
       wait(200ms)
       tab.key_up(key)

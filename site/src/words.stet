@@ -30,6 +30,8 @@ pub fn pace(millimeters_per_second: Int) -> Text {
 
 pub fn distance(millimeters: Int) -> Text { "{millimeters.ceil_div(10_000) * 10} m" }
 
+pub fn stride(millimeters: Int) -> Text { "{tenths(millimeters / 100)} m stride" }
+
 expect clock(0) == "0:00.0" and clock(2_999) == "1:00.0" and clock(8_001) == "2:40.1"
 expect pace(10_000) == "36 km/h" and pace(16_000) == "58 km/h"
 expect distance(130_000) == "130 m" and distance(1) == "10 m"

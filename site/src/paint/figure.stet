@@ -12,7 +12,7 @@ table hide_of(coat: Coat) -> Hide {
   :chestnut => Hide { body: "#ab5526", shade: "#833d1a", points: "#f2e6d0", mane: "#6b2b12" }
   :black    => Hide { body: "#38323a", shade: "#221e25", points: "#2c272e", mane: "#151217" }
   :gray     => Hide { body: "#e3e1dc", shade: "#b0aeb0", points: "#77757c", mane: "#696770" }
-  :palomino => Hide { body: "#d08c36", shade: "#a56926", points: "#d08c36", mane: "#fff4da" }
+  :roan     => Hide { body: "#737a8c", shade: "#515667", points: "#2c2e3a", mane: "#22232d" }
   :pinto    => Hide { body: "#5f3520", shade: "#432415", points: "#f7efe0", mane: "#2a1911" }
 }
 

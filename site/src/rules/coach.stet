@@ -51,23 +51,23 @@ table aids_for(advice: Advice) -> Aids {
 const approach = 45_000
 const approach_speed = 12_000
 
-pub fn should_ease_off(ride: Ride) -> Bool {
-  ride.mount.speed > approach_speed
-    and ride.station() is some(station)
-    and station.along - ride.mount.along < approach
+pub fn advise_between_stations(ride: Ride) -> Advice {
+  mount = ride.mount
+  if ride.station() is some(station) and station.along - mount.along < approach {
+    return if mount.speed > approach_speed { :rein } else { :hold }
+  }
+
+  if mount.speed < mount.top_speed() - 500 { :urge } else { :hold }
+}
+
+fn advise_anywhere(ride: Ride) -> Advice {
+  ride.fresh.map(fresh => advise(ride.mount, fresh.horse)) else advise_between_stations(ride)
 }
 
 // Rides one tick with nobody at the keys, as the title screen does.
 pub fn autopilot(edit ride: Ride) {
   mount = ride.mount
-  advice: Advice = if ride.fresh is some(fresh) {
-    advise(mount, fresh.horse)
-  } else if should_ease_off(ride) {
-    :rein
-  } else {
-    :urge
-  }
-
+  advice = advise_anywhere(ride)
   var aids = aids_for(advice)
   if ride.route.ground.is_blocked(mount.along, mount.across) {
     line = ride.route.ground.pick_line(mount.along, mount.across, mount.across)

@@ -48,8 +48,7 @@ test "a horse that's left behind hits nothing once it has had room to turn" (see
 fn ride_slow_to_react(seed: Seed) -> Ride {
   var ride = Ride(Route(seed)), heard = List.filled(15, Advice.hold)
   while not ride.is_delivered() {
-    between: Advice = if should_ease_off(ride) { :rein } else { :urge }
-    heard.push(ride.fresh.map(fresh => advise(ride.mount, fresh.horse)) else between)
+    heard.push(advise_anywhere(ride))
     advice = heard.remove(0)
     if advice == :step { _ = ride.step_across() }
     ride.tick(aids_for(advice))

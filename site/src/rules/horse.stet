@@ -31,7 +31,7 @@ pub table Hoof | lands_at: Int | is_near: Bool | is_fore: Bool {
 }
 
 pub type Shyness = steady | watchful | shy | skittish
-pub type Coat = bay | chestnut | black | gray | palomino | pinto
+pub type Coat = bay | chestnut | black | gray | roan | pinto
 pub type StrideLength = Int where 5_000 <= it <= 8_000
 
 pub data Nature {
