@@ -32,6 +32,8 @@
   outline: none;
 }
 .game p { margin: 0; }
+:is(.setting-out, dialog footer) button:not(.primary) { background: #e9d8ae; color: var(--ink); }
+:is(.setting-out, dialog footer) button:not(.primary):hover { background: var(--sand); }
 .stage { position: relative; overflow: hidden; }
 .stage canvas { position: absolute; width: 100%; height: 100%; }
 
@@ -184,6 +186,8 @@
 dialog { background: var(--paper); color: var(--ink); font-size: 1rem; }
 dialog footer { flex-wrap: wrap; background: var(--paper); }
 dialog h2 { font-size: 1.6rem; }
+.logbook :is(table, tr, th, td) { --row-background: var(--paper); background-color: var(--paper); }
+.logbook :is(th, td) { padding-inline: 0.25rem; }
 .paused .how { grid-template-columns: 1fr 1fr; margin: 1rem 0; }
 
 /* The delivery slip */
@@ -214,8 +218,8 @@ dialog.slip {
 .change .to { color: var(--fresh); }
 .change svg, .no-prints { display: grid; width: 100%; aspect-ratio: 36 / 11; border: 1px solid var(--sand); background: #efe0bb; }
 .no-prints { place-content: center; border-style: dashed; background: none; color: var(--faded-ink); font-style: italic; }
-.change path { fill: currentColor; }
-.change .shoe { fill: none; stroke: currentColor; stroke-width: 1.8; }
+.change path { fill: currentColor; stroke: currentColor; stroke-width: 0.6; }
+.change :is(.shoe, .legs) { fill: none; stroke-width: 2.2; stroke-linecap: round; }
 .change :is(.leap, .landing) { fill: var(--paper); stroke: var(--ink); stroke-width: 2; stroke-linecap: round; }
 .change .names { margin: 0.2rem 0; }
 .change dl { display: grid; grid-template-columns: repeat(3, 1fr); margin: 0; line-height: 1.2; }
@@ -223,6 +227,7 @@ dialog.slip {
 .slip dd { margin: 0; }
 .tally { display: grid; grid-template-columns: 1fr; gap: 0.5rem; align-content: center; margin: 0; }
 .tally div { display: flex; justify-content: space-between; border-bottom: 1px dotted var(--faded-ink); }
+.tally dt { color: var(--faded-ink); font-size: 1rem; }
 .tally dd { font-weight: bold; }
 
 /* Smaller screens */

@@ -31,9 +31,9 @@ pub view Logbook(on.choose: Seed, on.close) {
   })
 
   live columns = [
-    data_table.column("route", "Route"),
-    data_table.column("time", "Best time", numeric: true),
-    data_table.column("changes", "Changes", numeric: true),
+    data_table.column("route", "Route", width: 90),
+    data_table.column("time", "Best time", width: 95, numeric: true),
+    data_table.column("changes", "Changes", width: 85, numeric: true),
   ]
   live table =
     data_table.table(@rows, row => "{row.route}", @columns, default_sort: "time", is_paged: false)

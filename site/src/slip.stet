@@ -93,14 +93,25 @@ view Hoofprints(crossing: Crossing) {
   </svg>
 }
 
-const horseshoe = "M-3-2.6h2.4a2.6 2.6 0 0 1 0 5.2h-2.4"
-const horse_from_above = "M-31 0Q-24-3-18-1Q-17-8-6-7Q8-8 13-3L22-2L22-5L25-2.5L33-1.5V1.5L25 2.5L22 5L22 2L13 3Q8 8-6 7Q-17 8-18 1Q-24 3-31 0"
+const horseshoe = "M-3.5-2.6C6-6 6 6-3.5 2.6"
+
+// One side of a horse from above: the tail, the rump, the shoulder, the neck, an ear and the
+// muzzle.
+const half_a_horse =
+  "M-30 0Q-27 5-19 1Q-19 10-9 8Q-1 7 4 8Q10 7 11 3L17 2L15 7L20 4L27 2.5Q28 2 28 0Z"
+
+const two_legs = "M-12 7l-5 4h-6M5 7l6 4h5"
 
 view Trail(track: Track) {
   for index, spot in track.prints key index {
     <path class="shoe" d={horseshoe} transform="translate({spot.x} {spot.y})"/>
   }
-  <path d={horse_from_above} transform="translate({track.horse.x} {track.horse.y})"/>
+  for side in [-1, 1] {
+    <g transform="translate({track.horse.x} {track.horse.y}) scale(1 {side})">
+      <path d={half_a_horse}/>
+      <path class="legs" d={two_legs}/>
+    </g>
+  }
 }
 
 view Tally(ride: Ride) {

@@ -1,5 +1,5 @@
-// The colors that mean something. They're the same on the trail, the gauges and the slip, and
-// style.css has them too.
+// The colors that mean something. The mount is always red and the fresh horse blue, here and in
+// style.css.
 
 pub const mount = "#c62f22"
 pub const fresh = "#1d6fa5"
