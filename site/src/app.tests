@@ -81,3 +81,8 @@ test "the sound stays off after a reload, and M turns it back on" {
   tab.press("m")
   expect tab.attribute("Sound", "aria-pressed") == "true"
 }
+
+test "random clicks and keys break nothing" {
+  set_time_limit(3m)
+  start_ride().run_random_steps(40)
+}

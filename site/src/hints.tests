@@ -1,4 +1,4 @@
-import test_tabs { css, wait }
+import test_tabs { becomes_true, css, wait }
 import ./playing { follow_hints, start_ride }
 import ./rules/change { Gap, limits_for }
 import ./rules/route { Route }
@@ -54,4 +54,14 @@ test "holding Space down doesn't step when the gauges turn green" with test_tabs
   follow_hints(tab)
   tab.key_repeat("space")
   expect tab.texts(css(".horse.mount b")) == [Route(1860).first_horse.name]
+}
+
+test "a rider who dawdles is warned, and then told that the horse has gone" with test_tabs {
+  set_time_limit(2m)
+  tab = start_ride()
+  wait(40s)
+  expect becomes_true(20s, () => tab.has_text(css(".hint"), "left"))
+  expect tab.texts(css(".hint")) == ["Urge on (100 m left)"]
+  expect becomes_true(30s, () => tab.count(css(".route-map .missed")) == 1)
+  expect tab.has_text(css(".toast"), "{Route(1860).stations[0].horse.name} has turned for home.")
 }

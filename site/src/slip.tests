@@ -1,5 +1,6 @@
 import test_tabs { BrowserTab, css, role, wait }
 import ./playing { follow_hints, start_ride }
+import ./rules/horse { Aids }
 import ./rules/route { Route }
 
 with test_tabs
@@ -60,4 +61,41 @@ test "the slip records two changes as they were made, and three that were missed
   tab.reload()
   tab.click("Logbook")
   expect tab.texts(css("tbody tr")) == ["Route 1860 {total} 2"]
+}
+
+test "five changes bring the mail in on time" {
+  set_time_limit(5m)
+  tab = start_ride()
+  tab.set_frame_rate(5)
+  var grades = List<Text>()
+  for _ in 0..5 {
+    _ = make_change(tab)
+    grades.push(tab.texts(css(".toast"))[0].cut(' ').0)
+  }
+
+  ride_to_town(tab)
+  expect tab.texts(css(".total"))[0] <= "2:35.0" and tab.texts(css(".stamp b")) == ["On time"]
+  expect tab.count(css(".change svg")) == 5 and tab.texts(css(".change em")) == grades
+  tab.click("New route")
+  expect tab.texts(role(:timer)) == ["0:00.0"] and tab.address() != "/?route=1860"
+}
+
+test "a ride with no changes has the time and the tally that the rules give it" {
+  set_time_limit(3m)
+  var twin = Ride(Route(1860))
+  for _ in 0..700 { twin.tick(Aids {}) }
+  expect twin.step_across() == :balked
+  while not twin.is_delivered() { twin.tick(Aids { pace: 1 }) }
+
+  tab = start_ride()
+  wait(14s)
+  tab.press("space")
+  tab.set_frame_rate(5)
+  ride_to_town(tab)
+  time = words.clock(twin.ticks)
+  expect tab.texts(css(".total")) == [time] and twin.stumbles > 1
+  expect tab.texts(css(".tally dd")) == ["0 of 5", "1", "{twin.stumbles}", time]
+  expect tab.count(css(".change svg")) == 0 and tab.count(css(".route-map .missed")) == 5
+  tab.press("escape")
+  expect tab.is_enabled("Take the mail")
 }
