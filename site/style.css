@@ -40,8 +40,18 @@
 /* The title */
 
 .title { position: absolute; inset: 5% 1rem auto; text-align: center; }
-.title p { color: var(--ink); font-size: 0.85rem; letter-spacing: 0.25em; text-transform: uppercase; }
-.title h1 { color: var(--ink); font-size: clamp(2rem, min(11vw, 10vh), 6rem); line-height: 1; letter-spacing: 0; }
+.title p {
+  color: var(--ink);
+  font-size: 0.85rem;
+  letter-spacing: 0.25em;
+  text-transform: uppercase;
+}
+.title h1 {
+  color: var(--ink);
+  font-size: clamp(2rem, min(11vw, 10vh), 6rem);
+  line-height: 1;
+  letter-spacing: 0;
+}
 .title em { display: block; color: #96231a; font-size: 0.62em; }
 
 .briefing {
@@ -54,32 +64,103 @@
   background: var(--paper);
 }
 .pitch { font-size: 1.15rem; }
-.setting-out { grid-area: 1 / 2 / 3; display: grid; grid-template-columns: 1fr auto auto; gap: 0.5rem; align-content: center; align-items: start; }
-.setting-out label { display: flex; flex-wrap: wrap; gap: 0 0.4rem; align-items: center; width: 8rem; }
+.setting-out {
+  grid-area: 1 / 2 / 3;
+  display: grid;
+  grid-template-columns: 1fr auto auto;
+  gap: 0.5rem;
+  align-content: center;
+  align-items: start;
+}
+.setting-out label {
+  display: flex;
+  flex-wrap: wrap;
+  gap: 0 0.4rem;
+  align-items: center;
+  width: 8rem;
+}
 .setting-out input { width: 4.75rem; }
-.setting-out .primary { grid-column: span 3; justify-self: stretch; min-height: 3rem; font-size: 1.25rem; }
+.setting-out .primary {
+  grid-column: span 3;
+  justify-self: stretch;
+  min-height: 3rem;
+  font-size: 1.25rem;
+}
 
-.how { display: grid; grid-template-columns: repeat(4, auto); gap: 0.75rem 1.5rem; margin: 0; padding: 0; }
+.how {
+  display: grid;
+  grid-template-columns: repeat(4, auto);
+  gap: 0.75rem 1.5rem;
+  margin: 0;
+  padding: 0;
+}
 .how li { margin: 0; font-size: 1rem; list-style-position: inside; }
 .how li::marker { color: var(--mount); font-weight: bold; }
-.how li > span { display: flex; gap: 0.3rem; align-items: center; margin-top: 0.25rem; color: var(--faded-ink); white-space: nowrap; }
-.how kbd kbd { min-width: 1.6rem; border: 1px solid var(--sand); background: #fffaf0; color: var(--ink); font-size: 0.9rem; text-align: center; }
+.how li > span {
+  display: flex;
+  gap: 0.3rem;
+  align-items: center;
+  margin-top: 0.25rem;
+  color: var(--faded-ink);
+  white-space: nowrap;
+}
+.how kbd kbd {
+  min-width: 1.6rem;
+  border: 1px solid var(--sand);
+  background: #fffaf0;
+  color: var(--ink);
+  font-size: 0.9rem;
+  text-align: center;
+}
 
 /* The clock and the map */
 
-.top-bar { position: absolute; inset: 0.75rem 0.75rem auto; display: flex; gap: 0.5rem; align-items: start; }
+.top-bar {
+  position: absolute;
+  inset: 0.75rem 0.75rem auto;
+  display: flex;
+  gap: 0.5rem;
+  align-items: start;
+}
 .top-bar button { border: 0; background: var(--paper); color: var(--ink); }
-.clock { display: grid; width: 6.5rem; padding: 0.35rem 0; border-radius: var(--radius); background: var(--paper); text-align: center; }
+.clock {
+  display: grid;
+  width: 6.5rem;
+  padding: 0.35rem 0;
+  border-radius: var(--radius);
+  background: var(--paper);
+  text-align: center;
+}
 .clock b { font-size: 1.7rem; line-height: 1.05; }
 .clock small { color: var(--faded-ink); }
 
-.route-map { position: relative; flex: 1; margin: 1.05rem 1.25rem 0; border-top: 3px dotted var(--paper); }
-.route-map i, .route-map .mail { position: absolute; top: -1.5px; translate: -50% -50%; border: 2px solid var(--paper); border-radius: 50%; }
+.route-map {
+  position: relative;
+  flex: 1;
+  margin: 1.05rem 1.25rem 0;
+  border-top: 3px dotted var(--paper);
+}
+.route-map i, .route-map .mail {
+  position: absolute;
+  top: -1.5px;
+  translate: -50% -50%;
+  border: 2px solid var(--paper);
+  border-radius: 50%;
+}
 .route-map i { width: 1rem; height: 1rem; background: var(--fresh); }
 .route-map .changed { background: #3f9a45; }
 .route-map .missed { background: var(--ink); scale: 0.7; }
 .route-map .mail { display: grid; padding: 0.25rem; background: var(--mount); color: white; }
-.route-map small { position: absolute; top: 1rem; right: -0.75rem; padding: 0 0.5rem; border-radius: 1rem; background: var(--paper); color: var(--ink); white-space: nowrap; }
+.route-map small {
+  position: absolute;
+  top: 1rem;
+  right: -0.75rem;
+  padding: 0 0.5rem;
+  border-radius: 1rem;
+  background: var(--paper);
+  color: var(--ink);
+  white-space: nowrap;
+}
 
 /* What the page says */
 
@@ -139,7 +220,13 @@
 .control[aria-pressed="true"], .control.step:active { background: var(--gold); color: var(--ink); }
 .control.ready { background: var(--met); color: var(--ink); box-shadow: 0 0 1rem var(--met); }
 
-.panel { grid-area: panel; display: grid; grid-template: auto minmax(0, 1fr) / repeat(3, minmax(0, 1fr)); gap: 0.35rem; container-type: inline-size; }
+.panel {
+  grid-area: panel;
+  display: grid;
+  grid-template: auto minmax(0, 1fr) / repeat(3, minmax(0, 1fr));
+  gap: 0.35rem;
+  container-type: inline-size;
+}
 .last-leg { grid-column: span 3; place-self: center; font-size: 1.6rem; }
 .horses { grid-column: span 3; display: grid; grid-template-columns: 1fr 1fr; gap: 1.25rem; }
 .panel .mount { --color: #ff7a63; }
@@ -168,11 +255,21 @@
 .gauge .limit { grid-column: span 2; color: var(--sand); font-size: 0.9rem; text-align: center; }
 .gauge svg { grid-column: span 2; align-self: stretch; width: 100%; height: 100%; }
 .gauge .zone { fill: var(--met); opacity: 0.28; }
-.gauge :is(.mount, .fresh) { fill: none; stroke: var(--color); stroke-width: 2.5; stroke-linecap: round; }
+.gauge :is(.mount, .fresh) {
+  fill: none;
+  stroke: var(--color);
+  stroke-width: 2.5;
+  stroke-linecap: round;
+}
 .gauge circle:is(.mount, .fresh) { stroke-width: 4; }
 
 @container (max-width: 42rem) {
-  .horse { grid-template-columns: minmax(0, 1fr); overflow: hidden; font-size: 0.9rem; line-height: 1.15; }
+  .horse {
+    grid-template-columns: minmax(0, 1fr);
+    overflow: hidden;
+    font-size: 0.9rem;
+    line-height: 1.15;
+  }
 }
 
 @container (max-width: 32rem) {
@@ -200,33 +297,83 @@ dialog.slip {
   border-radius: 0;
 }
 .slip::backdrop { background: rgb(40 20 30 / 0.25); backdrop-filter: none; }
-.slip header { display: flex; flex-wrap: wrap; gap: 0.5rem 1.5rem; align-items: center; padding-bottom: 0.9rem; border-bottom: 4px double var(--stitch); outline: none; }
+.slip header {
+  display: flex;
+  flex-wrap: wrap;
+  gap: 0.5rem 1.5rem;
+  align-items: center;
+  padding-bottom: 0.9rem;
+  border-bottom: 4px double var(--stitch);
+  outline: none;
+}
 .slip hgroup { flex: 1 1 16rem; }
-.slip hgroup p { color: var(--faded-ink); font-size: 0.85rem; letter-spacing: 0.15em; text-transform: uppercase; }
+.slip hgroup p {
+  color: var(--faded-ink);
+  font-size: 0.85rem;
+  letter-spacing: 0.15em;
+  text-transform: uppercase;
+}
 .slip h2 { font-size: clamp(1.4rem, 4vw, 2rem); }
 .total { font-size: clamp(2.2rem, 6vw, 3.2rem); font-weight: bold; line-height: 1; }
-.stamp { display: grid; padding: 0.2rem 0.8rem; rotate: -6deg; border: 4px double; border-radius: var(--radius); color: #2b7034; line-height: 1.15; text-align: center; }
+.stamp {
+  display: grid;
+  padding: 0.2rem 0.8rem;
+  rotate: -6deg;
+  border: 4px double;
+  border-radius: var(--radius);
+  color: #2b7034;
+  line-height: 1.15;
+  text-align: center;
+}
 .stamp.late { color: var(--mount); }
 .stamp b { font-size: 1.5rem; font-variant-caps: small-caps; letter-spacing: 0.08em; }
 .stamp small { color: inherit; }
 
-.changes { display: grid; grid-template-columns: repeat(auto-fill, minmax(15rem, 1fr)); gap: 1.1rem 1.5rem; margin-top: 1rem; }
-.change h3 { display: flex; justify-content: space-between; margin: 0 0 0.25rem; font-size: 1.1rem; }
+.changes {
+  display: grid;
+  grid-template-columns: repeat(auto-fill, minmax(15rem, 1fr));
+  gap: 1.1rem 1.5rem;
+  margin-top: 1rem;
+}
+.change h3 {
+  display: flex;
+  justify-content: space-between;
+  margin: 0 0 0.25rem;
+  font-size: 1.1rem;
+}
 .change em { color: var(--faded-ink); font-weight: normal; }
 .change .seamless { color: #2b7034; font-weight: bold; }
 .change :is(.from, .missed) { color: var(--mount); }
 .change .to { color: var(--fresh); }
-.change svg, .no-prints { display: grid; width: 100%; aspect-ratio: 36 / 11; border: 1px solid var(--sand); background: #efe0bb; }
-.no-prints { place-content: center; border-style: dashed; background: none; color: var(--faded-ink); font-style: italic; }
-.change path { fill: currentColor; stroke: currentColor; stroke-width: 0.6; }
-.change :is(.shoe, .legs) { fill: none; stroke-width: 2.2; stroke-linecap: round; }
-.change :is(.leap, .landing) { fill: var(--paper); stroke: var(--ink); stroke-width: 2; stroke-linecap: round; }
+.change svg, .no-prints {
+  display: grid;
+  width: 100%;
+  aspect-ratio: 36 / 11;
+  border: 1px solid var(--sand);
+  background: #efe0bb;
+}
+.no-prints {
+  place-content: center;
+  border-style: dashed;
+  background: none;
+  color: var(--faded-ink);
+  font-style: italic;
+}
+.change circle { fill: currentColor; stroke: currentColor; stroke-width: 2.5; }
+.change .from circle { fill: var(--paper); }
+.change .shoe { fill: none; stroke: currentColor; stroke-width: 2.2; stroke-linecap: round; }
+.change .leap { stroke: var(--ink); stroke-width: 2.5; }
+.change .envelope { fill: none; stroke: white; stroke-width: 1.4; stroke-linejoin: round; }
 .change .names { margin: 0.2rem 0; }
 .change dl { display: grid; grid-template-columns: repeat(3, 1fr); margin: 0; line-height: 1.2; }
 .change dt { color: var(--faded-ink); font-size: 0.8rem; }
 .slip dd { margin: 0; }
 .tally { display: grid; grid-template-columns: 1fr; gap: 0.5rem; align-content: center; margin: 0; }
-.tally div { display: flex; justify-content: space-between; border-bottom: 1px dotted var(--faded-ink); }
+.tally div {
+  display: flex;
+  justify-content: space-between;
+  border-bottom: 1px dotted var(--faded-ink);
+}
 .tally dt { color: var(--faded-ink); font-size: 1rem; }
 .tally dd { font-weight: bold; }
 
@@ -240,11 +387,18 @@ dialog.slip {
 @media (max-width: 800px) and (orientation: portrait) {
   .briefing { grid-template-columns: minmax(0, 1fr); padding: 1rem; }
   .setting-out { grid-area: auto; }
-  .dashboard { grid-template: "panel panel" 8rem "stride reins" 7.5rem / 4fr 5fr; padding-inline: 0.75rem; }
+  .dashboard {
+    grid-template: "panel panel" 8rem "stride reins" 7.5rem / 4fr 5fr;
+    padding-inline: 0.75rem;
+  }
 }
 
 @media (max-height: 500px) {
   .briefing { gap: 0.4rem 1.5rem; padding: 0.6rem 1rem; }
+  .title p { display: none; }
+  .title h1 { font-size: 1.8rem; }
+  .title em { display: inline; font-size: 1em; }
+  .hint { top: auto; bottom: 0.1rem; }
   .pitch { font-size: 1rem; }
   .dashboard { grid-template-rows: 7rem; padding-block: 0.6rem; }
 }

@@ -64,8 +64,8 @@ pub view Paused() {
     <h2>"Paused"</h2>
     <HowToRide/>
     <p>
-      "Hard riding spends a horse's wind, and it slows once half is gone. Rush at a loose horse or "
-      "lean on it, and it will shy. The shyer ones won't let you linger, either."
+      "Hard riding spends a horse's wind, and it slows once half is gone. Rushing at a loose horse "
+      "or leaning on it frays its nerves until it shies. The shyer ones mind if you linger, too."
     </p>
     <footer>
       <button on.click={game.show_title()}>"Give up"</button>

@@ -86,32 +86,21 @@ view Hoofprints(crossing: Crossing) {
     role="img"
     aria-label="The hoofprints of {crossing.from.nature.name} and {crossing.to.nature.name}"
   >
+    <line class="leap" x1={from.x} y1={from.y} x2={to.x} y2={to.y}/>
     <g class="from"><Trail track={drawn.from}/></g>
     <g class="to"><Trail track={drawn.to}/></g>
-    <line class="leap" x1={from.x} y1={from.y} x2={to.x} y2={to.y}/>
-    <circle class="landing" cx={to.x} cy={to.y} r="3.5"/>
+    <path class="envelope" d={envelope} transform="translate({to.x} {to.y})"/>
   </svg>
 }
 
-const horseshoe = "M-3.5-2.6C6-6 6 6-3.5 2.6"
-
-// One side of a horse from above: the tail, the rump, the shoulder, the neck, an ear and the
-// muzzle.
-const half_a_horse =
-  "M-30 0Q-27 5-19 1Q-19 10-9 8Q-1 7 4 8Q10 7 11 3L17 2L15 7L20 4L27 2.5Q28 2 28 0Z"
-
-const two_legs = "M-12 7l-5 4h-6M5 7l6 4h5"
+const horseshoe = "M-4-3C7-8 7 8-4 3"
+const envelope = "M-6-4h12v8h-12zl6 5l6-5"
 
 view Trail(track: Track) {
   for index, spot in track.prints key index {
     <path class="shoe" d={horseshoe} transform="translate({spot.x} {spot.y})"/>
   }
-  for side in [-1, 1] {
-    <g transform="translate({track.horse.x} {track.horse.y}) scale(1 {side})">
-      <path d={half_a_horse}/>
-      <path class="legs" d={two_legs}/>
-    </g>
-  }
+  <circle cx={track.horse.x} cy={track.horse.y} r="11"/>
 }
 
 view Tally(ride: Ride) {
