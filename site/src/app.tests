@@ -86,3 +86,11 @@ test "random clicks and keys break nothing" {
   set_time_limit(3m)
   start_ride().run_random_steps(40)
 }
+
+test "the map shows how far the mail has come" {
+  tab = start_ride()
+  wait(5s)
+
+  // That's 50 m of the 2,030.
+  expect (tab.attribute(css(".route-map .mail"), "style") else "").contains("2.4%")
+}

@@ -34,3 +34,21 @@ test "the fresh horse's lamps stay on the canvas when it's far ahead" {
   wait(15s)
   expect find_down(tab, 360.0, blue) is not none
 }
+
+test "each lamp is lit just when its gauge is green" {
+  set_time_limit(1m)
+  (lit, dark) = (
+    TestColor { r: 0x9d, g: 0xff, b: 0x8f, a: 255 },
+    TestColor { r: 0x10, g: 0x34, b: 0x4d, a: 255 },
+  )
+  tab = start_ride()
+  wait(16s)
+
+  // The fresh horse is far ahead, so the lamps are at the right edge and the first one is dark.
+  top = find_down(tab, 330.0, dark) else panic("there are no lamps")
+  expect tab.count(css(".speed.met")) == 1
+  for index, gauge in ["distance", "speed", "stride"] {
+    lamp = tab.color_at(css("canvas"), 330.0 + 20.0 * F64(index), F64(top + 5))
+    expect lamp == (if tab.count(css(".{gauge}.met")) == 1 { lit } else { dark })
+  }
+}
