@@ -65,3 +65,16 @@ test "a rider who dawdles is warned, and then told that the horse has gone" with
   expect becomes_true(30s, () => tab.count(css(".route-map .missed")) == 1)
   expect tab.has_text(css(".toast"), "{Route(1860).stations[0].horse.name} has turned for home.")
 }
+
+test "leaning on the fresh horse shows in its nerves" with test_tabs {
+  set_time_limit(2m)
+  tab = start_ride()
+  follow_hints(tab)
+  expect tab.attribute(css(".fresh .level"), "aria-valuenow") == "0"
+  tab.key_down("up")
+  wait(1500ms)
+
+  // A steady horse's nerves fray by 30% a second, once the two are touching.
+  nerves = (tab.attribute(css(".fresh .level"), "aria-valuenow") else "").to_int()
+  expect nerves is some(percent) and 15 <= percent <= 45
+}

@@ -52,6 +52,12 @@ test "the slip records two changes as they were made, and three that were missed
     }
   }
 
+  // The step runs from the end of the old horse's track to the end of the new one's.
+  for (horse, end) in [("from", "x1"), ("to", "x2")] {
+    expect tab.attribute(css(".change:first-child .{horse} circle"), "cx")
+      == tab.attribute(css(".change:first-child .leap"), end)
+  }
+
   expect not tab.overflows_horizontally(css(".slip"))
   total = tab.texts(css(".total"))[0]
   expect tab.texts(css(".tally dd"))[3] == total
