@@ -33,6 +33,7 @@ test "urging shows in the mount's speed and wind, and reining brings it down to 
 }
 
 test "the readings and the marks show where the horses are" {
+  set_time_limit(2m)
   tab = start_ride()
   wait(15s)
   tab.key_down("up")

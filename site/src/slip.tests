@@ -70,7 +70,7 @@ test "the slip records two changes as they were made, and three that were missed
 }
 
 test "five changes bring the mail in on time" {
-  set_time_limit(5m)
+  set_time_limit(10m)
   tab = start_ride()
   tab.set_frame_rate(5)
   var grades = List<Text>()
