@@ -11,6 +11,9 @@ pub const sight = 36_000
 // An obstacle still counts as visible until the horse's tail is well past it.
 const rear_sight = 2_500
 
+// No obstacle trips a horse whose middle is this far before or after its own.
+pub const longest_reach = 2_000
+
 // The room that a horse wants between its spine and an obstacle's edge.
 const berth = 700
 
@@ -42,15 +45,21 @@ pub fn Obstacle.blocks(self, across: Across) -> Bool {
   (@across - across).abs() < @kind.radius + berth
 }
 
-pub fn Obstacle.is_in_path(self, across: Int) -> Bool {
-  (@across - across).abs() < @kind.radius + 150
+// A horse whose spine passes nearer than this to an obstacle's middle runs over it.
+pub fn Obstacle.half_path(self) -> Int { @kind.radius + 150 }
+
+pub fn Obstacle.is_in_path(self, across: Int) -> Bool { (@across - across).abs() < @half_path() }
+
+// Whether some part of a horse at `along` is level with the obstacle.
+pub fn Obstacle.is_beside(self, along: Int) -> Bool {
+  (@along - along).abs() < @kind.radius + 1_200
 }
 
 pub fn Obstacle.trips(self, along: Int, across: Across) -> Bool {
   // Nothing trips a horse unseen, or on ground that looked open.
   claim if result { @is_visible_from(along) and @blocks(across) }
 
-  (@along - along).abs() < @kind.radius + 1_200 and @is_in_path(across)
+  @is_beside(along) and @is_in_path(across)
 }
 
 // An obstacle, and a line that leads past it and all its neighbors.
