@@ -1,4 +1,5 @@
 import random
+import ./loose
 import ./route { Route, Seed }
 import ./samples { sample_horse }
 
@@ -33,13 +34,31 @@ test "no fresh horse hits an obstacle, however it's chased and startled" (seed: 
   }
 }
 
-test "a horse that's left behind hits nothing once it has had room to turn" (seed: Seed) {
+// One tick of a rider who never steers round an obstacle, and steps off only when headed for one.
+fn ride_recklessly(edit ride: Ride) {
+  (advice, mount) = (advise_anywhere(ride), ride.mount)
+  is_in_trouble = advice == :step and ride.route.ground.placed.any(one => {
+    0 < one.obstacle.along - mount.along < 15_000 and one.obstacle.blocks(mount.across)
+  })
+
+  if is_in_trouble { _ = ride.step_across() }
+  ride.tick(aids_for(advice))
+}
+
+test "a horse that's left behind hits only what it was left too near to dodge" (seed: Seed) {
+  set_time_limit(2m)
+  is_reckless = each(false, true)
   var ride = Ride(Route(seed))
   while not ride.is_delivered() {
-    autopilot(edit ride)
-    if ride.spare is some(spare) and ride.outcomes.last() is some(:changed(crossing)) {
-      has_tripped = spare.horse.stumbling == horse.stumble_ticks
-      expect not has_tripped or spare.horse.along - crossing.from.along < 12_000
+    if is_reckless { ride_recklessly(edit ride) } else { autopilot(edit ride) }
+    spare = ride.spare else continue
+    if ride.outcomes.last() is some(:changed(crossing))
+        and spare.horse.stumbling == horse.stumble_ticks {
+      expect spare.horse.along - crossing.from.along < 12_000
+      expect not loose.could_dodge(ride.route.ground, crossing.from, spare.horse.along)
+    } else {
+      // One that turned for home was never ridden, so it has no excuse.
+      expect spare.horse.stumbling < horse.stumble_ticks
     }
   }
 }

@@ -13,6 +13,15 @@ pub const sure_sight = sight - longest_reach
 // A horse's speed after a tick of pulling up.
 pub fn slowed(speed: Speed) -> Speed { max(speed - 45, walk) }
 
+// The speed that a horse wants, unless pulling up would get it further without a stumble.
+pub fn best_speed(ground: Ground, runner: Horse, wanted: Speed) -> Speed {
+  choices = spot(runner.across).widened()
+  run = clear_run(ground, runner.along, wanted, choices)
+  if run > runner.along + sure_sight { return wanted }
+  slower = slowed(runner.speed)
+  if clear_run(ground, runner.along, slower, choices) > run { slower } else { wanted }
+}
+
 // Of the steps that get the horse furthest without a stumble, the one nearest to `wanted`.
 pub fn best_step(ground: Ground, runner: Horse, wanted: Across) -> Across {
   var best = wanted, furthest = clear_run(ground, runner.along, runner.speed, spot(wanted))

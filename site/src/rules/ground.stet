@@ -106,11 +106,16 @@ pub fn Ground.trips(self, along: Int, across: Across) -> Bool {
   @placed.any(one => one.obstacle.trips(along, across))
 }
 
-// Whether a move across the trail would put a horse in the path of an obstacle that's close by.
+// Whether a move across the trail would put a horse in the path of an obstacle that's close by,
+// when it's in the path of none.
 pub fn Ground.is_rash_move(self, along: Int, from: Int, to: Int) -> Bool {
+  @is_threatened(along, to) and not @is_threatened(along, from)
+}
+
+fn Ground.is_threatened(self, along: Int, across: Int) -> Bool {
   @placed.any(one => {
     is_close = along - rear_sight <= one.obstacle.along <= along + turning_room
-    is_close and one.obstacle.is_in_path(to) and not one.obstacle.is_in_path(from)
+    is_close and one.obstacle.is_in_path(across)
   })
 }
 

@@ -71,9 +71,11 @@ pub fn Horse.top_speed(self) -> Int {
   easy_gallop + (@nature.best_speed - easy_gallop) * min(@wind, half) / half
 }
 
-pub fn Horse.ease_toward(edit self, target: Int, most: Size) {
-  @speed = (@speed + (target - @speed).clamp(-most, most)).clamp(walk, fastest)
+pub fn Horse.speed_toward(self, target: Int, most: Size) -> Speed {
+  (@speed + (target - @speed).clamp(-most, most)).clamp(walk, fastest)
 }
+
+fn Horse.ease_toward(edit self, target: Int, most: Size) { @speed = @speed_toward(target, most) }
 
 // One tick under a rider. Left alone, a horse holds its speed for as long as it has the wind.
 pub fn Horse.obey(edit self, aids: Aids, ground: Ground) {

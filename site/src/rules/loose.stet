@@ -1,6 +1,7 @@
 // A horse with no rider, which picks its own way and its own pace.
-import ./ground { Ground, Line, across_of, trail_width, turning_room }
-import ./horse { Horse, walk }
+import ./dodge { swerve }
+import ./ground { Across, Ground, Line, across_of, trail_width }
+import ./horse { Horse }
 
 pub const frayed_nerves = 1_000
 const shy_ticks = 50
@@ -41,13 +42,14 @@ pub fn Loose.run_with(edit self, mount: Horse, ground: Ground) {
   @mind_rider(mount)
   target = @pace_beside(mount)
   is_hurried = @shying > 0 or @horse.speed < target - 1_500
-  @horse.ease_toward(target, if is_hurried { 130 } else { 30 })
+  wanted = @horse.speed_toward(target, if is_hurried { 130 } else { 30 })
+  @horse.speed = dodge.best_speed(ground, @horse, wanted)
   @advance(ground)
 }
 
 // One tick of a horse whose work is done.
 pub fn Loose.drop_back(edit self, ground: Ground) {
-  @horse.ease_toward(walk, 45)
+  @horse.speed = dodge.slowed(@horse.speed)
   @advance(ground)
 }
 
@@ -91,31 +93,24 @@ fn Loose.pace_beside(self, mount: Horse) -> Int {
 
 // Moves toward the line that it last picked, and then picks again by what it can see from there.
 fn Loose.advance(edit self, ground: Ground) {
-  spec aim = across_of(old @line)
   claim @heads_for_open(ground)
   claim @horse.number == old @horse.number
 
-  // It never swerves into the path of an obstacle that's close by.
-  claim not ground.is_rash_move(old @horse.along, old @horse.across, @horse.across)
-
-  // It never moves away from its line, and it gets nearer unless an obstacle is close by.
-  claim (@horse.across - aim).abs() <= (old @horse.across - aim).abs()
-  claim if @horse.across != aim and @horse.across == old @horse.across {
-    any one in ground.placed {
-      (one.obstacle.along - old @horse.along).abs() <= turning_room
-    }
-  }
-
-  is_urgent = @shying > 0 or ground.is_blocked(@horse.along, @horse.across)
-  most = if is_urgent { 70 } else { 22 }
-  drift = (across_of(@line) - @horse.across).clamp(-most, most)
-  is_rash = ground.is_rash_move(@horse.along, @horse.across, @horse.across + drift)
-  @horse.drift = if is_rash { 0 } else { drift }
+  @horse.drift = dodge.best_step(ground, @horse, @wanted_step(ground)) - @horse.across
   @horse.run(@horse.nature.stride, ground)
   @ticks += 1
   @shying = max(@shying - 1, 0)
   whim = sway(@ticks, period: 600, reach: 350 * Int(@horse.nature.shyness))
   @line = ground.pick_line(@horse.along, @horse.across, @wish + whim)
+}
+
+// A step toward its line, though it would rather wait than cross close in front of an obstacle.
+fn Loose.wanted_step(self, ground: Ground) -> Across {
+  if @horse.across == across_of(@line) { return @horse.across }
+  is_urgent = @shying > 0 or ground.is_blocked(@horse.along, @horse.across)
+  most = if is_urgent { swerve } else { 22 }
+  to = @horse.across + (across_of(@line) - @horse.across).clamp(-most, most)
+  if ground.is_rash_move(@horse.along, @horse.across, to) { @horse.across } else { to }
 }
 
 // Goes evenly from `reach` to `-reach` and back, once in each period.

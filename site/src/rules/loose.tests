@@ -1,5 +1,7 @@
+import random
 import ./ground { Obstacle }
 import ./horse { Aids, Shyness }
+import ./route { Route, Seed }
 import ./samples { sample_horse }
 
 // How many ticks a horse puts up with a rider who holds this far to its side, if under 20 seconds.
@@ -64,5 +66,97 @@ test "a horse that's left in a narrow gap runs through it, and doesn't swerve in
   for _ in 0..100 {
     spare.drop_back(trail)
     expect spare.horse.stumbling == 0
+  }
+}
+
+// Lets a horse drop back for as far as it could see when it was left.
+fn stumbles_when_left(trail: Ground, left: Horse, wish: Int) -> Bool {
+  var spare = Loose(left, wish, trail)
+  while spare.horse.along <= left.along + 34_000 {
+    if spare.horse.stumbling > 0 { return true }
+    spare.drop_back(trail)
+  }
+
+  false
+}
+
+test "a horse that's heading for a thorn turns away, though it has to cross a stump's path" {
+  trail = Route(156).ground
+  left = sample_horse(along: 372_480, across: 4_479, speed: 10_949)
+  expect not stumbles_when_left(trail, left, 10_000)
+
+  // It waits for one tick, after which the thorn is within 12 m too.
+  var spare = Loose(left, 10_000, trail)
+  for _ in 0..20 { spare.drop_back(trail) }
+  expect spare.horse.across == 4_479 - 19 * 70
+}
+
+test "a horse that has steered into a thorn's path doesn't wait there" {
+  left = sample_horse(along: 298_375, across: 458, speed: 11_000)
+  expect not stumbles_when_left(Route(1).ground, left, 0)
+}
+
+// A plain model, which tries every way of steering a horse that's pulling up. It marks each
+// millimeter across the trail that the horse could have reached without a stumble.
+pub fn could_dodge(trail: Ground, left: Horse, until: Int) -> Bool {
+  nearby = trail.placed.filter(one => left.along - 5_000 < one.obstacle.along < until + 5_000)
+  var reached = List.filled_by(10_001, across => across == left.across)
+  var along = left.along, speed: Int = left.speed
+  while reached.has(true) {
+    speed = max(speed - 45, 1_500)
+    along += speed / 50
+    if along > until or nearby.all(one => one.obstacle.along < along - 2_000) { return true }
+    reached = after_one_step(reached)
+    for one in nearby {
+      if not one.obstacle.trips(along, one.obstacle.across) { continue }
+      for across in 0..=10_000 {
+        if one.obstacle.trips(along, across) { reached[across] = false }
+      }
+    }
+  }
+
+  false
+}
+
+fn after_one_step(reached: [Bool]) -> List<Bool> {
+  var next = List.filled(reached.size, false), marked_to = 0
+  for from, is_reached in reached {
+    if not is_reached { continue }
+    for to in max(from - 70, marked_to)..min(from + 71, reached.size) { next[to] = true }
+    marked_to = from + 71
+  }
+
+  next
+}
+
+test "a horse that's left just short of an obstacle stumbles only if no steering could save it" (
+  seed: Seed,
+) {
+  set_time_limit(2m)
+  trail = Route(seed).ground
+  var rng = random.new(seed)
+  for _ in 0..3 {
+    obstacle = trail.placed[rng.below(trail.placed.size)].obstacle
+    left = sample_horse(
+      along: obstacle.along - rng.between(2_000, 9_000),
+      across: (obstacle.across + rng.between(-1_500, 1_500)).clamp(0, 10_000),
+      speed: rng.between(7_000, 17_000),
+    )
+
+    stumbles = stumbles_when_left(trail, left, rng.below(2) * 10_000)
+    expect stumbles == not could_dodge(trail, left, left.along + 34_000)
+  }
+}
+
+test "a fresh horse holds back if running on would leave it no room to turn" {
+  var trail = Ground()
+  expect trail.place(Obstacle { kind: :boulder, along: 4_525, across: 5_000 }, 0)
+  mount = sample_horse(across: 9_000)
+  var fresh = Loose(sample_horse(speed: 10_045), 5_000, trail)
+  fresh.run_with(mount, trail)
+  expect fresh.horse.speed == 10_000
+  for _ in 0..100 {
+    fresh.run_with(mount, trail)
+    expect fresh.horse.stumbling == 0
   }
 }
