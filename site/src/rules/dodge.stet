@@ -1,6 +1,9 @@
 // How a loose horse looks ahead, so that it never takes a step that costs it its way through.
 //
 // It plans as if it were pulling up, since that's the one thing that it can always do.
+import ./footing {
+  gets_further, has_way, has_way_at, is_clear, is_in_line, is_on, pulled_up, runs_clear,
+}
 import ./ground { Across, Ground, Obstacle, Placed, longest_reach, sight, trail_width }
 import ./horse { Horse, Speed, ticks_per_second, walk }
 
@@ -15,6 +18,10 @@ pub fn slowed(speed: Speed) -> Speed { max(speed - 45, walk) }
 
 // The speed that a horse wants, unless pulling up would get it further without a stumble.
 pub fn best_speed(ground: Ground, runner: Horse, wanted: Speed) -> Speed {
+  claim every until in runner.along..=runner.along + 34_000 {
+    if has_way(ground, runner, until) { has_way_at(ground, runner, result, until) }
+  }
+
   choices = spot(runner.across).widened()
   run = clear_run(ground, runner.along, wanted, choices)
   if run > runner.along + sure_sight { return wanted }
@@ -24,22 +31,75 @@ pub fn best_speed(ground: Ground, runner: Horse, wanted: Speed) -> Speed {
 
 // Of the steps that get the horse furthest without a stumble, the one nearest to `wanted`.
 pub fn best_step(ground: Ground, runner: Horse, wanted: Across) -> Across {
-  var best = wanted, furthest = clear_run(ground, runner.along, runner.speed, spot(wanted))
+  proved require (wanted - runner.across).abs() <= 70
+  spec next = runner.along + runner.speed / 50
+  claim (result - runner.across).abs() <= 70
+  claim every until in runner.along..=runner.along + 34_000 {
+    if has_way_at(ground, runner, runner.speed, until) {
+      runs_clear(ground, next, result, runner.speed, until)
+    }
+  }
+
+  claim every other in 0..=10_000 {
+    if (other - runner.across).abs() <= 70 and (other - wanted).abs() < (result - wanted).abs() {
+      gets_further(ground, runner.along, runner.speed, result, other)
+    }
+  }
+
+  var best = wanted, furthest = run_after_step(ground, runner, wanted)
   if furthest > runner.along + sure_sight { return wanted }
   choices = spot(runner.across).widened()
   for to in choices.low..=choices.high {
-    run = clear_run(ground, runner.along, runner.speed, spot(to))
-    if run > furthest or run == furthest and (to - wanted).abs() < (best - wanted).abs() {
+    invariant choices.low <= best <= choices.high
+    invariant furthest == run_after_step(ground, runner, best)
+    invariant every other in choices.low..to {
+      run_after_step(ground, runner, other) < furthest
+        or (run_after_step(ground, runner, other) == furthest
+          and (other - wanted).abs() >= (best - wanted).abs())
+    }
+
+    run = run_after_step(ground, runner, to)
+    if run > furthest or (run == furthest and (to - wanted).abs() < (best - wanted).abs()) {
       best = to
       furthest = run
     }
   }
 
+  prove runs_clear(ground, next, best, runner.speed, furthest - 1)
+  prove every other in choices.low..=choices.high {
+    if (other - wanted).abs() < (best - wanted).abs() {
+      gets_further(ground, runner.along, runner.speed, best, other)
+    }
+  } by {
+    prove run_after_step(ground, runner, other) < furthest
+    prove not runs_clear(ground, next, other, runner.speed, furthest - 1)
+  }
+
   best
 }
 
+fn run_after_step(ground: Ground, runner: Horse, to: Across) -> Int {
+  claim runner.along < result <= runner.along + 34_001
+  claim every until in runner.along..=runner.along + 34_000 {
+    (until < result)
+      == runs_clear(ground, runner.along + runner.speed / 50, to, runner.speed, until)
+  }
+
+  clear_run(ground, runner.along, runner.speed, spot(to))
+}
+
 // A part of the trail's width, with both of its ends.
-data Span { low: Across, high: Across }
+data Span { low: Across, high: Across } where low <= high
+
+spec fn cover(spans: [Span], across: Int) -> Bool {
+  any span in spans { span.low <= across <= span.high }
+}
+
+spec fn any_runs_clear(ground: Ground, along: Int, spans: [Span], speed: Int, until: Int) -> Bool {
+  any across in 0..=10_000 {
+    cover(spans, across) and runs_clear(ground, along, across, speed, until)
+  }
+}
 
 fn spot(across: Across) -> Span { Span { low: across, high: across } }
 
@@ -51,39 +111,168 @@ fn Span.widened(self) -> Span {
 // A horse leaves `along` at `speed`, lands anywhere in `first`, and then steers as well as it can.
 // This is the point at which it has to stumble, or else one just beyond its sure sight.
 fn clear_run(ground: Ground, along: Int, speed: Speed, first: Span) -> Int {
+  spec next = along + speed / 50
+  claim along < result <= along + 34_001
+  claim every until in along..=along + 34_000 {
+    (until < result)
+      == any to in first.low..=first.high { runs_clear(ground, next, to, speed, until) }
+  }
+
   visible = ground.visible_from(along)
   var spans: List<Span> = [first], pace = speed, at = along + speed / ticks_per_second
   while at <= along + sure_sight {
-    for one in visible {
-      if one.obstacle.is_beside(at) { spans = clear_of(one.obstacle, spans) }
+    invariant at > along and not spans.is_empty()
+    invariant every until in along..=along + 34_000 {
+      any_runs_clear(ground, at, spans, pace, until)
+        == any_runs_clear(ground, next, [first], speed, until)
     }
 
-    if spans.is_empty() { return at }
-    if spans.any(span => is_free_lane(visible, span.low) or is_free_lane(visible, span.high)) {
-      break
+    standing = clear_of_all(visible, at, spans)
+    prove every across in 0..=10_000 {
+      cover(standing, across) == (cover(spans, across) and is_clear(ground, at, across))
     }
 
-    spans = spans.map(span => span.widened())
+    if standing.is_empty() {
+      prove cover(spans, spans[0].low)
+      return at
+    }
+
+    if free_lane(visible, standing) is some(lane) {
+      prove every until in along..=along + 34_000 { runs_clear(ground, at, lane, pace, until) } by {
+        holding_a_free_lane(ground, at, lane, pace, until)
+      }
+
+      return along + sure_sight + 1
+    }
+
+    reached = standing.map(span => span.widened())
+    prove every until in along..=along + 34_000 {
+      any_runs_clear(ground, at, spans, pace, until)
+        == any_runs_clear(ground, at + pulled_up(pace) / 50, reached, pulled_up(pace), until)
+    } by {
+      one_tick_on(ground, at, pace, until, spans, standing, reached)
+    }
+
+    spans = reached
     pace = slowed(pace)
     at += pace / ticks_per_second
   }
 
+  prove cover(spans, spans[0].low)
   along + sure_sight + 1
 }
 
-fn is_free_lane(visible: [Placed], across: Across) -> Bool {
-  not visible.any(one => one.obstacle.is_in_path(across))
+// The end of a span from which a horse could run straight on. Finding one ends the search early.
+fn free_lane(visible: [Placed], spans: [Span]) -> Across? {
+  claim if result is some(lane) {
+    cover(spans, lane) and every one in visible { not is_in_line(one.obstacle, lane) }
+  }
+
+  for span in spans {
+    for end in [span.low, span.high] {
+      if not visible.any(one => one.obstacle.is_in_path(end)) { return end }
+    }
+  }
+
+  none
+}
+
+// The parts of the spans in which a horse at `along` is touching nothing.
+fn clear_of_all(visible: [Placed], along: Int, spans: [Span]) -> List<Span> {
+  claim every across in 0..=10_000 {
+    cover(result, across)
+      == (cover(spans, across) and every one in visible { not is_on(one.obstacle, along, across) })
+  }
+
+  var left: List<Span> = spans
+  for index, one in visible {
+    invariant every across in 0..=10_000 {
+      cover(left, across)
+        == (cover(spans, across)
+          and every i in 0..index { not is_on(visible[i].obstacle, along, across) })
+    }
+
+    if one.obstacle.is_beside(along) { left = clear_of(one.obstacle, left) }
+  }
+
+  left
 }
 
 // What's left of the spans on each side of an obstacle's path.
 fn clear_of(obstacle: Obstacle, spans: [Span]) -> List<Span> {
+  claim every across in 0..=10_000 {
+    cover(result, across) == (cover(spans, across) and not is_in_line(obstacle, across))
+  }
+
   far = obstacle.across - obstacle.half_path()
   near = obstacle.across + obstacle.half_path()
   var left = List<Span>()
-  for span in spans {
+  for index, span in spans {
+    invariant every across in 0..=10_000 {
+      cover(left, across) == (cover(spans[..index], across) and not is_in_line(obstacle, across))
+    }
+
     if span.low <= far { left.push(Span { ..span, high: min(span.high, far) }) }
     if span.high >= near { left.push(Span { ..span, low: max(span.low, near) }) }
   }
 
   left
+}
+
+proof fn holding_a_free_lane(ground: Ground, along: Int, lane: Int, speed: Int, until: Int) {
+  require 0 <= lane <= 10_000
+  require every one in ground.placed {
+    not (along - 2_000 < one.obstacle.along < until + 2_000 and is_in_line(one.obstacle, lane))
+  }
+
+  claim runs_clear(ground, along, lane, speed, until)
+  decreases max(until - along + 1, 0)
+
+  if along <= until {
+    holding_a_free_lane(ground, along + pulled_up(speed) / 50, lane, pulled_up(speed), until)
+  }
+}
+
+proof fn one_tick_on(
+  ground: Ground,
+  along: Int,
+  speed: Int,
+  until: Int,
+  spans: [Span],
+  standing: [Span],
+  reached: [Span],
+) {
+  require standing.size > 0 and reached.size == standing.size
+  require every across in 0..=10_000 {
+    cover(standing, across) == (cover(spans, across) and is_clear(ground, along, across))
+  }
+
+  require every i in 0..standing.size {
+    reached[i].low == max(standing[i].low - 70, 0)
+      and reached[i].high == min(standing[i].high + 70, 10_000)
+  }
+
+  spec pace = pulled_up(speed)
+  spec next = along + pace / 50
+  claim any_runs_clear(ground, along, spans, speed, until)
+    == any_runs_clear(ground, next, reached, pace, until)
+
+  prove cover(standing, standing[0].low) and cover(reached, reached[0].low)
+  prove every from in 0..=10_000 {
+    every to in 0..=10_000 {
+      if cover(standing, from) and (to - from).abs() <= 70 { cover(reached, to) }
+    }
+  }
+
+  prove every to in 0..=10_000 {
+    every i in 0..standing.size {
+      if reached[i].low <= to <= reached[i].high and runs_clear(ground, next, to, pace, until) {
+        any_runs_clear(ground, along, spans, speed, until)
+      }
+    }
+  } by {
+    from = min(max(to, standing[i].low), standing[i].high)
+    prove cover(standing, from) and (to - from).abs() <= 70
+    prove runs_clear(ground, along, from, speed, until)
+  }
 }
