@@ -1,5 +1,5 @@
-// What it means for a horse to have a way through. These definitions are only for claims, and
-// share none of the dodging code's numbers, so that a slip there can't change them too.
+// What it means for a loose horse to keep its feet and make for open ground. These definitions are
+// only for claims, and have their own numbers, so that a slip in the code can't change them too.
 import ./ground { Ground, Obstacle }
 import ./horse { Horse }
 
@@ -49,4 +49,53 @@ pub spec fn gets_further(ground: Ground, along: Int, speed: Int, better: Int, wo
     runs_clear(ground, next, better, speed, until)
       and not runs_clear(ground, next, worse, speed, until)
   }
+}
+
+// A horse never runs into anything that it could have dodged. Whatever point in sight it had a way
+// to before a tick, it has now either passed it, or kept its feet and still has a way there.
+pub spec fn keeps_its_way(ground: Ground, before: Horse, after: Horse) -> Bool {
+  every until in after.along..=before.along + 34_000 {
+    if has_way(ground, before, until) {
+      after.stumbling <= max(before.stumbling, 0)
+        and is_clear(ground, after.along, after.across)
+        and has_way(ground, after, until)
+    }
+  }
+}
+
+// Whether running straight on would take a horse within `room` of an obstacle that's up to `ahead`.
+pub spec fn is_headed_for(ground: Ground, along: Int, across: Int, ahead: Int, room: Int) -> Bool {
+  any one in ground.placed {
+    along - 2_500 <= one.obstacle.along <= along + ahead
+      and (one.obstacle.across - across).abs() < one.obstacle.kind.radius + room
+  }
+}
+
+pub spec fn is_open(ground: Ground, along: Int, across: Int) -> Bool {
+  not is_headed_for(ground, along, across, ahead: 36_000, room: 700)
+}
+
+pub spec fn is_in_danger(ground: Ground, along: Int, across: Int) -> Bool {
+  is_headed_for(ground, along, across, ahead: 12_000, room: 150)
+}
+
+// Where a horse should step to: 22 mm toward `aim`, or 70 if it's startled or off open ground. It
+// waits only if it's out of danger, and that step would put it in some.
+pub spec fn due_step(ground: Ground, runner: Horse, aim: Int, is_startled: Bool) -> Int {
+  (along, from) = (runner.along, runner.across)
+  most = if is_startled or not is_open(ground, along, from) { 70 } else { 22 }
+  to = from + max(-most, min(aim - from, most))
+  if is_in_danger(ground, along, to) and not is_in_danger(ground, along, from) { from } else { to }
+}
+
+// A horse moves on, and takes the step that's due, or strays from it only as far as it must to get
+// further without a stumble.
+pub spec fn steps_as_near_as_it_can(ground: Ground, before: Horse, after: Horse, due: Int) -> Bool {
+  after.along > before.along
+    and (after.across - before.across).abs() <= 70
+    and every other in 0..=10_000 {
+      if (other - before.across).abs() <= 70 and (other - due).abs() < (after.across - due).abs() {
+        gets_further(ground, before.along, after.speed, after.across, other)
+      }
+    }
 }

@@ -2,6 +2,7 @@
 //
 // The rules measure in whole millimeters. `along` runs from the start toward the town, and `across`
 // from the far edge of the trail to the near one.
+import ./footing
 
 pub const trail_width = 10_000
 
@@ -87,13 +88,6 @@ pub fn Ground.place(edit self, obstacle: Obstacle, way_past: Line) -> Bool {
   fits
 }
 
-// Whether a horse at `along` can see no obstacle on this line.
-pub spec fn Ground.is_open(self, along: Int, line: Line) -> Bool {
-  every one in @placed {
-    not (one.obstacle.is_visible_from(along) and one.obstacle.blocks(across_of(line)))
-  }
-}
-
 pub fn Ground.visible_from(self, along: Int) -> List<Placed> {
   @placed.filter(one => one.obstacle.is_visible_from(along))
 }
@@ -122,7 +116,7 @@ fn Ground.is_threatened(self, along: Int, across: Int) -> Bool {
 // The open line that best suits a horse that is at `along` and `across`, and would like to be at
 // `wish`.
 pub fn Ground.pick_line(self, along: Int, across: Across, wish: Int) -> Line {
-  claim @is_open(along, result)
+  claim footing.is_open(self, along, across_of(result))
 
   visible = @visible_from(along)
   var best: Line = visible.first()?.way_past else 0

@@ -1,5 +1,6 @@
 // A horse with no rider, which picks its own way and its own pace.
 import ./dodge { swerve }
+import ./footing { due_step, has_way_at, keeps_its_way, steps_as_near_as_it_can }
 import ./ground { Across, Ground, Line, across_of, trail_width }
 import ./horse { Horse }
 
@@ -26,7 +27,22 @@ pub type Loose {
 }
 
 pub spec fn Loose.heads_for_open(self, ground: Ground) -> Bool {
-  ground.is_open(@horse.along, @line)
+  footing.is_open(ground, @horse.along, across_of(@line))
+}
+
+spec fn Loose.has_steered(self, before: Loose, ground: Ground) -> Bool {
+  is_startled = before.shying > 0 or @shying > 0
+  due = due_step(ground, before.horse, across_of(before.line), is_startled)
+  steps_as_near_as_it_can(ground, before.horse, @horse, due)
+}
+
+// All that one tick of a loose horse has to do: steer for the line that it had picked, dodge
+// whatever it can, and pick an open line from where it lands.
+pub spec fn Loose.has_run_well(self, before: Loose, ground: Ground) -> Bool {
+  @horse.number == before.horse.number
+    and @has_steered(before, ground)
+    and keeps_its_way(ground, before.horse, @horse)
+    and @heads_for_open(ground)
 }
 
 pub fn Loose.new(take horse: Horse, wish: Int, ground: Ground) -> Loose {
@@ -39,6 +55,8 @@ pub fn Loose.new(take horse: Horse, wish: Int, ground: Ground) -> Loose {
 
 // One tick of a fresh horse, which likes the mount's company but is wary of its rider.
 pub fn Loose.run_with(edit self, mount: Horse, ground: Ground) {
+  claim @has_run_well(old self, ground)
+
   @mind_rider(mount)
   target = @pace_beside(mount)
   is_hurried = @shying > 0 or @horse.speed < target - 1_500
@@ -49,6 +67,8 @@ pub fn Loose.run_with(edit self, mount: Horse, ground: Ground) {
 
 // One tick of a horse whose work is done.
 pub fn Loose.drop_back(edit self, ground: Ground) {
+  claim @has_run_well(old self, ground)
+
   @horse.speed = dodge.slowed(@horse.speed)
   @advance(ground)
 }
@@ -93,8 +113,17 @@ fn Loose.pace_beside(self, mount: Horse) -> Int {
 
 // Moves toward the line that it last picked, and then picks again by what it can see from there.
 fn Loose.advance(edit self, ground: Ground) {
-  claim @heads_for_open(ground)
-  claim @horse.number == old @horse.number
+  spec before = old @horse
+  claim @heads_for_open(ground) and @has_steered(old self, ground)
+  claim @horse.number == before.number and @horse.nature == before.nature
+  claim @shying == max(old @shying - 1, 0)
+  claim every until in @horse.along..=before.along + 34_000 {
+    if has_way_at(ground, before, before.speed, until) {
+      @horse.stumbling <= max(before.stumbling, 0)
+        and footing.is_clear(ground, @horse.along, @horse.across)
+        and footing.has_way(ground, @horse, until)
+    }
+  }
 
   @horse.drift = dodge.best_step(ground, @horse, @wanted_step(ground)) - @horse.across
   @horse.run(@horse.nature.stride, ground)
@@ -106,6 +135,8 @@ fn Loose.advance(edit self, ground: Ground) {
 
 // A step toward its line, though it would rather wait than cross close in front of an obstacle.
 fn Loose.wanted_step(self, ground: Ground) -> Across {
+  claim result == due_step(ground, @horse, across_of(@line), @shying > 0)
+
   if @horse.across == across_of(@line) { return @horse.across }
   is_urgent = @shying > 0 or ground.is_blocked(@horse.along, @horse.across)
   most = if is_urgent { swerve } else { 22 }

@@ -121,6 +121,14 @@ pub fn Ride.step_across(edit self) -> Attempt {
     @mount == before.mount and @outcomes == before.outcomes
   }
 
+  // No step moves an obstacle, and a failed one moves no loose horse or its line.
+  claim @route == before.route
+  claim if result != :crossed {
+    @fresh?.horse == before.fresh?.horse
+      and @fresh?.line == before.fresh?.line
+      and @spare == before.spare
+  }
+
   if @seat != :steady { return :ignored }
   var fresh = @fresh else return :ignored
   if not can_change(@mount, fresh.horse) {
@@ -144,6 +152,20 @@ pub fn Ride.tick(edit self, aids: Aids) {
   // Time alone never moves the mail to another horse, and the mail never stops short of the town.
   claim @mount.number == old @mount.number
   claim old @is_delivered() or @mount.along > old @mount.along
+
+  // Each loose horse takes its turn, on the same ground. The one that was left behind is forgotten
+  // only when a fresh one turns for home and takes its place.
+  spec before = old self
+  claim @route == before.route
+  claim if not before.is_delivered() and before.fresh is some(earlier) {
+    (if @fresh is none { @spare } else { @fresh }) is some(later)
+      and later.has_run_well(earlier, @route.ground)
+  }
+
+  claim if not before.is_delivered() and before.spare is some(earlier) {
+    @outcomes == before.outcomes + [Outcome.missed]
+      or (@spare is some(later) and later.has_run_well(earlier, @route.ground))
+  }
 
   if @is_delivered() { return }
   @ticks += 1
