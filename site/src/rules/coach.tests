@@ -3,6 +3,9 @@ import ./loose
 import ./route { Route, Seed }
 import ./samples { sample_horse }
 
+// For the page tests, which turn these into keys.
+pub fn advised_aids(ride: Ride) -> Aids { aids_for(advise_anywhere(ride)) }
+
 test "the coach mends distance first, then speed, then stride" {
   mount = sample_horse()
   expect advise(mount, sample_horse(along: 9_000, phase: 3_000)) == :urge
