@@ -40,6 +40,7 @@ spec fn Loose.has_steered(self, before: Loose, ground: Ground) -> Bool {
 // whatever it can, and pick an open line from where it lands.
 pub spec fn Loose.has_run_well(self, before: Loose, ground: Ground) -> Bool {
   @horse.number == before.horse.number
+    and @horse.nature == before.horse.nature
     and @has_steered(before, ground)
     and keeps_its_way(ground, before.horse, @horse)
     and @heads_for_open(ground)

@@ -22,6 +22,19 @@ pub fn Records.add(edit self, delivery: Delivery) {
     any kept in @best { kept.route == earlier.route and kept.ticks <= earlier.ticks }
   }
 
+  // The time that's shown for this route is the quicker of the two, and no other route's changes.
+  spec earlier_best = (old self).best_on(delivery.route)
+  claim @best_on(delivery.route)
+    == if earlier_best is some(best) and best.ticks <= delivery.ticks {
+      earlier_best
+    } else {
+      some(delivery)
+    }
+
+  claim every route: Seed {
+    route == delivery.route or @best_on(route) == (old self).best_on(route)
+  }
+
   match @best.find_where(other => other.route == delivery.route) {
     some(index) => if delivery.ticks < @best[index].ticks { @best[index] = delivery }
     none => @best.push(delivery)

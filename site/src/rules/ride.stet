@@ -35,10 +35,16 @@ pub type Ride {
   pub readonly balks: Int = 0,
   pub readonly stumbles: Int = 0,
 }
-  // The horse with the mail is never also running loose.
+  // The horse with the mail is never also running loose, and no horse is loose twice over.
   claim @mount.number <= @outcomes.size
   claim if @fresh is some(fresh) { fresh.horse.number == @outcomes.size + 1 }
-  claim if @spare is some(spare) { spare.horse.number != @mount.number }
+  claim if @spare is some(spare) {
+    spare.horse.number != @mount.number and spare.horse.number <= @outcomes.size
+  }
+  // The fresh horse is the station's own, so it's judged by the limits that were shown beforehand.
+  claim if @fresh is some(fresh) {
+    @route.stations.get(@outcomes.size)?.horse == some(fresh.horse.nature)
+  }
   // Every loose horse is always making for open ground.
   claim if @fresh is some(fresh) { fresh.heads_for_open(@route.ground) }
   claim if @spare is some(spare) { spare.heads_for_open(@route.ground) }
@@ -84,6 +90,7 @@ pub fn Ride.reading(self) -> Reading? { @fresh.map(fresh => reading_of(@mount, f
 // The limits that the gauges show, from well before the station until the change is over.
 pub fn Ride.limits(self) -> Gap? {
   claim if @reading() is some(shown) { result == some(shown.limits) }
+  claim result == @station().map(station => limits_for(station.horse.shyness))
 
   if @reading() is some(shown) { return shown.limits }
   @station().map(station => limits_for(station.horse.shyness))
@@ -150,7 +157,7 @@ pub fn Ride.step_across(edit self) -> Attempt {
 
 pub fn Ride.tick(edit self, aids: Aids) {
   // Time alone never moves the mail to another horse, and the mail never stops short of the town.
-  claim @mount.number == old @mount.number
+  claim @mount.number == old @mount.number and @mount.nature == old @mount.nature
   claim old @is_delivered() or @mount.along > old @mount.along
 
   // Each loose horse takes its turn, on the same ground. The one that was left behind is forgotten
