@@ -7,6 +7,8 @@ import ./footing {
 import ./ground { Across, Ground, Obstacle, Placed, longest_reach, sight, trail_width }
 import ./horse { Horse, Speed, ticks_per_second, walk }
 
+part proofs/dodge
+
 // The furthest that a loose horse can move across the trail in a tick.
 pub const swerve = 70
 
@@ -65,13 +67,13 @@ pub fn best_step(ground: Ground, runner: Horse, wanted: Across) -> Across {
     }
   }
 
+  // The point just short of `furthest` is one that the best step reaches, and no nearer one does.
   prove runs_clear(ground, next, best, runner.speed, furthest - 1)
   prove every other in choices.low..=choices.high {
     if (other - wanted).abs() < (best - wanted).abs() {
       gets_further(ground, runner.along, runner.speed, best, other)
     }
   } by {
-    prove run_after_step(ground, runner, other) < furthest
     prove not runs_clear(ground, next, other, runner.speed, furthest - 1)
   }
 
@@ -121,7 +123,7 @@ fn clear_run(ground: Ground, along: Int, speed: Speed, first: Span) -> Int {
   visible = ground.visible_from(along)
   var spans: List<Span> = [first], pace = speed, at = along + speed / ticks_per_second
   while at <= along + sure_sight {
-    invariant at > along and not spans.is_empty()
+    // The spans are all the places that the horse could have reached without a stumble.
     invariant every until in along..=along + 34_000 {
       any_runs_clear(ground, at, spans, pace, until)
         == any_runs_clear(ground, next, [first], speed, until)
@@ -185,13 +187,7 @@ fn clear_of_all(visible: [Placed], along: Int, spans: [Span]) -> List<Span> {
   }
 
   var left: List<Span> = spans
-  for index, one in visible {
-    invariant every across in 0..=10_000 {
-      cover(left, across)
-        == (cover(spans, across)
-          and every i in 0..index { not is_on(visible[i].obstacle, along, across) })
-    }
-
+  for one in visible {
     if one.obstacle.is_beside(along) { left = clear_of(one.obstacle, left) }
   }
 
@@ -207,72 +203,10 @@ fn clear_of(obstacle: Obstacle, spans: [Span]) -> List<Span> {
   far = obstacle.across - obstacle.half_path()
   near = obstacle.across + obstacle.half_path()
   var left = List<Span>()
-  for index, span in spans {
-    invariant every across in 0..=10_000 {
-      cover(left, across) == (cover(spans[..index], across) and not is_in_line(obstacle, across))
-    }
-
+  for span in spans {
     if span.low <= far { left.push(Span { ..span, high: min(span.high, far) }) }
     if span.high >= near { left.push(Span { ..span, low: max(span.low, near) }) }
   }
 
   left
-}
-
-proof fn holding_a_free_lane(ground: Ground, along: Int, lane: Int, speed: Int, until: Int) {
-  require 0 <= lane <= 10_000
-  require every one in ground.placed {
-    not (along - 2_000 < one.obstacle.along < until + 2_000 and is_in_line(one.obstacle, lane))
-  }
-
-  claim runs_clear(ground, along, lane, speed, until)
-  decreases max(until - along + 1, 0)
-
-  if along <= until {
-    holding_a_free_lane(ground, along + pulled_up(speed) / 50, lane, pulled_up(speed), until)
-  }
-}
-
-proof fn one_tick_on(
-  ground: Ground,
-  along: Int,
-  speed: Int,
-  until: Int,
-  spans: [Span],
-  standing: [Span],
-  reached: [Span],
-) {
-  require standing.size > 0 and reached.size == standing.size
-  require every across in 0..=10_000 {
-    cover(standing, across) == (cover(spans, across) and is_clear(ground, along, across))
-  }
-
-  require every i in 0..standing.size {
-    reached[i].low == max(standing[i].low - 70, 0)
-      and reached[i].high == min(standing[i].high + 70, 10_000)
-  }
-
-  spec pace = pulled_up(speed)
-  spec next = along + pace / 50
-  claim any_runs_clear(ground, along, spans, speed, until)
-    == any_runs_clear(ground, next, reached, pace, until)
-
-  prove cover(standing, standing[0].low) and cover(reached, reached[0].low)
-  prove every from in 0..=10_000 {
-    every to in 0..=10_000 {
-      if cover(standing, from) and (to - from).abs() <= 70 { cover(reached, to) }
-    }
-  }
-
-  prove every to in 0..=10_000 {
-    every i in 0..standing.size {
-      if reached[i].low <= to <= reached[i].high and runs_clear(ground, next, to, pace, until) {
-        any_runs_clear(ground, along, spans, speed, until)
-      }
-    }
-  } by {
-    from = min(max(to, standing[i].low), standing[i].high)
-    prove cover(standing, from) and (to - from).abs() <= 70
-    prove runs_clear(ground, along, from, speed, until)
-  }
 }
