@@ -25,8 +25,7 @@ test "following the coach makes every change on any route" (seed: Seed) {
   expect not ride.outcomes.has(:missed)
 }
 
-// That a loose horse heads for open ground is proved. This checks that it gets there in time.
-test "no fresh horse hits an obstacle, however it's chased and startled" (seed: Seed) {
+fn expect_no_fresh_horse_stumbles(seed: Seed) {
   var ride = Ride(Route(seed)), rng = random.new(seed), steer = 0
   while not ride.is_delivered() {
     if rng.chance(0.05) { steer = rng.between(-1, 1) }
@@ -35,6 +34,15 @@ test "no fresh horse hits an obstacle, however it's chased and startled" (seed: 
     ride.tick(Aids { pace, steer })
     expect (ride.fresh?.horse.stumbling else 0) == 0
   }
+}
+
+// That a loose horse dodges whatever it can is proved. This checks that a fresh one always can.
+test "no fresh horse hits an obstacle, however it's chased and startled" (seed: Seed) {
+  expect_no_fresh_horse_stumbles(seed)
+}
+
+test "no fresh horse hits an obstacle on the routes where one used to" {
+  expect_no_fresh_horse_stumbles(each(3_754, 3_809, 4_763, 6_617))
 }
 
 // One tick of a rider who never steers round an obstacle, and steps off only when headed for one.
@@ -91,4 +99,25 @@ test "good riding is on time, and riding one horse all the way is late" (seed: S
   }
 
   expect good.is_delivered() and not stubborn.is_delivered()
+}
+
+// Whether the autopilot makes all five changes on time, on one of a few tries. Each try reins in a
+// little longer when a horse is let go, and so meets it at another point in its stride.
+fn can_be_won(seed: Seed) -> Bool {
+  for delay in 0..100 by 10 {
+    var ride = Ride(Route(seed)), chased_for = 0
+    while not ride.is_delivered() {
+      chased_for = if ride.fresh is none { 0 } else { chased_for + 1 }
+      if 0 < chased_for <= delay { ride.tick(Aids { pace: -1 }) } else { autopilot(edit ride) }
+    }
+
+    if ride.changes_made() == 5 and ride.ticks <= route.due_ticks { return true }
+  }
+
+  false
+}
+
+// It misses a change on about one route in 80. These are the first, and those where it's then late.
+test "a route on which the autopilot misses a change can still be won" {
+  expect can_be_won(each(201, 579, 1_781, 3_525, 4_209, 4_401, 4_473, 5_486))
 }
