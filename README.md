@@ -25,32 +25,39 @@ It's written in Stet, whose pages are experimental. It has been tried only in Ch
 - A fresh horse turns for home at a flag 310 m past its station. You ride on, and the slip says "Missed".
 - The mail changes horses in the instant of the step. The leap that you then see is only a picture.
 - Riding over an obstacle costs speed and a tenth of a full wind.
-- A horse sees obstacles up to 36 m ahead.
+- A horse sees obstacles up to 36 m ahead. A fresh one holds back if running on would leave it no room to turn.
 
 ## The rules, and how they're kept
 
-The proofs are about the code in site/src/rules, and cover calls that return. That the page never panics is only tested.
+The proofs are about the code in site/src/rules, and cover calls that return. No proof covers what the page draws, or that it passes the player's keys to the rules. That the page never panics is only tested. No rule depends on a check at run time.
 
 **A change succeeds only when distance, speed and stride are all within the displayed limits.**
-- Proved: a seated rider's step succeeds exactly when the three readings are within the limits that the gauges are given. The horses then really are that close, with no help from rounding.
-- Tested: that the gauges and the lamps show those numbers. The ring and the ribbons on the trail have only been looked at.
+- Proved: a seated rider's step succeeds exactly when the three readings are within the limits that the gauges are given. The horses then really are that close, with no help from rounding. The limits are those of the station's horse, both before and after it's let go.
+- Tested, at all five stations of one route, and so for every kind of horse: the gauges' limits and green zones, that a gauge is green just when the horses are within its limit, and, from the canvas, the ring's size and color, the mount's dot and both ribbons.
+- Tested at the first station only: the readings' figures and the lamps.
 
 **The rider and the mailbag belong to exactly one horse at a time.**
 - One field names the horse that carries both, so they can't be apart, on two horses or on none.
 - Proved: that horse is never also a loose one. A good step moves them to the fresh horse and turns the old one loose. A failed step, or the passing of time, leaves them where they are.
+- Tested from the canvas, at one station: there's one rider with the mailbag, on the right horse, before and after a good step, and during and after a failed one. In the leap there's still just one.
 
-**A loose horse always picks open ground over a visible obstacle.**
-- Proved: every loose horse has always picked a line with no visible obstacle on it, and there always is such a line. It never moves away from that line, gets nearer to it unless an obstacle is within 12 m, and never swerves into the path of one that's up to 12 m ahead.
-- Tested, on generated routes: that a fresh horse gets out of the way in time, however it's chased. A horse that you leave less than 12 m short of an obstacle that you were riding straight at can still stumble over it.
+**A loose horse always picks open ground over a visible obstacle.** These are proved for every tick of a ride, for the fresh horse and the one that's left behind, on any ground. Their terms are defined in footing.stet.
+- It has always picked a line with no visible obstacle on it, and there always is such a line.
+- It never runs into an obstacle that it could have dodged. If any steering at all, at up to 70 mm a tick while pulling up, would take it clear to a point within 34 m, then it doesn't stumble short of that point, and still has a way there after the tick.
+- It steps 22 mm toward its line, or 70 mm if it's startled or off open ground, and less only to land on the line. It waits instead if its own path is clear for 12 m and the step would put it in one that isn't. It strays from that step, or from that wait, only as far as it must to get further without a stumble.
 
-Also proved: the mail moves forward on every tick until it's delivered, and adding a time to the logbook never loses a better one. Saving the logbook is only tested.
+That there's a way to dodge isn't proved, and there isn't always one: a horse that you leave a few meters short of an obstacle can still stumble. Tested, on generated routes: a fresh horse never stumbles, however it's chased, and one that you leave stumbles only within 12 m, where a plain model finds no way out either. Which open line a horse prefers, and a fresh horse's pace, are only tested.
 
-The slip's figures and diagrams, the hints, the controls and pausing are tested by playing the page, including whole rides. That a route can be ridden on time is tested on generated routes. The tests run the sound code, but nobody has listened to it.
+Also proved: the mail moves forward on every tick until it's delivered, and the logbook's best time for a route is the quicker of the old one and the new. Saving the logbook is only tested.
+
+The slip's figures and diagrams, the hints, the controls and pausing are tested by playing the page, including whole rides. The tests run the sound code, but nobody has listened to it.
+
+That a route can be ridden on time is tested on generated routes, with the autopilot that follows the hints. It isn't perfect: in a run by hand over all 9,999 routes, it missed a change on 121 and was late on 7. Every route could be won, with five changes and on time, within ten tries.
 
 ## The code
 
-- site/src/rules has the game, in whole millimeters and fixed ticks, with no vars or views. Start at ride.stet.
+- site/src/rules has the game, in whole millimeters and fixed ticks, with no vars or views. Start at ride.stet. A loose horse looks ahead in dodge.stet.
 - site/src/paint draws the canvas. Start at scene.stet.
-- site/src has the state, in game.stet, and the views.
+- site/src has the state, in game.stet, and the views. Page tests check it against a twin ride, from shadow.tests, and read the canvas with stills.tests.
 
 The page uses Stet's look, icons, dialog, toasts, shortcuts and data_table. The keys that are held down don't go through widgets/shortcuts, which hears presses and not releases. Its help sheet is left out too, since it couldn't list those keys.
