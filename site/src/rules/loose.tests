@@ -1,6 +1,6 @@
 import random
 import ./ground { Obstacle }
-import ./horse { Aids, Shyness }
+import ./horse { Aid, Aids, Shyness }
 import ./route { Route, Seed }
 import ./samples { sample_horse }
 
@@ -94,6 +94,30 @@ test "a horse that's heading for a thorn turns away, though it has to cross a st
 test "a horse that has steered into a thorn's path doesn't wait there" {
   left = sample_horse(along: 298_375, across: 458, speed: 11_000)
   expect not stumbles_when_left(Route(1).ground, left, 0)
+}
+
+// Whether a rider who stays on, reining in and steering one way, gets this horse through unhurt.
+fn rider_gets_clear(trail: Ground, left: Horse, steer: Aid) -> Bool {
+  var mount = copy left
+  while mount.along <= left.along + 10_000 {
+    mount.obey(Aids { pace: -1, steer }, trail)
+    if mount.stumbling > 0 { return false }
+  }
+
+  true
+}
+
+test "a horse that's left in the middle of a swerve finishes it" {
+  (seed, along, across, speed) = each(
+    (4_202, 196_720, 3_600, 12_580),
+    (5_250, 577_190, 2_600, 12_294),
+    (7_132, 195_105, 4_100, 12_560),
+  )
+
+  trail = Route(seed).ground
+  left = Horse { ..sample_horse(along: along, across: across, speed: speed), drift: 72 }
+  expect rider_gets_clear(trail, left, 1)
+  expect not stumbles_when_left(trail, left, 0)
 }
 
 // A plain model, which tries every way of steering a horse that's pulling up. It marks each
