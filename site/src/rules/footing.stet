@@ -18,6 +18,14 @@ pub spec fn is_clear(ground: Ground, along: Int, across: Int) -> Bool {
 // A horse that's pulling up loses 45 mm a second in each tick, down to a walk.
 pub spec fn pulled_up(speed: Int) -> Int { max(speed - 45, 1_500) }
 
+// Whether a horse turned no more sharply in a tick than the definitions below allow for, and
+// pulled up no harder unless it stumbled. So what they ask of a loose horse is no less than a rider
+// could get from it.
+pub spec fn could_do_alone(before: Horse, after: Horse) -> Bool {
+  (after.across - before.across).abs() <= 70
+    and (after.speed >= pulled_up(before.speed) or after.stumbling > max(before.stumbling, 0))
+}
+
 // Whether a horse that has just landed here can get past `until` without touching an obstacle, by
 // any steering at all of up to 70 mm a tick, as it pulls up.
 pub spec fn runs_clear(ground: Ground, along: Int, across: Int, speed: Int, until: Int) -> Bool {

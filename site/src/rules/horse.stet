@@ -1,4 +1,5 @@
 // One horse: what it's like, how it runs, and how it answers a rider.
+import ./footing
 import ./ground { Across, Ground, trail_width }
 
 pub const ticks_per_second = 50
@@ -16,6 +17,10 @@ pub const easy_gallop = 10_000
 // How far a horse is through a stride. Its back is highest at 0, with all four hooves in the air.
 pub const full_stride = 10_000
 pub type Phase = Int where 0 <= it < full_stride
+
+// The furthest that a horse can move across the trail in a tick.
+pub const swerve = 72
+pub type Drift = Int where -swerve <= it <= swerve
 
 pub const full_wind = 100_000
 pub type Wind = Int where 0 <= it <= full_wind
@@ -58,7 +63,7 @@ pub data Horse {
   phase: Phase = 0,
   wind: Wind = full_wind,
   // How far it moves across the trail in a tick.
-  drift: Int = 0,
+  drift: Drift = 0,
   // The ticks until it has recovered from a stumble.
   stumbling: Int = 0,
   // Its latest hoofprints, oldest first.
@@ -79,6 +84,8 @@ fn Horse.ease_toward(edit self, target: Int, most: Size) { @speed = @speed_towar
 
 // One tick under a rider. Left alone, a horse holds its speed for as long as it has the wind.
 pub fn Horse.obey(edit self, aids: Aids, ground: Ground) {
+  claim footing.could_do_alone(old self, self)
+
   if aids.pace < 0 {
     @ease_toward(lope, 70)
   } else if aids.pace > 0 or @speed > @top_speed() {
@@ -87,7 +94,7 @@ pub fn Horse.obey(edit self, aids: Aids, ground: Ground) {
     @ease_toward(lope, 50)
   }
 
-  @drift += (aids.steer * 72 - @drift).clamp(-9, 9)
+  @drift += (aids.steer * swerve - @drift).clamp(-9, 9)
   @tire()
   @run(@nature.stride * (100 + 13 * aids.stride) / 100, ground)
 }

@@ -1,5 +1,5 @@
 import random
-import ./ground { Obstacle }
+import ./ground { Kind, Obstacle }
 import ./horse { Aid, Aids, Shyness }
 import ./route { Route, Seed }
 import ./samples { sample_horse }
@@ -118,6 +118,20 @@ test "a horse that's left in the middle of a swerve finishes it" {
   left = Horse { ..sample_horse(along: along, across: across, speed: speed), drift: 72 }
   expect rider_gets_clear(trail, left, 1)
   expect not stumbles_when_left(trail, left, 0)
+}
+
+test "a loose horse clears whatever a rider could have reined and steered it round" (
+  kind: Kind,
+  seed: u16,
+) {
+  var trail = Ground(), rng = random.new(seed)
+  expect trail.place(Obstacle { kind, along: rng.between(2_100, 6_000), across: 5_000 }, 0)
+  (steer, speed) = (each(-1, 1), rng.between(7_000, 17_000))
+
+  // This is the closest shave that a rider can manage, with the horse already turning.
+  var left = Horse { ..sample_horse(speed: speed), drift: steer * horse.swerve }
+  while not rider_gets_clear(trail, left, steer) { left.across += steer * 10 }
+  expect not stumbles_when_left(trail, left, rng.below(2) * 10_000)
 }
 
 // A plain model, which tries every way of steering a horse that's pulling up. It marks each
