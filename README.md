@@ -43,8 +43,8 @@ The proofs are about the code in site/src/rules, and cover calls that return. No
 
 **A loose horse always picks open ground over a visible obstacle.** These are proved for every tick of a ride, for the fresh horse and the one that's left behind, on any ground. Their terms are defined in footing.stet.
 - It has always picked a line with no visible obstacle on it, and there always is such a line.
-- It never runs into an obstacle that it could have dodged. If any steering at all, at up to 70 mm a tick while pulling up, would take it clear to a point within 34 m, then it doesn't stumble short of that point, and still has a way there after the tick.
-- It steps 22 mm toward its line, or 70 mm if it's startled or off open ground, and less only to land on the line. It waits instead if its own path is clear for 12 m and the step would put it in one that isn't. It strays from that step, or from that wait, only as far as it must to get further without a stumble.
+- It never runs into an obstacle that it could have dodged. If any steering at all, at up to 72 mm a tick while pulling up, would take it clear to a point within 34 m, then it doesn't stumble short of that point, and still has a way there after the tick.
+- It steps 22 mm toward its line, or 72 mm if it's startled or off open ground, and less only to land on the line. It waits instead if its own path is clear for 12 m and the step would put it in one that isn't. It strays from that step, or from that wait, only as far as it must to get further without a stumble.
 
 That there's a way to dodge isn't proved, and there isn't always one: a horse that you leave a few meters short of an obstacle can still stumble. Tested, on generated routes: a fresh horse never stumbles, however it's chased, and one that you leave stumbles only within 12 m, where a plain model finds no way out either. Which open line a horse prefers, and a fresh horse's pace, are only tested.
 

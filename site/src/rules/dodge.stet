@@ -5,18 +5,15 @@ import ./footing {
   gets_further, has_way, has_way_at, is_clear, is_in_line, is_on, pulled_up, runs_clear,
 }
 import ./ground { Across, Ground, Obstacle, Placed, longest_reach, sight, trail_width }
-import ./horse { Horse, Speed, ticks_per_second, walk }
+import ./horse { Horse, Speed, braking, swerve, ticks_per_second, walk }
 
 part proofs/dodge
-
-// The furthest that a loose horse can move across the trail in a tick.
-pub const swerve = 70
 
 // A horse can see every obstacle that could trip it within this distance.
 pub const sure_sight = sight - longest_reach
 
 // A horse's speed after a tick of pulling up.
-pub fn slowed(speed: Speed) -> Speed { max(speed - 45, walk) }
+pub fn slowed(speed: Speed) -> Speed { max(speed - braking, walk) }
 
 // The speed that a horse wants, unless pulling up would get it further without a stumble.
 pub fn best_speed(ground: Ground, runner: Horse, wanted: Speed) -> Speed {
@@ -33,9 +30,9 @@ pub fn best_speed(ground: Ground, runner: Horse, wanted: Speed) -> Speed {
 
 // Of the steps that get the horse furthest without a stumble, the one nearest to `wanted`.
 pub fn best_step(ground: Ground, runner: Horse, wanted: Across) -> Across {
-  proved require (wanted - runner.across).abs() <= 70
+  proved require (wanted - runner.across).abs() <= 72
   spec next = runner.along + runner.speed / 50
-  claim (result - runner.across).abs() <= 70
+  claim (result - runner.across).abs() <= 72
   claim every until in runner.along..=runner.along + 34_000 {
     if has_way_at(ground, runner, runner.speed, until) {
       runs_clear(ground, next, result, runner.speed, until)
@@ -43,7 +40,7 @@ pub fn best_step(ground: Ground, runner: Horse, wanted: Across) -> Across {
   }
 
   claim every other in 0..=10_000 {
-    if (other - runner.across).abs() <= 70 and (other - wanted).abs() < (result - wanted).abs() {
+    if (other - runner.across).abs() <= 72 and (other - wanted).abs() < (result - wanted).abs() {
       gets_further(ground, runner.along, runner.speed, result, other)
     }
   }

@@ -18,7 +18,8 @@ pub const easy_gallop = 10_000
 pub const full_stride = 10_000
 pub type Phase = Int where 0 <= it < full_stride
 
-// The furthest that a horse can move across the trail in a tick.
+// With or without a rider, the most that a horse can slow down in a tick, and move sideways.
+pub const braking = 70
 pub const swerve = 72
 pub type Drift = Int where -swerve <= it <= swerve
 
@@ -87,7 +88,7 @@ pub fn Horse.obey(edit self, aids: Aids, ground: Ground) {
   claim footing.could_do_alone(old self, self)
 
   if aids.pace < 0 {
-    @ease_toward(lope, 70)
+    @ease_toward(lope, braking)
   } else if aids.pace > 0 or @speed > @top_speed() {
     @ease_toward(@top_speed(), 50)
   } else if @speed < lope {

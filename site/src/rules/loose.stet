@@ -1,8 +1,8 @@
 // A horse with no rider, which picks its own way and its own pace.
-import ./dodge { swerve }
+import ./dodge
 import ./footing { due_step, has_way_at, keeps_its_way, steps_as_near_as_it_can }
 import ./ground { Across, Ground, Line, across_of, trail_width }
-import ./horse { Horse }
+import ./horse { Horse, swerve }
 
 pub const frayed_nerves = 1_000
 const shy_ticks = 50

@@ -88,7 +88,7 @@ test "a horse that's heading for a thorn turns away, though it has to cross a st
   // It waits for one tick, after which the thorn is within 12 m too.
   var spare = Loose(left, 10_000, trail)
   for _ in 0..20 { spare.drop_back(trail) }
-  expect spare.horse.across == 4_479 - 19 * 70
+  expect spare.horse.across == 4_479 - 19 * 72
 }
 
 test "a horse that has steered into a thorn's path doesn't wait there" {
@@ -141,7 +141,7 @@ pub fn could_dodge(trail: Ground, left: Horse, until: Int) -> Bool {
   var reached = List.filled_by(10_001, across => across == left.across)
   var along = left.along, speed: Int = left.speed
   while reached.has(true) {
-    speed = max(speed - 45, 1_500)
+    speed = max(speed - 70, 1_500)
     along += speed / 50
     if along > until or nearby.all(one => one.obstacle.along < along - 2_000) { return true }
     reached = after_one_step(reached)
@@ -160,8 +160,8 @@ fn after_one_step(reached: [Bool]) -> List<Bool> {
   var next = List.filled(reached.size, false), marked_to = 0
   for from, is_reached in reached {
     if not is_reached { continue }
-    for to in max(from - 70, marked_to)..min(from + 71, reached.size) { next[to] = true }
-    marked_to = from + 71
+    for to in max(from - 72, marked_to)..min(from + 73, reached.size) { next[to] = true }
+    marked_to = from + 73
   }
 
   next
@@ -188,9 +188,9 @@ test "a horse that's left just short of an obstacle stumbles only if no steering
 
 test "a fresh horse holds back if running on would leave it no room to turn" {
   var trail = Ground()
-  expect trail.place(Obstacle { kind: :boulder, along: 4_525, across: 5_000 }, 0)
+  expect trail.place(Obstacle { kind: :boulder, along: 4_486, across: 5_000 }, 0)
   mount = sample_horse(across: 9_000)
-  var fresh = Loose(sample_horse(speed: 10_045), 5_000, trail)
+  var fresh = Loose(sample_horse(speed: 10_070), 5_000, trail)
   fresh.run_with(mount, trail)
   expect fresh.horse.speed == 10_000
   for _ in 0..100 {

@@ -31,8 +31,8 @@ proof fn one_tick_on(
   }
 
   require every i in 0..standing.size {
-    reached[i].low == max(standing[i].low - 70, 0)
-      and reached[i].high == min(standing[i].high + 70, 10_000)
+    reached[i].low == max(standing[i].low - 72, 0)
+      and reached[i].high == min(standing[i].high + 72, 10_000)
   }
 
   spec pace = pulled_up(speed)
@@ -50,6 +50,6 @@ proof fn one_tick_on(
     }
   } by {
     from = min(max(to, standing[i].low), standing[i].high)
-    prove cover(standing, from) and (to - from).abs() <= 70
+    prove cover(standing, from) and (to - from).abs() <= 72
   }
 }
