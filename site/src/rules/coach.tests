@@ -1,4 +1,6 @@
 import random
+import ./ground { Ground }
+import ./horse { Nature, Phase, Speed, StrideLength }
 import ./loose
 import ./route { Route, Seed }
 import ./samples { sample_horse }
@@ -16,6 +18,29 @@ test "the coach mends distance first, then speed, then stride" {
   expect advise(mount, sample_horse(speed: 12_000, phase: 3_000)) == :urge
   expect advise(mount, sample_horse(phase: 3_000)) == :shorten
   expect advise(mount, sample_horse(phase: 7_000)) == :lengthen
+}
+
+fn striding(stride: StrideLength, speed: Speed, phase: Phase) -> Horse {
+  runner = sample_horse(speed: speed, phase: phase)
+  Horse { ..runner, nature: Nature { ..runner.nature, stride } }
+}
+
+// How long it takes to get in step while holding what this advice asks for, if under ten seconds.
+fn ticks_to_fall_in(take mount: Horse, take fresh: Horse, advice: Advice) -> Int? {
+  for tick in 0..500 {
+    reading = reading_of(mount, fresh)
+    if reading.gap.meets(reading.limits, :stride) { return tick }
+    mount.obey(aids_for(advice), Ground())
+    fresh.run(fresh.nature.stride, Ground())
+  }
+
+  none
+}
+
+test "a mount that's ahead in its stride, and can't slow its beat enough, is told to quicken it" {
+  (mount, fresh) = (striding(6_000, 10_700, 2_000), striding(6_500, 10_200, 0))
+  expect ticks_to_fall_in(mount, fresh, :lengthen) is none
+  expect advise(mount, fresh) == :shorten
 }
 
 test "following the coach makes every change on any route" (seed: Seed) {
