@@ -43,6 +43,22 @@ test "a mount that's ahead in its stride, and can't slow its beat enough, is tol
   expect advise(mount, fresh) == :shorten
 }
 
+test "the coach asks for whichever stride gets the horses in step sooner" (seed: u16) {
+  var rng = random.new(seed)
+  for _ in 0..10 {
+    speed = rng.between(8_500, 12_000)
+    fresh = striding(rng.between(6_000, 6_700), speed, rng.below(10_000))
+    mount =
+      striding(rng.between(6_000, 6_700), speed + rng.between(-1_100, 1_100), rng.below(10_000))
+    quickest = [Advice.lengthen, Advice.shorten]
+        .filter_map(advice => ticks_to_fall_in(mount, fresh, advice))
+        .min()
+      else panic("neither stride gets them in step")
+
+    expect ticks_to_fall_in(mount, fresh, advise(mount, fresh)) == quickest
+  }
+}
+
 test "following the coach makes every change on any route" (seed: Seed) {
   var ride = Ride(Route(seed))
   while not ride.is_delivered() { autopilot(edit ride) }
