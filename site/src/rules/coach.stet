@@ -1,7 +1,7 @@
 // What a good rider would do next. The page shows this as a hint, and the autopilot follows it.
-import ./change { stride_lead }
+import ./change { Gap }
 import ./ground
-import ./horse { Aids, Horse }
+import ./horse { Aids, Horse, full_stride }
 import ./ride { Ride, reading_of }
 
 pub type Advice = urge | rein | steer_up | steer_down | lengthen | shorten | hold | step
@@ -16,7 +16,7 @@ pub fn advise(mount: Horse, fresh: Horse) -> Advice {
   }
 
   if gap.meets(limits, :stride) { return :step }
-  if stride_lead(mount, fresh) > 0 { :lengthen } else { :shorten }
+  fall_in_step(mount, fresh, limits)
 }
 
 // The coach says to step exactly when a step would succeed.
@@ -35,6 +35,18 @@ fn close_in(mount: Horse, fresh: Horse) -> Advice {
   if too_slow_by < -slack and mount.speed > horse.lope { return :rein }
   if not is_wide { return :hold }
   if aside < 0 { :steer_up } else { :steer_down }
+}
+
+// Whichever stride gets the horses in step sooner. That can be the long way round, since a mount
+// with a quick beat may hardly fall back even at its longest stride, and a slow one hardly gain.
+fn fall_in_step(mount: Horse, fresh: Horse, limits: Gap) -> Advice {
+  ahead = (mount.phase - fresh.phase).floor_mod(full_stride)
+  near_enough = limits.stride * full_stride / 100
+  (to_lose, to_gain) = (ahead - near_enough, full_stride - ahead - near_enough)
+  fresh_beat = fresh.beat(fresh.nature.stride)
+  losing = fresh_beat - mount.beat(mount.stride_under(1))
+  gaining = mount.beat(mount.stride_under(-1)) - fresh_beat
+  if to_lose * gaining < to_gain * losing { :lengthen } else { :shorten }
 }
 
 table aids_for(advice: Advice) -> Aids {

@@ -97,8 +97,13 @@ pub fn Horse.obey(edit self, aids: Aids, ground: Ground) {
 
   @drift += (aids.steer * swerve - @drift).clamp(-9, 9)
   @tire()
-  @run(@nature.stride * (100 + 13 * aids.stride) / 100, ground)
+  @run(@stride_under(aids.stride), ground)
 }
+
+pub fn Horse.stride_under(self, aid: Aid) -> Int { @nature.stride * (100 + 13 * aid) / 100 }
+
+// How much its phase moves on in a tick, in strides of this length.
+pub fn Horse.beat(self, stride: Int) -> Int { @speed / ticks_per_second * full_stride / stride }
 
 // Wind goes with the square of the effort, so an even pace gets further than a sprint.
 fn Horse.tire(edit self) {
@@ -111,9 +116,8 @@ pub fn Horse.run(edit self, stride: Int, ground: Ground) {
   claim @along > old @along
   claim @number == old @number
 
-  covered = @speed / ticks_per_second
-  reached = @phase + covered * full_stride / stride
-  @along += covered
+  reached = @phase + @beat(stride)
+  @along += @speed / ticks_per_second
   @across = (@across + @drift).clamp(0, trail_width)
   if Hoof.all.first_where(hoof => @phase < hoof.lands_at <= reached) is some(hoof) {
     @leave_print(hoof)
