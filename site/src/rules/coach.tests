@@ -59,11 +59,19 @@ test "the coach asks for whichever stride gets the horses in step sooner" (seed:
   }
 }
 
-test "following the coach makes every change on any route" (seed: Seed) {
+fn expect_every_change(seed: Seed) {
   var ride = Ride(Route(seed))
   while not ride.is_delivered() { autopilot(edit ride) }
   expect (ride.mount.number, ride.balks) == (5, 0)
   expect not ride.outcomes.has(:missed)
+}
+
+test "following the coach makes every change on any route" (seed: Seed) {
+  expect_every_change(seed)
+}
+
+test "the autopilot makes the change when both horses want the same way past an obstacle" {
+  expect_every_change(each(150, 335, 528))
 }
 
 fn expect_no_fresh_horse_stumbles(seed: Seed) {
