@@ -59,19 +59,24 @@ test "the coach asks for whichever stride gets the horses in step sooner" (seed:
   }
 }
 
-fn expect_every_change(seed: Seed) {
+// The ride behind the title has to make every change and be on time, with no loose horse stumbling.
+fn expect_good_demonstration(seed: Seed) {
   var ride = Ride(Route(seed))
-  while not ride.is_delivered() { autopilot(edit ride) }
+  while not ride.is_delivered() {
+    autopilot(edit ride)
+    expect (ride.fresh?.horse.stumbling else 0, ride.spare?.horse.stumbling else 0) == (0, 0)
+  }
+
   expect (ride.mount.number, ride.balks) == (5, 0)
-  expect not ride.outcomes.has(:missed)
+  expect not ride.outcomes.has(:missed) and ride.ticks <= route.due_ticks
 }
 
 test "following the coach makes every change on any route" (seed: Seed) {
-  expect_every_change(seed)
+  expect_good_demonstration(seed)
 }
 
 test "the autopilot makes the change when both horses want the same way past an obstacle" {
-  expect_every_change(each(150, 335, 528))
+  expect_good_demonstration(each(150, 335, 528))
 }
 
 fn expect_no_fresh_horse_stumbles(seed: Seed) {
