@@ -17,6 +17,7 @@ It's written in Stet, whose pages are experimental. It has been tried only in Ch
     stet run --watch    # serves it, and needs Node 22.15 or later
     stet prove
     stet test           # the page tests need Chromium
+    slow/every_route.sh # after a change to the rules
 
 ## What the brief left open
 
@@ -24,6 +25,7 @@ It's written in Stet, whose pages are experimental. It has been tried only in Ch
 - A step outside the limits leaves you in your own saddle. The fresh horse shies, and you can't try again for a second, even if the gauges are green.
 - A fresh horse turns for home at a flag 310 m past its station. You ride on, and the slip says "Missed".
 - The mail changes horses in the instant of the step. The leap that you then see is only a picture.
+- The hints name the stride that gets you in step sooner, which can be the long way round.
 - Riding over an obstacle costs speed and a tenth of a full wind.
 - A horse sees obstacles up to 36 m ahead. A fresh one holds back if running on would leave it no room to turn.
 
@@ -52,7 +54,7 @@ Also proved: the mail moves forward on every tick until it's delivered, and the 
 
 The slip's figures and diagrams, the hints, the controls and pausing are tested by playing the page, including whole rides. The tests run the sound code, but nobody has listened to it.
 
-That a route can be ridden on time is tested on generated routes, with the autopilot that follows the hints. It isn't perfect: in a run by hand over all 9,999 routes, it missed a change on 121 and was late on 7. Every route could be won, with five changes and on time, within ten tries.
+That a route can be won is tested with the autopilot from behind the title, which follows the hints and also steers round obstacles. On each of the 9,999 routes it makes all five changes and is on time, and no loose horse stumbles. The gate tries some routes, and slow/every_route.sh tries them all.
 
 ## The code
 

@@ -1,7 +1,9 @@
 // What a good rider would do next. The page shows this as a hint, and the autopilot follows it.
 import ./change { Gap }
-import ./ground
-import ./horse { Aids, Horse, full_stride }
+import ./dodge
+import ./ground { Ground }
+import ./horse { Aid, Aids, Horse, full_stride }
+import ./loose { body_length, body_width }
 import ./ride { Ride, reading_of }
 
 pub type Advice = urge | rein | steer_up | steer_down | lengthen | shorten | hold | step
@@ -86,6 +88,22 @@ pub fn autopilot(edit ride: Ride) {
     aids.steer = (ground.across_of(line) - mount.across).sign()
   }
 
-  if advice == :step { _ = ride.step_across() }
+  if ride.fresh is some(fresh) and would_lean(mount, aids.steer, fresh.horse) { aids.steer = 0 }
+  if advice == :step and is_safe_to_leave(mount, ride.route.ground) { _ = ride.step_across() }
   ride.tick(aids)
+}
+
+fn is_safe_to_leave(mount: Horse, trail: Ground) -> Bool {
+  mount.stumbling == 0 and dodge.has_way_through(trail, mount)
+}
+
+// A horse drifts on for about this far when its rider stops steering.
+const overshoot = 300
+
+// Leaning on a horse gains no ground, since the mount gives way, and soon makes it shy.
+fn would_lean(mount: Horse, steer: Aid, fresh: Horse) -> Bool {
+  aside = fresh.across - mount.across
+  (fresh.along - mount.along).abs() < body_length
+    and aside.abs() < body_width + overshoot
+    and aside.sign() == steer
 }

@@ -1,7 +1,5 @@
 import random
-import ./ground { Ground }
 import ./horse { Nature, Phase, Speed, StrideLength }
-import ./loose
 import ./route { Route, Seed }
 import ./samples { sample_horse }
 
@@ -79,6 +77,10 @@ test "the autopilot makes the change when both horses want the same way past an 
   expect_good_demonstration(each(150, 335, 528))
 }
 
+test "the autopilot wins at its first try on the routes that it has found hardest" {
+  expect_good_demonstration(each(46, 201, 579, 1_498, 1_781, 3_525, 4_209, 4_401, 4_473, 5_486))
+}
+
 fn expect_no_fresh_horse_stumbles(seed: Seed) {
   var ride = Ride(Route(seed)), rng = random.new(seed), steer = 0
   while not ride.is_delivered() {
@@ -146,6 +148,7 @@ test "a rider who is slow to react can still make most of the changes" {
 }
 
 test "good riding is on time, and riding one horse all the way is late" (seed: Seed) {
+  set_time_limit(2m)
   var good = Ride(Route(seed)), stubborn = Ride(Route(seed))
   for _ in 0..route.due_ticks {
     autopilot(edit good)
@@ -153,25 +156,4 @@ test "good riding is on time, and riding one horse all the way is late" (seed: S
   }
 
   expect good.is_delivered() and not stubborn.is_delivered()
-}
-
-// Whether the autopilot makes all five changes on time, on one of a few tries. Each try reins in a
-// little longer when a horse is let go, and so meets it at another point in its stride.
-fn can_be_won(seed: Seed) -> Bool {
-  for delay in 0..100 by 10 {
-    var ride = Ride(Route(seed)), chased_for = 0
-    while not ride.is_delivered() {
-      chased_for = if ride.fresh is none { 0 } else { chased_for + 1 }
-      if 0 < chased_for <= delay { ride.tick(Aids { pace: -1 }) } else { autopilot(edit ride) }
-    }
-
-    if ride.changes_made() == 5 and ride.ticks <= route.due_ticks { return true }
-  }
-
-  false
-}
-
-// It misses a change on about one route in 80. These are the first, and those where it's then late.
-test "a route on which the autopilot misses a change can still be won" {
-  expect can_be_won(each(201, 579, 1_781, 3_525, 4_209, 4_401, 4_473, 5_486))
 }

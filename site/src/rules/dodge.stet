@@ -15,6 +15,14 @@ pub const sure_sight = sight - longest_reach
 // A horse's speed after a tick of pulling up.
 pub fn slowed(speed: Speed) -> Speed { max(speed - braking, walk) }
 
+// Whether a horse that's turned loose here can get past everything that it sees.
+pub fn has_way_through(ground: Ground, runner: Horse) -> Bool {
+  claim result == has_way(ground, runner, runner.along + 34_000)
+
+  choices = spot(runner.across).widened()
+  clear_run(ground, runner.along, slowed(runner.speed), choices) > runner.along + sure_sight
+}
+
 // The speed that a horse wants, unless pulling up would get it further without a stumble.
 pub fn best_speed(ground: Ground, runner: Horse, wanted: Speed) -> Speed {
   claim every until in runner.along..=runner.along + 34_000 {
