@@ -66,6 +66,28 @@ test "the readings and the marks show where the horses are" {
     == [meters <= 2.2, faster.abs() <= 4.0, sooner.abs() <= 14.0].count(it => it)
 }
 
+fn is_inside(tab: BrowserTab, inner: Str, outer: Str) -> Bool {
+  (part, whole) = (tab.bounding_box(css(inner)), tab.bounding_box(css(outer)))
+  whole.x <= part.x
+    and part.x + part.width <= whole.x + whole.width
+    and whole.y <= part.y
+    and part.y + part.height <= whole.y + whole.height
+}
+
+// The mount races past the fresh horse, far to its side and half a stride out, so that every mark
+// is at the end of its gauge.
+fn race_past() -> BrowserTab {
+  tab = start_ride()
+  tab.key_down("right")
+  wait(8600ms)
+  expect tab.texts(css(".reading")) == ["4.5 m", "24.9 km/h", "48%"]
+  tab
+}
+
+test "on a phone, the speed gauge's mark shows when the speeds are far apart" {
+  expect is_inside(race_past(), ".speed .mount", ".speed svg")
+}
+
 // A horse's limits in meters, km/h and hundredths of a stride, written out here and not looked up.
 data Limits { shyness: Str, distance: F64, speed: F64, stride: F64 }
 
