@@ -88,6 +88,28 @@ test "on a phone, the speed gauge's mark shows when the speeds are far apart" {
   expect is_inside(race_past(), ".speed .mount", ".speed svg")
 }
 
+const screens = [
+  (320, 568), (360, 640), (390, 844), (568, 320), (667, 375), (844, 390), (768, 1024), (1280, 800),
+]
+
+test "every gauge shows its mark, its zone, its reading and its limit, on any screen" {
+  set_time_limit(2m)
+  tab = race_past()
+  tab.press("escape")
+  for (width, height) in screens {
+    tab.resize(width, height)
+    for (gauge, mark) in [("distance", "circle"), ("speed", "line"), ("stride", "circle")] {
+      expect tab.bounding_box(css(".{gauge} svg")).height >= 25.0
+      expect is_inside(tab, ".{gauge} {mark}.mount", ".{gauge} svg")
+      for part in ["h2", ".reading", ".zone", ".limit"] {
+        expect is_inside(tab, ".{gauge} {part}", ".gauge.{gauge}")
+      }
+    }
+
+    expect not tab.overflows_horizontally(css(".gauge, .gauge > p, .gauge > h2"))
+  }
+}
+
 // A horse's limits in meters, km/h and hundredths of a stride, written out here and not looked up.
 data Limits { shyness: Str, distance: F64, speed: F64, stride: F64 }
 
