@@ -36,7 +36,7 @@ The proofs are about the code in site/src/rules, and cover calls that return. No
 **A change succeeds only when distance, speed and stride are all within the displayed limits.**
 - Proved: a seated rider's step succeeds exactly when the three readings are within the limits that the gauges are given. The horses then really are that close, with no help from rounding. The limits are those of the station's horse, both before and after it's let go.
 - Tested, at all five stations of one route, and so for every kind of horse: the gauges' limits and green zones, that a gauge is green just when the horses are within its limit, and, from the canvas, the ring's size and color, the mount's dot and both ribbons.
-- Tested at the first station only: the readings' figures and the lamps.
+- Tested at the first station only: the readings' figures, the lamps, and that all of each gauge shows at eight sizes of screen, from 320 px wide.
 
 **The rider and the mailbag belong to exactly one horse at a time.**
 - One field names the horse that carries both, so they can't be apart, on two horses or on none.

@@ -231,7 +231,7 @@
 .horses { grid-column: span 3; display: grid; grid-template-columns: 1fr 1fr; gap: 1.25rem; }
 .panel .mount { --color: #ff7a63; }
 .panel .fresh { --color: #6ebdf2; }
-.horse { display: grid; grid-template-columns: 13rem 1fr; font-size: 1rem; white-space: nowrap; }
+.horse { display: grid; grid-template-columns: 13rem 1fr; font-size: 1rem; }
 .horse small { color: var(--sand); font-size: 0.8em; }
 .horse b { color: var(--color); }
 .level { display: flex; gap: 0.4rem; align-items: center; color: var(--sand); font-size: 0.85rem; }
@@ -247,8 +247,8 @@
   border-radius: var(--radius);
   background: #1e140e;
   line-height: 1.3;
-  white-space: nowrap;
 }
+.gauge :is(h2, p), .horse p { white-space: nowrap; }
 .gauge.met { border-color: var(--met); background: #1d3319; color: var(--met); }
 .gauge h2 { margin: 0; color: inherit; font-size: 1rem; }
 .gauge .reading { font-size: 1.1rem; font-weight: bold; text-align: right; }
@@ -275,7 +275,8 @@
 @container (max-width: 32rem) {
   .horses { gap: 0.5rem; }
   .gauge { padding-inline: 0.25rem; }
-  .gauge :is(h2, .reading, .limit) { font-size: 0.75rem; }
+  .gauge :is(h2, .reading) { font-size: min(0.75rem, 3.2cqi); }
+  .gauge .limit { font-size: min(0.75rem, 4cqi); }
 }
 
 /* Dialogs */
@@ -382,6 +383,11 @@ dialog.slip {
 @media (max-width: 1050px) {
   .how { grid-template-columns: 1fr 1fr; column-gap: 0.5rem; }
   .dashboard { grid-template-columns: 9rem minmax(0, 1fr) 11rem; column-gap: 0.75rem; }
+}
+
+@media (max-width: 700px) and (orientation: landscape) {
+  .dashboard { grid-template-columns: 7rem minmax(0, 1fr) 8.5rem; column-gap: 0.4rem; }
+  .control { font-size: 0.75rem; }
 }
 
 @media (max-width: 800px) and (orientation: portrait) {

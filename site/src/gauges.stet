@@ -15,7 +15,7 @@ pub view Gauge(ride: Ride, measure: Measure) {
       {words.measure_name(measure)} if is_met { " ✓" }
     </h2>
     <p class="reading">{gap.map(known => words.amount(known, measure)) else "–"}</p>
-    <svg viewBox="-100 -20 200 40" preserveAspectRatio="xMidYMid slice" aria-hidden="true">
+    <svg viewBox="-55 -25 110 50" aria-hidden="true">
       match measure {
         :distance => <Radar ride={ride} limits={limits}/>
         :speed => <Needle ride={ride} limits={limits}/>
@@ -26,7 +26,7 @@ pub view Gauge(ride: Ride, measure: Measure) {
   </div>
 }
 
-// A narrow screen crops the gauges, so a mark goes no further than this from the middle.
+// A mark goes no further than this from the middle, which keeps all of it in the viewBox.
 const mark_reach = 50.0
 
 // The two horses from above, at 8 units to a meter.
@@ -64,6 +64,7 @@ view Waves(ride: Ride, limits: Gap) {
   }
 }
 
-const wave = List.filled_by(61, step => wave_point(5 * step - 150)).join(" ")
+// It runs on past the viewBox, to fill a wide gauge.
+const wave = List.filled_by(101, step => wave_point(5 * step - 250)).join(" ")
 
 fn wave_point(x: Int) -> Text { "{x},{(-11.0 * (F64(x) / 100.0 * tau).cos()).to_fixed(1)}" }
