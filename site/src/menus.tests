@@ -42,3 +42,9 @@ test "the logbook lists the best times, quickest first, and each leads to its ro
   tab.click("Route 7")
   expect tab.texts(css(".horse b")) == horses_on(7)
 }
+
+test "the briefing starts on the screen, on a small phone that's held sideways" {
+  tab = open_game()
+  tab.resize(568, 320)
+  expect tab.bounding_box(css(".pitch")).x >= 0.0
+}
