@@ -1,5 +1,5 @@
 import test_tabs { BrowserTab, css, wait }
-import ./playing { start_ride }
+import ./playing { screens, start_ride }
 import ./rules/horse { Aids }
 import ./rules/route { Route }
 import ./shadow { Shadowed }
@@ -87,10 +87,6 @@ fn race_past() -> BrowserTab {
 test "on a phone, the speed gauge's mark shows when the speeds are far apart" {
   expect is_inside(race_past(), ".speed .mount", ".speed svg")
 }
-
-const screens = [
-  (320, 568), (360, 640), (390, 844), (568, 320), (667, 375), (844, 390), (768, 1024), (1280, 800),
-]
 
 test "every gauge shows its mark, its zone, its reading and its limit, on any screen" {
   set_time_limit(2m)

@@ -1,5 +1,5 @@
-import test_tabs { css }
-import ./playing { open_game, start_ride }
+import test_tabs { BrowserTab, css }
+import ./playing { open_game, screens, start_ride }
 import ./rules/route { Route }
 
 with test_tabs
@@ -47,4 +47,23 @@ test "the briefing starts on the screen, on a small phone that's held sideways" 
   tab = open_game()
   tab.resize(568, 320)
   expect tab.bounding_box(css(".pitch")).x >= 0.0
+}
+
+fn expect_to_fit_every_screen(tab: BrowserTab, parts: Str) {
+  for (width, height) in screens {
+    tab.resize(width, height)
+    for box in tab.bounding_boxes(css(parts)) {
+      expect 0.0 <= box.x and box.x + box.width <= F64(width)
+    }
+  }
+}
+
+test "nothing on the title, the ride or the pause runs off the side of any screen" {
+  set_time_limit(2m)
+  tab = open_game()
+  expect_to_fit_every_screen(tab, "h1, .pitch, .how li > *, button, input")
+  tab.click("Take the mail")
+  expect_to_fit_every_screen(tab, ".clock, .hint, .horse, .gauge, button")
+  tab.click("Pause")
+  expect_to_fit_every_screen(tab, "dialog :is(p, li > *, button)")
 }

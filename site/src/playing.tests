@@ -1,6 +1,11 @@
 // Steps that the page tests share.
 import test_tabs { BrowserTab, css, open_tab, wait }
 
+// Phones held both ways, a tablet and a laptop.
+pub const screens = [
+  (320, 568), (360, 640), (390, 844), (568, 320), (667, 375), (844, 390), (768, 1024), (1280, 800),
+]
+
 // A small window and few frames make a ride quick to paint. A frame is then five ticks.
 pub fn open_game(address: Str = "/") -> BrowserTab {
   tab = open_tab(address)
