@@ -98,6 +98,7 @@
 .how li::marker { color: var(--mount); font-weight: bold; }
 .how li > span {
   display: flex;
+  flex-wrap: wrap;
   gap: 0.3rem;
   align-items: center;
   margin-top: 0.25rem;
