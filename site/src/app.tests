@@ -51,6 +51,16 @@ test "Space doesn't press the Pause button that still has the focus" {
   expect not tab.is_visible("Ride on")
 }
 
+test "a ride stays paused while Escape is held down" {
+  tab = start_ride()
+  tab.key_down("escape")
+  tab.key_repeat("escape")
+  tab.key_up("escape")
+  expect tab.is_visible("Ride on")
+  tab.press("escape")
+  expect not tab.is_visible("Ride on")
+}
+
 test "two fingers hold two controls, until they're lifted or interrupted" {
   tab = start_ride()
   tab.finger_down("Urge", 10.0, 10.0, finger: 1)
