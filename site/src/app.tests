@@ -1,4 +1,4 @@
-import test_tabs { css, open_tab, role, wait }
+import test_tabs { BrowserTab, css, open_tab, role, wait }
 import ./playing { is_held, open_game, start_ride }
 
 with test_tabs
@@ -59,6 +59,31 @@ test "a ride stays paused while Escape is held down" {
   expect tab.is_visible("Ride on")
   tab.press("escape")
   expect not tab.is_visible("Ride on")
+}
+
+// What the page shows after some keys, at a moment when there's a fresh horse to step onto.
+fn screen_after(keys: fn(BrowserTab)) -> Text {
+  tab = open_game()
+  tab.store(:local, "muted", none)
+  tab.click("Take the mail")
+  tab.set_frame_rate(5)
+  wait(12s)
+  keys(tab)
+  shown = tab.screen()
+  tab.close()
+  shown
+}
+
+test "holding a shortcut down does just what one press does" {
+  set_time_limit(3m)
+  key = each(commands.map(command => command.keys))
+  held = screen_after(tab => {
+    tab.key_down(key)
+    tab.key_repeat(key)
+    tab.key_up(key)
+  })
+
+  expect held == screen_after(tab => tab.press(key))
 }
 
 test "two fingers hold two controls, until they're lifted or interrupted" {
