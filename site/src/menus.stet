@@ -60,7 +60,13 @@ view HowToRide() {
 }
 
 pub view Paused() {
-  <Dialog class="paused" aria-label="Paused" on.close={game.resume()}>
+  // The Escape that paused the ride may still be held down, and mustn't close this.
+  <Dialog
+    class="paused"
+    aria-label="Paused"
+    on.keydown.escape={if event.repeat { event.prevent_default() }}
+    on.close={game.resume()}
+  >
     <h2>"Paused"</h2>
     <HowToRide/>
     <p>
