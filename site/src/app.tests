@@ -86,6 +86,11 @@ test "holding a shortcut down does just what one press does" {
   expect held == screen_after(tab => tab.press(key))
 }
 
+test "Space tries the step while Shift is held" {
+  set_time_limit(2m)
+  expect screen_after(tab => tab.press("shift+space")).contains("Not yet")
+}
+
 test "two fingers hold two controls, until they're lifted or interrupted" {
   tab = start_ride()
   tab.finger_down("Urge", 10.0, 10.0, finger: 1)

@@ -1,0 +1,3 @@
+test "the stride can be changed from a Russian keyboard" {
+  expect control_for(KeyEvent { key: "ф", code: "KeyA" }) == Control.lengthen
+}
