@@ -74,7 +74,7 @@ fn screen_after(keys: fn(BrowserTab)) -> Text {
   shown
 }
 
-test "holding a shortcut down does just what one press does" {
+test "holding a shortcut down, or adding Shift, does just what one press does" {
   set_time_limit(3m)
   key = each(commands.map(command => command.keys))
   held = screen_after(tab => {
@@ -83,7 +83,9 @@ test "holding a shortcut down does just what one press does" {
     tab.key_up(key)
   })
 
-  expect held == screen_after(tab => tab.press(key))
+  pressed = screen_after(tab => tab.press(key))
+  expect held == pressed
+  expect screen_after(tab => tab.press("shift+{key}")) == pressed
 }
 
 test "Space tries the step while Shift is held" {
