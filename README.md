@@ -10,7 +10,7 @@ A game on a 2D canvas. You carry the mail two kilometers over the grassland, and
 | Space | Step across |
 | Esc, M | Pause, and turn the sound on or off |
 
-The buttons on the page do the same for a finger or a mouse. A route's number is its seed, so a link such as `?route=42` gives a friend the same ground and horses. The logbook keeps your best time on each route, in your browser.
+On a keyboard with no Latin letters, use the keys in the places of A, D and M. The buttons on the page do the same for a finger or a mouse. A route's number is its seed, so a link such as `?route=42` gives a friend the same ground and horses. The logbook keeps your best time on each route, in your browser.
 
 It's written in Stet, whose pages are experimental. It has been tried only in Chromium.
 

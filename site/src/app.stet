@@ -24,7 +24,7 @@ var listener = shortcuts.Listener()
 fn press_key(event: KeyEvent) {
   if game.phase != :riding { return }
   controls.press_key(event)
-  shortcut = @listener.press(event, commands) else return
+  shortcut = @listener.press(controls.plain(event), commands) else return
   if event.repeat { return }
   match shortcut {
     :step_across => game.step_across()

@@ -48,6 +48,7 @@ test "Space doesn't press the Pause button that still has the focus" {
   expect tab.is_visible("Ride on")
   tab.press("escape")
   tab.press("space")
+  tab.press("shift+space")
   expect not tab.is_visible("Ride on")
 }
 

@@ -28,8 +28,17 @@ fn axis(less: Control, more: Control) -> Aid {
   (if is_held(more) { 1 } else { 0 }) - (if is_held(less) { 1 } else { 0 })
 }
 
+// Shift makes no difference to the game. A key that types a letter from outside ASCII stands for
+// the one that's in its place on a US keyboard.
+pub fn plain(event: KeyEvent) -> KeyEvent {
+  is_ascii = event.key.bytes.all(byte => byte < 128)
+  key: Str = if is_ascii { event.key } else { event.code.strip_prefix("Key") else event.key }
+  KeyEvent { ..event, key, shift: false }
+}
+
 fn control_for(event: KeyEvent) -> Control? {
-  Control.all.first_where(control => control.key == event.key.lower_ascii())
+  key = plain(event).key.lower_ascii()
+  Control.all.first_where(control => control.key == key)
 }
 
 pub fn press_key(event: KeyEvent) {
