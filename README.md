@@ -35,6 +35,7 @@ The proofs are about the code in site/src/rules, and cover calls that return. No
 
 **A change succeeds only when distance, speed and stride are all within the displayed limits.**
 - Proved: a seated rider's step succeeds exactly when the three readings are within the limits that the gauges are given. The horses then really are that close, with no help from rounding. The limits are those of the station's horse, both before and after it's let go.
+- Proved of every ride, whatever code moves it on: each change in its record is within the limits of that station's horse, and the mail is on the horse of the last one. A good step records the two horses as they were, and the time. Drawing that on the slip is only tested.
 - Tested, at all five stations of one route, and so for every kind of horse: the gauges' limits and green zones, that a gauge is green just when the horses are within its limit, and, from the canvas, the ring's size and color, the mount's dot and both ribbons.
 - Tested at the first station only: the readings' figures, the lamps, and that all of each gauge shows at eight sizes of screen, from 320 px wide.
 
@@ -50,7 +51,7 @@ The proofs are about the code in site/src/rules, and cover calls that return. No
 
 That there's a way to dodge isn't proved, and there isn't always one: a horse that you leave a few meters short of an obstacle can still stumble. Tested, on generated routes: a fresh horse never stumbles, however it's chased, and one that you leave stumbles only within 12 m, where a plain model finds no way out either. Which open line a horse prefers, and a fresh horse's pace, are only tested.
 
-Also proved: the mail moves forward on every tick until it's delivered, and the logbook's best time for a route is the quicker of the old one and the new. Saving the logbook is only tested.
+Also proved: the mail moves forward and the clock counts on every tick until it's delivered, and the logbook's best time for a route is the quicker of the old one and the new. Saving the logbook is only tested.
 
 The slip's figures and diagrams, the hints, the controls and pausing are tested by playing the page, including whole rides. The tests run the sound code, but nobody has listened to it.
 

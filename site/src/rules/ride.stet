@@ -41,6 +41,16 @@ pub type Ride {
   claim if @spare is some(spare) {
     spare.horse.number != @mount.number and spare.horse.number <= @outcomes.size
   }
+  // Every change on the slip was within the limits of its station's horse,
+  claim every index, outcome in @outcomes {
+    if outcome is :changed(crossing) {
+      @route.stations.get(index)?.horse == some(crossing.to.nature)
+        and are_matched(crossing.from, crossing.to, limits_for(crossing.to.nature.shyness))
+    }
+  }
+  // and the mail is on the horse of the last one, or on the first horse if there hasn't been one.
+  claim @mount.number == 0 or (@mount.number > 0 and @outcomes[@mount.number - 1] != :missed)
+  claim every index, outcome in @outcomes { index < @mount.number or outcome == :missed }
   // The fresh horse is the station's own, so it's judged by the limits that were shown beforehand.
   claim if @fresh is some(fresh) {
     @route.stations.get(@outcomes.size)?.horse == some(fresh.horse.nature)
@@ -128,6 +138,14 @@ pub fn Ride.step_across(edit self) -> Attempt {
     @mount == before.mount and @outcomes == before.outcomes
   }
 
+  // The slip gets the two horses as they were at that moment, and a step takes no time.
+  claim @ticks == before.ticks
+  claim if result == :crossed {
+    @outcomes
+      == before.outcomes
+        + [Outcome.changed(Crossing { from: before.mount, to: @mount, ticks: @ticks })]
+  }
+
   // No step moves an obstacle, and a failed one moves no loose horse or its line.
   claim @route == before.route
   claim if result != :crossed {
@@ -159,6 +177,10 @@ pub fn Ride.tick(edit self, aids: Aids) {
   // Time alone never moves the mail to another horse, and the mail never stops short of the town.
   claim @mount.number == old @mount.number and @mount.nature == old @mount.nature
   claim old @is_delivered() or @mount.along > old @mount.along
+
+  // The clock counts every tick until then, and time adds nothing to the slip but a missed horse.
+  claim @ticks == old @ticks + (if old @is_delivered() { 0 } else { 1 })
+  claim @outcomes == old @outcomes or @outcomes == old @outcomes + [Outcome.missed]
 
   // Each loose horse takes its turn, on the same ground. The one that was left behind is forgotten
   // only when a fresh one turns for home and takes its place.
