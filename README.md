@@ -10,14 +10,19 @@ A game on a 2D canvas. You carry the mail two kilometers over the grassland, and
 | Space | Step across |
 | Esc, M | Pause, and turn the sound on or off |
 
-On a keyboard with no Latin letters, use the keys in the places of A, D and M. The buttons on the page do the same for a finger or a mouse. A route's number is its seed, so a link such as `?route=42` gives a friend the same ground and horses. The logbook keeps your best time on each route, in your browser.
+The buttons on the page do the same for a finger or a mouse. On a keyboard with no Latin letters, use the keys in the places of A, D and M. A route's number is its seed, so a link such as `?route=42` gives a friend the same ground and horses. The logbook keeps your best time on each route, in your browser.
 
 It's written in Stet, whose pages are experimental. It has been tried only in Chromium.
 
-    stet run --watch    # serves it, and needs Node 22.15 or later
+    stet run --watch     # serves it, and needs Node 22.15 or later
     stet prove
-    stet test           # the page tests need Chromium
-    slow/every_route.sh # after a change to the rules
+    stet test            # the page tests need Chromium
+    slow/every_route.sh  # after a change to the rules
+
+## Questions for the owner
+
+1. **What should happen when you step off a horse that's too near an obstacle to dodge it?** Today the change succeeds and the horse stumbles, as it would have under you. That falls short of "always picks open ground", since it has none left to pick. A rider who only follows the hints does this in about one change in 120. The horse could jump instead, or the step could be refused though the gauges are green.
+2. **Should the hints warn of obstacles?** Today only a red sign at the edge of the canvas does, and a hint can steer you into one. A rider who only follows the hints makes every change, but stumbles about ten times in a ride, and is late on one route in eight.
 
 ## What the brief left open
 
@@ -46,16 +51,16 @@ The proofs are about the code in site/src/rules, and cover calls that return. No
 
 **A loose horse always picks open ground over a visible obstacle.** These are proved for every tick of a ride, for the fresh horse and the one that's left behind, on any ground. Their terms are defined in footing.stet.
 - It has always picked a line with no visible obstacle on it, and there always is such a line.
-- It never runs into an obstacle that it could have dodged. If any steering at all, at up to 72 mm a tick while pulling up, would take it clear to a point within 34 m, then it doesn't stumble short of that point, and still has a way there after the tick.
+- It never runs into an obstacle that it could have dodged. If any steering at all, at up to 72 mm a tick while pulling up, would take it clear to a point within 34 m, then it doesn't stumble short of that point, and still has a way there after the tick. No rider can turn a horse more sharply or pull it up harder than that.
 - It steps 22 mm toward its line, or 72 mm if it's startled or off open ground, and less only to land on the line. It waits instead if its own path is clear for 12 m and the step would put it in one that isn't. It strays from that step, or from that wait, only as far as it must to get further without a stumble.
 
-That there's a way to dodge isn't proved, and there isn't always one: a horse that you leave a few meters short of an obstacle can still stumble. Tested, on generated routes: a fresh horse never stumbles, however it's chased, and one that you leave stumbles only within 12 m, where a plain model finds no way out either. Which open line a horse prefers, and a fresh horse's pace, are only tested.
+That there's a way to dodge isn't proved, and there isn't always one: a horse that you leave a few meters short of an obstacle can still stumble. Tested, with one random chase on each route: a fresh horse never stumbles. Tested on generated routes: one that you leave stumbles only within 12 m, where a plain model finds no way out either. Which open line a horse prefers, and a fresh horse's pace, are only tested.
 
 Also proved: the mail moves forward and the clock counts on every tick until it's delivered, and the logbook's best time for a route is the quicker of the old one and the new. Saving the logbook is only tested.
 
 The slip's figures and diagrams, the hints, the controls and pausing are tested by playing the page, including whole rides. The tests run the sound code, but nobody has listened to it.
 
-That a route can be won is tested with the autopilot from behind the title, which follows the hints and also steers round obstacles. On each of the 9,999 routes it makes all five changes and is on time, and no loose horse stumbles. The gate tries some routes, and slow/every_route.sh tries them all.
+That a route can be won is tested with the autopilot from behind the title, which follows the hints and also steers round obstacles. On each of the 9,999 routes it makes all five changes and is on time, and no loose horse stumbles. For this and for the random chase, the gate tries some routes, and slow/every_route.sh tries them all.
 
 ## The code
 
