@@ -19,17 +19,13 @@ It's written in Stet, whose pages are experimental. It has been tried only in Ch
     stet test            # the page tests need Chromium
     slow/every_route.sh  # after a change to the rules
 
-## Questions for the owner
-
-1. **What should happen when you step off a horse that's too near an obstacle to dodge it?** Today the change succeeds and the horse stumbles, as it would have under you. That falls short of "always picks open ground", since it has none left to pick. A rider who only follows the hints does this in about one change in 120. The horse could jump instead, or the step could be refused though the gauges are green.
-2. **Should the hints warn of obstacles?** Today only a red sign at the edge of the canvas does, and a hint can steer you into one. A rider who only follows the hints makes every change, but stumbles about ten times in a ride, and is late on one route in eight.
-
 ## What the brief left open
 
 - A shyer horse has tighter limits, wanders more and shies sooner. The horses get shyer along the route.
 - A step outside the limits leaves you in your own saddle. The fresh horse shies, and you can't try again for a second, even if the gauges are green.
 - A fresh horse turns for home at a flag 310 m past its station. You ride on, and the slip says "Missed".
 - The mail changes horses in the instant of the step. The leap that you then see is only a picture.
+- The hints must warn of obstacles.
 - The hints name the stride that gets you in step sooner, which can be the long way round.
 - Riding over an obstacle costs speed and a tenth of a full wind.
 - A horse sees obstacles up to 36 m ahead. A fresh one holds back if running on would leave it no room to turn.
@@ -54,7 +50,7 @@ The proofs are about the code in site/src/rules, and cover calls that return. No
 - It never runs into an obstacle that it could have dodged. If any steering at all, at up to 72 mm a tick while pulling up, would take it clear to a point within 34 m, then it doesn't stumble short of that point, and still has a way there after the tick. No rider can turn a horse more sharply or pull it up harder than that.
 - It steps 22 mm toward its line, or 72 mm if it's startled or off open ground, and less only to land on the line. It waits instead if its own path is clear for 12 m and the step would put it in one that isn't. It strays from that step, or from that wait, only as far as it must to get further without a stumble.
 
-That there's a way to dodge isn't proved, and there isn't always one: a horse that you leave a few meters short of an obstacle can still stumble. Tested, with one random chase on each route: a fresh horse never stumbles. Tested on generated routes: one that you leave stumbles only within 12 m, where a plain model finds no way out either. Which open line a horse prefers, and a fresh horse's pace, are only tested.
+The rule has a limit: a horse that you leave too near an obstacle for any steering to save it still stumbles. It doesn't jump, and a step on three greens is never refused. So that there's a way to dodge isn't proved. Tested, with one random chase on each route: a fresh horse never stumbles. Tested on generated routes: one that you leave stumbles only within 12 m, where a plain model finds no way out either. Which open line a horse prefers, and a fresh horse's pace, are only tested.
 
 Also proved: the mail moves forward and the clock counts on every tick until it's delivered, and the logbook's best time for a route is the quicker of the old one and the new. Saving the logbook is only tested.
 
