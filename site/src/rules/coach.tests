@@ -157,3 +157,35 @@ test "good riding is on time, and riding one horse all the way is late" (seed: S
 
   expect good.is_delivered() and not stubborn.is_delivered()
 }
+
+// How a ride ended: its ticks, stumbles and false steps, the tick of each change, and the last
+// line.
+fn summary(ride: Ride) -> Text {
+  changes = ride.outcomes.map(outcome => match outcome {
+    :changed(crossing) => "{crossing.ticks}"
+    :missed => "missed"
+  })
+
+  "{ride.ticks} {ride.stumbles} {ride.balks} [{changes.join(" ")}] {ride.mount.across}"
+}
+
+// The times in a logbook can be compared only while these figures stay as they are.
+test "the same keys at the same moments always give the same ride" {
+  var guided = Ride(Route(7)), erratic = Ride(Route(42)), rng = random.new(1), aids = Aids {}
+  while not guided.is_delivered() { autopilot(edit guided) }
+  while not erratic.is_delivered() {
+    if rng.chance(0.05) {
+      aids = Aids {
+        pace: rng.between(-1, 1),
+        steer: rng.between(-1, 1),
+        stride: rng.between(-1, 1),
+      }
+    }
+
+    if rng.chance(0.01) { _ = erratic.step_across() }
+    erratic.tick(aids)
+  }
+
+  expect summary(guided) == "7140 0 0 [777 2157 3442 4843 6131] 9032"
+  expect summary(erratic) == "11886 14 62 [missed missed missed missed missed] 189"
+}
