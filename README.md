@@ -52,7 +52,7 @@ The proofs are about the code in site/src/rules, and cover calls that return. No
 
 The rule has a limit: a horse that you leave too near an obstacle for any steering to save it still stumbles. It doesn't jump, and a step on three greens is never refused. So that there's a way to dodge isn't proved. Tested, with one random chase on each route: a fresh horse never stumbles. Tested on generated routes: one that you leave stumbles only within 12 m, where a plain model finds no way out either. Which open line a horse prefers, and a fresh horse's pace, are only tested.
 
-Also proved: the mail moves forward and the clock counts on every tick until it's delivered, and the logbook's best time for a route is the quicker of the old one and the new. Saving the logbook is only tested.
+Also proved: the mail moves forward and the clock counts on every tick until it's delivered, a fresh horse turns for home in just the tick that takes the mount to its flag, and the logbook's best time for a route is the quicker of the old one and the new. Saving the logbook is only tested.
 
 The slip's figures and diagrams, the hints, the controls and pausing are tested by playing the page, including whole rides. The tests run the sound code, but nobody has listened to it.
 

@@ -196,6 +196,13 @@ pub fn Ride.tick(edit self, aids: Aids) {
       or (@spare is some(later) and later.has_run_well(earlier, @route.ground))
   }
 
+  // A fresh horse stays until the mount reaches its flag, 310 m past its station, and no longer.
+  claim if not before.is_delivered() and before.fresh is not none {
+    before.station() is some(station)
+      and (@fresh is none) == (@mount.along >= station.along + 310_000)
+      and (@fresh is none) == (@outcomes != before.outcomes)
+  }
+
   if @is_delivered() { return }
   @ticks += 1
   @seat = @seat.settled()

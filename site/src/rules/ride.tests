@@ -1,3 +1,6 @@
+import ./horse { Aid }
+import ./route { Seed }
+
 fn at_first_release() -> Ride {
   var ride = Ride(Route(1))
   while ride.fresh is none { ride.tick(Aids {}) }
@@ -61,4 +64,21 @@ test "a rider who never changes misses every horse, and still delivers" {
   delivered = copy ride
   ride.tick(Aids {})
   expect ride == delivered
+}
+
+test "each fresh horse runs until the tick that takes the mount to its flag" (
+  seed: Seed,
+  pace: Aid,
+) {
+  var ride = Ride(Route(seed))
+  for index, flag in [440_000, 820_000, 1_200_000, 1_580_000, 1_960_000] {
+    while ride.fresh is none { ride.tick(Aids { pace }) }
+    while ride.mount.along < flag {
+      expect ride.fresh?.horse.number == index + 1
+      ride.tick(Aids { pace })
+    }
+
+    expect ride.fresh is none and ride.spare?.horse.number == index + 1
+    expect ride.outcomes == List.filled(index + 1, Outcome.missed)
+  }
 }
