@@ -3,12 +3,12 @@ import fields
 import storage
 import extra/data_table
 import widgets/dialog { Dialog }
-import ./rules/records { Delivery, Records }
+import ./rules/records { Delivery, Records, read_saved }
 import ./rules/ride { Ride }
 import ./rules/route { Seed }
 import ./words
 
-live saved = storage.slot("records", Records {})
+live saved = storage.slot("records", Records {}, from_text: read_saved)
 
 pub fn record(ride: Ride) {
   (ticks, changes) = (u32(ride.ticks), u8(ride.changes_made()))

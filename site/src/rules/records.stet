@@ -41,6 +41,35 @@ pub fn Records.add(edit self, delivery: Delivery) {
   }
 }
 
+// What's saved, before any of its rows has been read.
+data Unread is Json { best: List<json.RawJson> = [] }
+
+// Returns none if the text isn't a logbook at all.
+pub fn read_saved(text: Str) -> Records? {
+  spec saved = json.try_decode<Unread>(text)
+  claim (result is none) == (saved is none)
+
+  // Each time that can be read is kept, or beaten on its own route, whatever the other rows hold,
+  claim if saved is some(rows) and result is some(records) {
+    every row in rows.best {
+      if json.try_decode<Delivery>(row.text()) is some(readable) {
+        any kept in records.best {
+          kept.route == readable.route and kept.ticks <= readable.ticks
+        }
+      }
+    }
+  }
+
+  // and no time is made up.
+  claim if saved is some(rows) and result is some(records) {
+    every kept in records.best {
+      any row in rows.best { json.try_decode<Delivery>(row.text()) == some(kept) }
+    }
+  }
+
+  json.try_decode<Records>(text)
+}
+
 test "each route keeps its quickest delivery" {
   var records = Records {}
   records.add(Delivery { route: 7, ticks: 9_000, changes: 3 })
