@@ -10,7 +10,7 @@ A game on a 2D canvas. You carry the mail two kilometers over the grassland, and
 | Space | Step across |
 | Esc, M | Pause, and turn the sound on or off |
 
-The buttons on the page do the same for a finger or a mouse. On a keyboard with no Latin letters, use the keys in the places of A, D and M. A route's number is its seed, so a link such as `?route=42` gives a friend the same ground and horses. The logbook keeps your best time on each route, in your browser.
+The buttons on the page do the same for a finger or a mouse. On a keyboard with no Latin letters, use the keys in the places of A, D and M. A route's number is its seed, so a link such as `?route=42` gives a friend the same ground and horses. The logbook keeps your best time on each route, in your browser. It skips a saved row that it can't read, and keeps the rest. Storage that can't be read at all counts as an empty logbook.
 
 It's written in Stet, whose pages are experimental. It has been tried only in Chromium.
 
@@ -52,7 +52,7 @@ The proofs are about the code in site/src/rules, and cover calls that return. No
 
 The rule has a limit: a horse that you leave too near an obstacle for any steering to save it still stumbles. It doesn't jump, and a step on three greens is never refused. So that there's a way to dodge isn't proved. Tested, with one random chase on each route: a fresh horse never stumbles. Tested on generated routes: one that you leave stumbles only within 12 m, where a plain model finds no way out either. Which open line a horse prefers, and a fresh horse's pace, are only tested.
 
-Also proved: the mail moves forward and the clock counts on every tick until it's delivered, a fresh horse turns for home in just the tick that takes the mount to its flag, and the logbook's best time for a route is the quicker of the old one and the new. Saving the logbook is only tested.
+Also proved: the mail moves forward and the clock counts on every tick until it's delivered, a fresh horse turns for home in just the tick that takes the mount to its flag, and the logbook's best time for a route is the quicker of the old one and the new. When the logbook is read, each row that can be read is kept unless a time on its route is as quick, and no time is made up. Reading a single row, and saving, are only tested.
 
 The slip's figures and diagrams, the hints, the controls and pausing are tested by playing the page, including whole rides. The tests run the sound code, but nobody has listened to it.
 

@@ -44,7 +44,12 @@ pub fn Records.add(edit self, delivery: Delivery) {
 // What's saved, before any of its rows has been read.
 data Unread is Json { best: List<json.RawJson> = [] }
 
-// Returns none if the text isn't a logbook at all.
+// A row is read as a logbook of one, since Records is the type whose layout saved/ keeps track of.
+fn read_row(row: json.RawJson) -> Delivery? {
+  (try json.try_decode<Records>("\{\"best\":[{row.text()}]}")).best.first()
+}
+
+// Skips each row that can't be read. Returns none if the text isn't a logbook at all.
 pub fn read_saved(text: Str) -> Records? {
   spec saved = json.try_decode<Unread>(text)
   claim (result is none) == (saved is none)
@@ -52,7 +57,7 @@ pub fn read_saved(text: Str) -> Records? {
   // Each time that can be read is kept, or beaten on its own route, whatever the other rows hold,
   claim if saved is some(rows) and result is some(records) {
     every row in rows.best {
-      if json.try_decode<Delivery>(row.text()) is some(readable) {
+      if read_row(row) is some(readable) {
         any kept in records.best {
           kept.route == readable.route and kept.ticks <= readable.ticks
         }
@@ -63,11 +68,16 @@ pub fn read_saved(text: Str) -> Records? {
   // and no time is made up.
   claim if saved is some(rows) and result is some(records) {
     every kept in records.best {
-      any row in rows.best { json.try_decode<Delivery>(row.text()) == some(kept) }
+      any row in rows.best { read_row(row) == some(kept) }
     }
   }
 
-  json.try_decode<Records>(text)
+  var records = Records {}
+  for row in (try json.try_decode<Unread>(text)).best {
+    if read_row(row) is some(delivery) { records.add(delivery) }
+  }
+
+  records
 }
 
 test "each route keeps its quickest delivery" {
