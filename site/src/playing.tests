@@ -50,3 +50,13 @@ pub fn follow_hints(tab: BrowserTab) {
 
   panic("the hints never said to step")
 }
+
+pub fn ride_to_town(tab: BrowserTab) {
+  tab.key_down("right")
+  for _ in 0..30 {
+    if tab.count(css(".slip")) == 1 { return }
+    wait(10s)
+  }
+
+  panic("the mail never arrived")
+}

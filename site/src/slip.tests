@@ -1,5 +1,5 @@
 import test_tabs { BrowserTab, css, role, wait }
-import ./playing { follow_hints, open_game, start_ride }
+import ./playing { follow_hints, open_game, ride_to_town, start_ride }
 import ./rules/horse { Aids }
 import ./rules/route { Route }
 
@@ -13,16 +13,6 @@ fn make_change(tab: BrowserTab) -> Seen {
   seen = Seen { readings: tab.texts(css(".reading")), time: tab.texts(role(:timer))[0] }
   tab.press("space")
   seen
-}
-
-fn ride_to_town(tab: BrowserTab) {
-  tab.key_down("right")
-  for _ in 0..30 {
-    if tab.count(css(".slip")) == 1 { return }
-    wait(10s)
-  }
-
-  panic("the mail never arrived")
 }
 
 test "the slip records two changes as they were made, and three that were missed" {

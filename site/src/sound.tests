@@ -1,5 +1,5 @@
 import test_tabs { BrowserTab, css }
-import ./playing { open_game, start_ride }
+import ./playing { open_game, ride_to_town, start_ride }
 
 with test_tabs
 
@@ -27,4 +27,39 @@ test "an m that's typed in the Route box leaves the sound as it was" {
   tab.type("Route", "7")
   tab.click("Take the mail")
   expect tab.attribute("Sound", "aria-pressed") == "true"
+}
+
+// The title has no Sound button, so this looks at what's saved.
+fn expect_m_to_toggle_once_a_press(tab: BrowserTab) {
+  shown = tab.screen()
+  tab.press("m")
+  expect tab.stored(:local, "muted") == "true"
+  hold_m(tab)
+  expect tab.stored(:local, "muted") == "false"
+  tab.press("shift+m")
+  expect tab.stored(:local, "muted") == "true"
+  tab.press("ctrl+m")
+  expect tab.stored(:local, "muted") == "true"
+  tab.press("m")
+  expect tab.screen() == shown
+}
+
+test "on every screen, each press of M turns the sound on or off, and does nothing else" {
+  set_time_limit(3m)
+  tab = open_game()
+  expect_m_to_toggle_once_a_press(tab)
+
+  // Space still presses a button wherever there's no step to take.
+  tab.press_in("Logbook", "space")
+  expect_m_to_toggle_once_a_press(tab)
+  tab.press_in("Close", "space")
+  tab.click("Take the mail")
+  expect_m_to_toggle_once_a_press(tab)
+  tab.press("escape")
+  tab.click(css("dialog h2"))
+  expect_m_to_toggle_once_a_press(tab)
+  tab.press_in("Ride on", "space")
+  tab.set_frame_rate(5)
+  ride_to_town(tab)
+  expect_m_to_toggle_once_a_press(tab)
 }
