@@ -8,7 +8,8 @@ A game on a 2D canvas. You carry the mail two kilometers over the grassland, and
 | ↑ ↓ | Steer |
 | A, D | Lengthen or shorten the stride while held, which slides your horse's rise and fall against the other's |
 | Space | Step across |
-| Esc, M | Pause, and turn the sound on or off |
+| Esc | Pause |
+| M | Turn the sound on or off, on any screen, except while typing in the Route box |
 
 The buttons on the page do the same for a finger or a mouse. On a keyboard with no Latin letters, use the keys in the places of A, D and M. A route's number is its seed, so a link such as `?route=42` gives a friend the same ground and horses. The logbook keeps your best time on each route, in your browser. It skips a saved row that it can't read, and keeps the rest. Storage that can't be read at all counts as an empty logbook.
 

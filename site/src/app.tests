@@ -1,4 +1,5 @@
 import test_tabs { BrowserTab, css, open_tab, role, wait }
+import ./keys { commands }
 import ./playing { is_held, open_game, start_ride }
 
 with test_tabs

@@ -3,6 +3,7 @@ import fields
 import storage
 import extra/data_table
 import widgets/dialog { Dialog }
+import ./keys
 import ./rules/records { Delivery, Records, read_saved }
 import ./rules/ride { Ride }
 import ./rules/route { Seed }
@@ -38,7 +39,7 @@ pub view Logbook(on.choose: Seed, on.close) {
   live table =
     data_table.table(@rows, row => "{row.route}", @columns, default_sort: "time", is_paged: false)
 
-  <Dialog class="logbook" aria-label="Logbook" on.close={on.close()}>
+  <Dialog class="logbook" aria-label="Logbook" on.keydown={keys.press(event)} on.close={on.close()}>
     <h2>"Logbook"</h2>
     <data_table.Table
       table={@table}

@@ -3,6 +3,7 @@ import icons { Icon }
 import widgets/dialog { Dialog }
 import widgets/shortcuts { KeyCaps }
 import ./game
+import ./keys
 import ./logbook { Logbook }
 import ./rules/route { Seed }
 
@@ -64,6 +65,7 @@ pub view Paused() {
   <Dialog
     class="paused"
     aria-label="Paused"
+    on.keydown={keys.press(event)}
     on.keydown.escape={if event.repeat { event.prevent_default() }}
     on.close={game.resume()}
   >

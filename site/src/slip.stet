@@ -2,6 +2,7 @@
 import widgets/dialog { AlertDialog }
 import ./diagram { Diagram, Track }
 import ./game
+import ./keys
 import ./logbook
 import ./rules/change { Measure }
 import ./rules/ride { Crossing, Ride, reading_of }
@@ -9,7 +10,7 @@ import ./rules/route { Station, due_ticks }
 import ./words
 
 pub view Slip(ride: Ride) {
-  <AlertDialog class="slip" aria-label="Delivery slip" on.close={game.show_title()}>
+  <AlertDialog class="slip" aria-label="Delivery slip" on.keydown={keys.press(event)} on.close={game.show_title()}>
     // The focus starts here, so that a late press of Space can't throw the slip away.
     <header tabindex="-1" autofocus>
       <hgroup>
