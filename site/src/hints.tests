@@ -78,3 +78,22 @@ test "leaning on the fresh horse shows in its nerves" with test_tabs {
   nerves = (tab.attribute(css(".fresh .level"), "aria-valuenow") else "").to_int()
   expect nerves is some(percent) and 15 <= percent <= 45
 }
+
+test "the hint warns of the first obstacle, and doing as it says gets past" with test_tabs {
+  set_time_limit(2m)
+  (seed, warning) = each((1, "Thorn bush ahead: steer up"), (3, "Stump ahead: steer "))
+  tab = start_ride("/?route={seed}")
+  wait(5300ms)
+  hint = tab.texts(css(".hint"))[0]
+  expect hint.starts_with(warning)
+  key = hint.cut_last(' ').1 else panic("the hint names no way round")
+  tab.key_down(key)
+  expect becomes_true(2s, () => tab.texts(css(".hint")) != [hint])
+  tab.key_up(key)
+
+  // That's well past 80 m, and a stumble would have cost speed and a tenth of the wind.
+  wait(3s)
+  expect tab.has_text(css(".horse.mount p"), " 36 km/h ")
+  wind = (tab.attribute(css(".mount .level"), "aria-valuenow") else "").to_int()
+  expect wind is some(percent) and percent > 90
+}
