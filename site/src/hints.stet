@@ -9,6 +9,8 @@ import ./words
 const last_chance = 100_000
 
 pub fn next_move(ride: Ride) -> Text {
+  claim (result == "Step across!") == ride.is_ready()
+
   if ride.seat is :balking(_) { return "Hold on!" }
   if ride.fresh is some(fresh) { return toward(fresh.horse, ride) }
   station = ride.station() else return "Ride for the post office!"

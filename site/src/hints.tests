@@ -1,7 +1,10 @@
+import random
 import test_tabs { becomes_true, css, wait }
 import ./playing { follow_hints, start_ride }
 import ./rules/change { Gap, limits_for }
-import ./rules/route { Route }
+import ./rules/ground { Obstacle }
+import ./rules/horse { Aids }
+import ./rules/route { Route, Seed, due_ticks }
 
 test "an excuse names just the measures that were over their limits" {
   reading = Reading {
@@ -96,4 +99,92 @@ test "the hint warns of the first obstacle, and doing as it says gets past" with
   expect tab.has_text(css(".horse.mount p"), " 36 km/h ")
   wind = (tab.attribute(css(".mount .level"), "aria-valuenow") else "").to_int()
   expect wind is some(percent) and percent > 90
+}
+
+const aids_for_words: List<(Text, Aids)> = [
+  ("urge on", Aids { pace: 1 }),
+  ("rein in", Aids { pace: -1 }),
+  ("steer up", Aids { steer: -1 }),
+  ("steer down", Aids { steer: 1 }),
+  ("lengthen", Aids { stride: 1 }),
+  ("shorten", Aids { stride: -1 }),
+]
+
+fn aids_named_in(hint: Str) -> Aids {
+  lower = hint.lower_ascii()
+  aids_for_words.first_where(pair => lower.contains(pair.0))?.1 else Aids {}
+}
+
+fn obey(edit ride: Ride, hint: Str) {
+  if hint == "Step across!" { _ = ride.step_across() }
+  ride.tick(aids_named_in(hint))
+}
+
+// A ride by someone who holds just the key that the hint names, this many ticks after it shows.
+fn ride_by_hints(seed: Seed, delay: Int) -> Ride {
+  var ride = Ride(Route(seed)), unheard = List.filled(delay, Text())
+  while not ride.is_delivered() {
+    unheard.push(next_move(ride))
+    obey(edit ride, unheard.remove(0))
+  }
+
+  ride
+}
+
+test "a rider who only follows the hints seldom stumbles, and is on time" {
+  set_time_limit(10m)
+  rides = List.filled_by(100, index => ride_by_hints(index + 1, delay: 0))
+  expect rides.sum(ride => ride.stumbles) <= 100
+  expect rides.count(ride => ride.ticks <= due_ticks) >= 98
+  expect rides.sum(ride => ride.changes_made()) >= 495
+}
+
+test "a rider who follows the hints 0.3 seconds late seldom stumbles, and is mostly on time" {
+  set_time_limit(10m)
+  rides = List.filled_by(100, index => ride_by_hints(index + 1, delay: 15))
+  expect rides.sum(ride => ride.stumbles) <= 200
+  expect rides.count(ride => ride.ticks <= due_ticks) >= 65
+}
+
+// The obstacles that a horse on this line would run over, up to so far ahead of it.
+fn in_the_way(ride: Ride, runner: Horse, within: Int) -> List<Obstacle> {
+  ride.route.ground.visible_from(runner.along).map(one => one.obstacle).filter(one => {
+    0 <= one.along - runner.along <= within
+      and (one.across - runner.across).abs() < one.kind.radius + 150
+  })
+}
+
+fn expect_a_safe_hint(ride: Ride, hint: Str) {
+  (subject, way) = hint.cut_text(" ahead: ")
+  if way is some(words) {
+    expect subject is "Boulder" | "Thorn bush" | "Stump"
+    expect words is "steer up" | "steer down" or (words == "rein in" and ride.fresh is not none)
+  } else if hint != "Step across!" {
+    expect in_the_way(ride, ride.mount, within: 20_000) == []
+    steer = aids_named_in(hint).steer
+    if steer == 0 { return }
+
+    // The rider steers for 0.3 seconds and then lets go, while the obstacles stay as far off.
+    var runner = copy ride.mount
+    for tick in 0..25 {
+      runner.obey(Aids { steer: if tick < 15 { steer } else { 0 } }, ground.Ground())
+      runner.along = ride.mount.along
+      expect in_the_way(ride, runner, within: 20_000) == []
+    }
+  }
+}
+
+test "however I ride, the hint warns of what's in my way, and steers me into nothing" (seed: Seed) {
+  set_time_limit(2m)
+  var ride = Ride(Route(seed)), rng = random.new(seed), whim: Aids? = none
+  while not ride.is_delivered() {
+    hint = next_move(ride)
+    expect_a_safe_hint(ride, hint)
+    if rng.chance(0.002) { _ = ride.step_across() }
+    if rng.chance(0.02) {
+      whim = if rng.chance(0.3) { Aids { pace: 1, steer: rng.between(-1, 1) } } else { none }
+    }
+
+    if whim is some(aids) { ride.tick(aids) } else { obey(edit ride, hint) }
+  }
 }
