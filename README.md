@@ -20,14 +20,20 @@ It's written in Stet, whose pages are experimental. It has been tried only in Ch
     stet test            # the page tests need Chromium
     slow/every_route.sh  # after a change to the rules
 
+## The hints
+
+- The hint says "Step across!" exactly when a step would succeed.
+- At any other time, if holding your line would trip your mount within 30 m, it names the nearest such obstacle and the way round, as in "Thorn bush ahead: steer up". Your line includes the drift that's left when you stop steering.
+- The way round leads past the whole clump. It's the nearer side, unless that would trip you, meet the fresh horse, or leave little room to overshoot. If the fresh horse is in the only good way, the hint says to rein in.
+- No other hint steers you toward the path of an obstacle that's within 30 m ahead and 1.35 m to that side. It says to hold your pace instead. It also holds you back from the fresh horse's tail, if giving way to that would put you in an obstacle's path.
+- The hints name the stride that gets you in step sooner, which can be the long way round.
+
 ## What the brief left open
 
 - A shyer horse has tighter limits, wanders more and shies sooner. The horses get shyer along the route.
 - A step outside the limits leaves you in your own saddle. The fresh horse shies, and you can't try again for a second, even if the gauges are green.
 - A fresh horse turns for home at a flag 310 m past its station. You ride on, and the slip says "Missed".
 - The mail changes horses in the instant of the step. The leap that you then see is only a picture.
-- The hints must warn of obstacles.
-- The hints name the stride that gets you in step sooner, which can be the long way round.
 - Riding over an obstacle costs speed and a tenth of a full wind.
 - A horse sees obstacles up to 36 m ahead. A fresh one holds back if running on would leave it no room to turn.
 
@@ -53,15 +59,19 @@ The proofs are about the code in site/src/rules, and cover calls that return. No
 
 The rule has a limit: a horse that you leave too near an obstacle for any steering to save it still stumbles. It doesn't jump, and a step on three greens is never refused. So that there's a way to dodge isn't proved. Tested, with one random chase on each route: a fresh horse never stumbles. Tested on generated routes: one that you leave stumbles only within 12 m, where a plain model finds no way out either. Which open line a horse prefers, and a fresh horse's pace, are only tested.
 
+**The hints warn of obstacles.**
+- Proved: the hint's words are "Step across!" exactly when a step would succeed. At any other time, an obstacle that's in the mount's path within 20 m brings a warning, of that one or a nearer one. A warning is always of a real obstacle, whose path the mount is in or within 252 mm of. No other hint says to steer toward a path that's within 1.35 m, if its obstacle is within 20 m.
+- Only tested: the warning's words, and that its way round works. With no other horse near, it got past every clump that was tried. A rider who only follows the hints on routes 1 to 100 stumbles at most 100 times in all, or 200 if acting 0.3 s late. The fresh horse can still nudge you into an obstacle with too little warning.
+
 Also proved: the mail moves forward and the clock counts on every tick until it's delivered, a fresh horse turns for home in just the tick that takes the mount to its flag, and the logbook's best time for a route is the quicker of the old one and the new. When the logbook is read, each row that can be read is kept unless a time on its route is as quick, and no time is made up. Reading a single row, and saving, are only tested.
 
-The slip's figures and diagrams, the hints, the controls and pausing are tested by playing the page, including whole rides. The tests run the sound code, but nobody has listened to it.
+The slip's figures and diagrams, the other hints, the controls and pausing are tested by playing the page, including whole rides. The tests run the sound code, but nobody has listened to it.
 
-That a route can be won is tested with the autopilot from behind the title, which follows the hints and also steers round obstacles. On each of the 9,999 routes it makes all five changes and is on time, and no loose horse stumbles. For this and for the random chase, the gate tries some routes, and slow/every_route.sh tries them all.
+That a route can be won is tested with the autopilot from behind the title, which chases a horse as the hints advise, but has its own way round obstacles. On each of the 9,999 routes it makes all five changes and is on time, and no loose horse stumbles. For this and for the random chase, the gate tries some routes, and slow/every_route.sh tries them all.
 
 ## The code
 
-- site/src/rules has the game, in whole millimeters and fixed ticks, with no vars or views. Start at ride.stet. A loose horse looks ahead in dodge.stet.
+- site/src/rules has the game, in whole millimeters and fixed ticks, with no vars or views. Start at ride.stet. A loose horse looks ahead in dodge.stet. The hint is chosen in coach.stet, and its warnings come from lookout.stet.
 - site/src/paint draws the canvas. Start at scene.stet.
 - site/src has the state, in game.stet, and the views. Page tests check it against a twin ride, from shadow.tests, and read the canvas with stills.tests.
 

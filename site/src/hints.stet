@@ -1,7 +1,9 @@
 // What the page says to the rider along the way.
 import ./rules/change { Measure }
 import ./rules/coach { Advice }
+import ./rules/ground { Kind }
 import ./rules/horse { Horse }
+import ./rules/lookout { Way }
 import ./rules/ride { Reading, Ride }
 import ./words
 
@@ -11,19 +13,36 @@ const last_chance = 100_000
 pub fn next_move(ride: Ride) -> Text {
   claim (result == "Step across!") == ride.is_ready()
 
-  if ride.seat is :balking(_) { return "Hold on!" }
-  if ride.fresh is some(fresh) { return toward(fresh.horse, ride) }
+  match coach.hint(ride) {
+    :warning(warning) => "{obstacle_name(warning.obstacle.kind)} ahead: {way_round(warning.way)}"
+    :hold_on => "Hold on!"
+    :advice(advice) => if ride.fresh is none { onward(advice, ride) } else { chase(advice, ride) }
+  }
+}
+
+table obstacle_name(kind: Kind) -> Str {
+  :boulder => "Boulder"
+  :thorn   => "Thorn bush"
+  :stump   => "Stump"
+}
+
+table way_round(way: Way) -> Str {
+  :steer_up   => "steer up"
+  :steer_down => "steer down"
+  :rein       => "rein in"
+}
+
+fn onward(advice: Advice, ride: Ride) -> Text {
   station = ride.station() else return "Ride for the post office!"
   ahead = "{station.name} in {words.distance(station.along - ride.mount.along)}"
-  match coach.advise_between_stations(ride) {
+  match advice {
     :urge => "{ahead}: urge on"
     :rein => "{ahead}: rein in"
     else => ahead
   }
 }
 
-fn toward(fresh: Horse, ride: Ride) -> Text {
-  advice = coach.advise(ride.mount, fresh)
+fn chase(advice: Advice, ride: Ride) -> Text {
   if advice != :step and ride.ground_left() is some(left) and left <= last_chance {
     return "{wording(advice)} ({words.distance(left)} left)"
   }

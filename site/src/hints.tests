@@ -73,13 +73,15 @@ test "leaning on the fresh horse shows in its nerves" with test_tabs {
   set_time_limit(2m)
   tab = start_ride()
   follow_hints(tab)
-  expect tab.attribute(css(".fresh .level"), "aria-valuenow") == "0"
+
+  // The way round a stump has already brushed its tail, for nine ticks.
+  expect tab.attribute(css(".fresh .level"), "aria-valuenow") == "5"
   tab.key_down("up")
   wait(1500ms)
 
   // A steady horse's nerves fray by 30% a second, once the two are touching.
   nerves = (tab.attribute(css(".fresh .level"), "aria-valuenow") else "").to_int()
-  expect nerves is some(percent) and 15 <= percent <= 45
+  expect nerves is some(percent) and 15 <= percent - 5 <= 45
 }
 
 test "the hint warns of the first obstacle, and doing as it says gets past" with test_tabs {
@@ -144,6 +146,10 @@ test "a rider who follows the hints 0.3 seconds late seldom stumbles, and is mos
   rides = List.filled_by(100, index => ride_by_hints(index + 1, delay: 15))
   expect rides.sum(ride => ride.stumbles) <= 200
   expect rides.count(ride => ride.ticks <= due_ticks) >= 65
+}
+
+test "a rider who is slow to react can still make most of the changes" {
+  expect ride_by_hints(each(1..=20), delay: 15).changes_made() >= 4
 }
 
 // The obstacles that a horse on this line would run over, up to so far ahead of it.

@@ -1,8 +1,10 @@
-// What a good rider would do next. The page shows this as a hint, and the autopilot follows it.
+// What a good rider would do next. The page's hints and the autopilot both start from this.
 import ./change { Gap }
 import ./dodge
+import ./footing { is_in_line }
 import ./ground { Ground }
 import ./horse { Aid, Aids, Horse, full_stride }
+import ./lookout { Warning, is_close_ahead }
 import ./loose { body_length, body_width }
 import ./ride { Ride, reading_of }
 
@@ -65,7 +67,7 @@ table aids_for(advice: Advice) -> Aids {
 const approach = 45_000
 const approach_speed = 12_000
 
-pub fn advise_between_stations(ride: Ride) -> Advice {
+fn advise_between_stations(ride: Ride) -> Advice {
   mount = ride.mount
   if ride.station() is some(station) and station.along - mount.along < approach {
     return if mount.speed > approach_speed { :rein } else { :hold }
@@ -76,6 +78,51 @@ pub fn advise_between_stations(ride: Ride) -> Advice {
 
 fn advise_anywhere(ride: Ride) -> Advice {
   ride.fresh.map(fresh => advise(ride.mount, fresh.horse)) else advise_between_stations(ride)
+}
+
+pub type Hint = advice(Advice) | warning(Warning) | hold_on
+
+// What to tell the player, who unlike the autopilot has to be told about obstacles.
+pub fn hint(ride: Ride) -> Hint {
+  spec across = ride.mount.across
+  claim (result == :advice(:step)) == ride.is_ready()
+
+  // Only a step outranks an obstacle that's in the mount's path, within 20 m. The warning is of
+  // that one or a nearer one.
+  claim every one in ride.route.ground.placed {
+    if is_close_ahead(one.obstacle, ride.mount) and is_in_line(one.obstacle, across) {
+      ride.is_ready() or (result is :warning(given) and given.obstacle.along <= one.obstacle.along)
+    }
+  }
+
+  // Any warning is the lookout's, which claims that the obstacle is real.
+  claim if result is :warning(given) {
+    lookout.warning(ride.route.ground, ride.mount, ride.fresh?.horse) == some(given)
+  }
+
+  // No other hint steers toward the path of one that's so close, if it's within 1.35 m that way.
+  claim every one in ride.route.ground.placed {
+    every line in 0..=10_000 {
+      if is_close_ahead(one.obstacle, ride.mount) and is_in_line(one.obstacle, line) {
+        not (result == :advice(:steer_up) and across - 1_350 <= line <= across)
+          and not (result == :advice(:steer_down) and across <= line <= across + 1_350)
+      }
+    }
+  }
+
+  (trail, mount) = (ride.route.ground, ride.mount)
+  if ride.is_ready() { return :advice(:step) }
+  if lookout.warning(trail, mount, ride.fresh?.horse) is some(warning) { return :warning(warning) }
+
+  // The horses may be matched before the rider is back in the saddle.
+  advice = advise_anywhere(ride)
+  if ride.seat is :balking(_) or advice == :step { return :hold_on }
+  if ride.fresh is some(fresh) and lookout.would_be_pushed_into_path(trail, mount, fresh.horse) {
+    return :advice(if mount.speed > fresh.horse.speed { :rein } else { :hold })
+  }
+
+  steer = aids_for(advice).steer
+  :advice(if steer == 0 or lookout.is_safe_to_steer(trail, mount, steer) { advice } else { :hold })
 }
 
 // Rides one tick with nobody at the keys, as the title screen does.

@@ -130,23 +130,6 @@ test "a horse that's left behind hits only what it was left too near to dodge" (
   }
 }
 
-// A ride by someone who only reads the hints, and acts on each 0.3 seconds late.
-fn ride_slow_to_react(seed: Seed) -> Ride {
-  var ride = Ride(Route(seed)), heard = List.filled(15, Advice.hold)
-  while not ride.is_delivered() {
-    heard.push(advise_anywhere(ride))
-    advice = heard.remove(0)
-    if advice == :step { _ = ride.step_across() }
-    ride.tick(aids_for(advice))
-  }
-
-  ride
-}
-
-test "a rider who is slow to react can still make most of the changes" {
-  expect ride_slow_to_react(each(1..=20)).outcomes.count(outcome => outcome == :missed) <= 1
-}
-
 test "good riding is on time, and riding one horse all the way is late" (seed: Seed) {
   set_time_limit(2m)
   var good = Ride(Route(seed)), stubborn = Ride(Route(seed))

@@ -23,6 +23,9 @@ pub const braking = 70
 pub const swerve = 72
 pub type Drift = Int where -swerve <= it <= swerve
 
+// The most that a ridden horse's drift changes in a tick.
+pub const steering = 9
+
 pub const full_wind = 100_000
 pub type Wind = Int where 0 <= it <= full_wind
 
@@ -95,7 +98,7 @@ pub fn Horse.obey(edit self, aids: Aids, ground: Ground) {
     @ease_toward(lope, 50)
   }
 
-  @drift += (aids.steer * swerve - @drift).clamp(-9, 9)
+  @drift += (aids.steer * swerve - @drift).clamp(-steering, steering)
   @tire()
   @run(@stride_under(aids.stride), ground)
 }
