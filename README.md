@@ -34,6 +34,7 @@ It's written in Stet, whose pages are experimental. It has been tried only in Ch
 - A step outside the limits leaves you in your own saddle. The fresh horse shies, and you can't try again for a second, even if the gauges are green.
 - A fresh horse turns for home at a flag 310 m past its station. You ride on, and the slip says "Missed".
 - The mail changes horses in the instant of the step. The leap that you then see is only a picture.
+- A message shows for three seconds, on the line between the trail and the gauges, and only while you're riding. That place needs CSS anchor positioning. A browser without it shows the message at the top, over the map.
 - Riding over an obstacle costs speed and a tenth of a full wind.
 - A horse sees obstacles up to 36 m ahead. A fresh one holds back if running on would leave it no room to turn.
 
@@ -64,6 +65,8 @@ The rule has a limit: a horse that you leave too near an obstacle for any steeri
 - Only tested: the warning's words, and that its way round works. With no other horse near, it got past every clump that was tried. A rider who only follows the hints on routes 1 to 100 stumbles at most 100 times in all, or 200 if acting 0.3 s late. The fresh horse can still nudge you into an obstacle with too little warning.
 
 Also proved: the mail moves forward and the clock counts on every tick until it's delivered, a fresh horse turns for home in just the tick that takes the mount to its flag, and the logbook's best time for a route is the quicker of the old one and the new. When the logbook is read, each row that can be read is kept unless a time on its route is as quick, and no time is made up. Reading a single row, and saving, are only tested.
+
+Tested at the eight sizes: no message covers the clock, the map, a button, the hint, a gauge, or any part of the canvas that a horse or the lamps can be in.
 
 The slip's figures and diagrams, the other hints, the controls and pausing are tested by playing the page, including whole rides. The tests run the sound code, but nobody has listened to it.
 

@@ -179,10 +179,33 @@
 }
 .hint.ready { background: var(--met); color: var(--ink); font-weight: bold; scale: 1.2; }
 
-/* Only the latest news shows, so that it can't pile up over the horses. */
-.toasts { --toasts-inset: 0.25rem 0 auto 0; margin-inline: auto; }
-.toast { background: var(--paper); color: var(--ink); font-size: 1.05rem; }
-.toast:has(~ .toast) { display: none; }
+/* The news lies on the dashboard's top margin and the verge, where there's nothing to hide. Only
+   the latest shows, and only during a ride, since it would float over a dialog. */
+.toasts {
+  --toasts-inset: 0.25rem 0 auto 0;
+  width: max-content;
+  max-width: calc(100vw - 1rem);
+  margin: 0 auto;
+  padding: 0;
+  pointer-events: none;
+}
+@supports (anchor-name: --panel) {
+  .toasts { --toasts-inset: auto 0 anchor(--panel top) 0; }
+}
+.toast {
+  min-height: 0;
+  margin-bottom: 1px;
+  padding: 0.2em 0.7em;
+  background: var(--paper);
+  color: var(--ink);
+  font-size: 1.05rem;
+  line-height: 1.1;
+  text-align: center;
+  text-wrap: balance;
+  animation: none;
+  transition: none;
+}
+.toast button, .toast:has(~ .toast), .game:has(dialog, .briefing) .toast { display: none; }
 
 /* The dashboard */
 
@@ -223,6 +246,7 @@
 
 .panel {
   grid-area: panel;
+  anchor-name: --panel;
   display: grid;
   grid-template: auto minmax(0, 1fr) / repeat(3, minmax(0, 1fr));
   gap: 0.35rem;
@@ -400,14 +424,21 @@ dialog.slip {
   }
 }
 
+/* A message can take two lines here, so the dashboard's margin moves to its top. */
+@media (max-width: 520px) {
+  .dashboard { padding-block: 1.15rem 0.45rem; }
+  .toast { padding-block: 1px; font-size: 0.8rem; line-height: 1.05; }
+}
+
 @media (max-height: 500px) {
   .briefing { gap: 0.4rem 1.5rem; padding: 0.6rem 1rem; }
   .title p { display: none; }
   .title h1 { font-size: 1.8rem; }
   .title em { display: inline; font-size: 1em; }
-  .hint { top: auto; bottom: 0.1rem; }
+  .hint { top: auto; bottom: 0.1rem; transform-origin: bottom; }
   .pitch { font-size: 1rem; }
-  .dashboard { grid-template-rows: 7rem; padding-block: 0.6rem; }
+  .dashboard { grid-template-rows: 7rem; padding-block: 1.15rem 0.45rem; }
+  .toast { padding-block: 1px; font-size: 0.85rem; }
 }
 
 @media (pointer: coarse) {

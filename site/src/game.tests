@@ -68,6 +68,9 @@ test "the message that a horse has turned for home covers nothing, on any screen
 test "the message that the sound's setting wasn't saved covers nothing, on any screen" {
   set_time_limit(2m)
   tab = start_ride()
+
+  // The hint is at its largest when it says to step.
+  follow_hints(tab)
   tab.set_storage_full(true)
   tab.press("m")
   expect tab.count(css(".toast")) == 1

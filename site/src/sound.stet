@@ -1,9 +1,10 @@
 // Hoofbeats and a bugle. Two horses that are in step can be heard to fall into one rhythm.
 import browser
 import storage
+import widgets/toasts
 import ./rules/horse { Horse }
 
-live muted = storage.slot("muted", false)
+live muted = storage.slot("muted", false, shows_notice: false)
 pub live is_on = not @muted.value
 
 // A browser allows sound only after a click or a key press, so this is made when a ride starts.
@@ -16,7 +17,13 @@ pub fn wake() {
   if @audio is none and window.supports("AudioContext") { @audio = AudioContext() }
 }
 
-pub fn toggle() { @muted.set(@is_on) }
+// The slot's own notice of a failed save would cover the controls.
+pub fn toggle() {
+  @muted.set(@is_on)
+  if @muted.has_failed {
+    toasts.show("The sound setting couldn't be saved.", kind: :warning, duration: 3s)
+  }
+}
 
 pub fn hoofbeats(runner: Horse, pitch: F64, volume: F64) {
   print = runner.prints.last() else return
