@@ -68,7 +68,7 @@ Also proved: the mail moves forward and the clock counts on every tick until it'
 
 Tested at the eight sizes: no message covers the clock, the map, a button, the hint, a gauge, or any part of the canvas that a horse or the lamps can be in.
 
-The slip's figures and diagrams, the other hints, the controls and pausing are tested by playing the page, including whole rides. The tests run the sound code, but nobody has listened to it.
+The slip's figures and diagrams, the other hints, the controls and pausing are tested by playing the page, including whole rides, two of which end on the last tick that's on time and the first that's late. The tests run the sound code, but nobody has listened to it.
 
 That a route can be won is tested with the autopilot from behind the title, which chases a horse as the hints advise, but has its own way round obstacles. On each of the 9,999 routes it makes all five changes and is on time, and no loose horse stumbles. For this and for the random chase, the gate tries some routes, and slow/every_route.sh tries them all.
 

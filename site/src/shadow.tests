@@ -44,6 +44,11 @@ pub fn Shadowed.ride_frames(edit self, count: Int) {
   @ride_until(twin => twin.ticks >= end)
 }
 
+pub fn Shadowed.hold_for(edit self, aids: Aids, frames: Int) {
+  for _ in 0..10 * frames { @twin.tick(aids) }
+  hold(@tab, aids, 200ms * frames)
+}
+
 fn hold(tab: BrowserTab, aids: Aids, time: Duration) {
   keys = [(aids.pace, "left", "right"), (aids.steer, "up", "down"), (aids.stride, "d", "a")]
     .filter(((aid, _, _)) => aid != 0)

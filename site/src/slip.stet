@@ -10,7 +10,12 @@ import ./rules/route { Station, due_ticks }
 import ./words
 
 pub view Slip(ride: Ride) {
-  <AlertDialog class="slip" aria-label="Delivery slip" on.keydown={keys.press(event)} on.close={game.show_title()}>
+  <AlertDialog
+    class="slip"
+    aria-label="Delivery slip"
+    on.keydown={keys.press(event)}
+    on.close={game.show_title()}
+  >
     // The focus starts here, so that a late press of Space can't throw the slip away.
     <header tabindex="-1" autofocus>
       <hgroup>

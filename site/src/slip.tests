@@ -2,6 +2,7 @@ import test_tabs { BrowserTab, css, role, wait }
 import ./playing { follow_hints, open_game, ride_to_town, start_ride }
 import ./rules/horse { Aids }
 import ./rules/route { Route }
+import ./shadow { Shadowed }
 
 with test_tabs
 
@@ -74,6 +75,39 @@ test "five changes bring the mail in on time" {
   expect tab.count(css(".change svg")) == 5 and tab.texts(css(".change em")) == grades
   tab.click("New route")
   expect tab.texts(role(:timer)) == ["0:00.0"] and tab.address() != "/?route=1860"
+}
+
+// How many frames to rein in for, and then to leave the horse alone for, so that urging it the rest
+// of the way brings the mail in at just this tick.
+fn dawdle_until(ride: Ride, arrival: Int) -> (Int, Int) {
+  for reining in 1..40 {
+    for resting in 1..80 {
+      var twin = copy ride
+      for _ in 0..10 * reining { twin.tick(Aids { pace: -1 }) }
+      for _ in 0..10 * resting { twin.tick(Aids {}) }
+      while not twin.is_delivered() { twin.tick(Aids { pace: 1 }) }
+      if twin.ticks == arrival { return (reining, resting) }
+    }
+  }
+
+  panic("no dawdling arrives then")
+}
+
+test "a delivery at 2:35.0 is on time, and one that's a tick later is late" {
+  set_time_limit(10m)
+  (arrival, time, verdict) = each((7_750, "2:35.0", "On time"), (7_751, "2:35.1", "Late"))
+  var ride = Shadowed()
+  for _ in 0..5 {
+    ride.ride_until(twin => twin.is_ready())
+    expect ride.step_across() == :crossed
+  }
+
+  (reining, resting) = dawdle_until(ride.twin, arrival)
+  ride.hold_for(Aids { pace: -1 }, reining)
+  ride.hold_for(Aids {}, resting)
+  ride_to_town(ride.tab)
+  expect ride.tab.texts(css(".total, .stamp b")) == [time, verdict]
+  expect ride.tab.count(css(".stamp.late")) == (if verdict == "Late" { 1 } else { 0 })
 }
 
 test "a ride with no changes has the time and the tally that the rules give it" {
