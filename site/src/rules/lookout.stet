@@ -21,7 +21,7 @@ pub spec fn is_close_ahead(obstacle: Obstacle, mount: Horse) -> Bool {
 }
 
 // The nearest obstacle that would trip the mount if it held its line.
-pub fn warning(ground: Ground, mount: Horse, fresh: Horse?) -> Warning? {
+pub fn warning(ground: Ground, mount: Horse, fresh: read Horse?) -> Warning? {
   claim every one in ground.placed {
     if is_close_ahead(one.obstacle, mount) and footing.is_in_line(one.obstacle, mount.across) {
       result is some(given) and given.obstacle.along <= one.obstacle.along
@@ -92,7 +92,7 @@ data Swerve {
 
 Swerve is Ordered
 
-fn way_round(obstacles: [Obstacle], mount: Horse, fresh: Horse?) -> Way {
+fn way_round(obstacles: [Obstacle], mount: Horse, fresh: read Horse?) -> Way {
   (up, down) = (try_swerve(obstacles, mount, fresh, -1), try_swerve(obstacles, mount, fresh, 1))
   (best, way) = if down < up { (down, Way.steer_down) } else { (up, Way.steer_up) }
   if best.meets_fresh and mount.speed > lope { :rein } else { way }
