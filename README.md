@@ -40,7 +40,7 @@ It's written in Stet, whose pages are experimental. It has been tried only in Ch
 
 ## The rules, and how they're kept
 
-The proofs are about the code in site/src/rules, and cover calls that return. No proof covers what the page draws, or that it passes the player's keys to the rules. That the page never panics is only tested. No rule depends on a check at run time.
+The proofs are about the code in site/src/rules and the words "Step across!" in hints.stet, and cover calls that return. No proof covers what the page draws, or that it passes the player's keys to the rules. That the page never panics is only tested. No rule depends on a check at run time.
 
 **A change succeeds only when distance, speed and stride are all within the displayed limits.**
 - Proved: a seated rider's step succeeds exactly when the three readings are within the limits that the gauges are given. The horses then really are that close, with no help from rounding. The limits are those of the station's horse, both before and after it's let go.
@@ -58,15 +58,15 @@ The proofs are about the code in site/src/rules, and cover calls that return. No
 - It never runs into an obstacle that it could have dodged. If any steering at all, at up to 72 mm a tick while pulling up, would take it clear to a point within 34 m, then it doesn't stumble short of that point, and still has a way there after the tick. No rider can turn a horse more sharply or pull it up harder than that.
 - It steps 22 mm toward its line, or 72 mm if it's startled or off open ground, and less only to land on the line. It waits instead if its own path is clear for 12 m and the step would put it in one that isn't. It strays from that step, or from that wait, only as far as it must to get further without a stumble.
 
-The rule has a limit: a horse that you leave too near an obstacle for any steering to save it still stumbles. It doesn't jump, and a step on three greens is never refused. So that there's a way to dodge isn't proved. Tested, with one random chase on each route: a fresh horse never stumbles. Tested on generated routes: one that you leave stumbles only within 12 m, where a plain model finds no way out either. Which open line a horse prefers, and a fresh horse's pace, are only tested.
+The rule has a limit: a horse that you leave too near an obstacle for any steering to save it still stumbles. It doesn't jump, and a step on three greens is never refused for its sake. Tested, with one random chase on each route: a fresh horse never stumbles. Tested on generated routes: one that you leave stumbles only within 12 m, where a plain model finds no way out either. Which open line a horse prefers, and a fresh horse's pace, are only tested.
 
 **The hints warn of obstacles.**
 - Proved: the hint's words are "Step across!" exactly when a step would succeed. At any other time, an obstacle that's in the mount's path within 20 m brings a warning, of that one or a nearer one. A warning is always of a real obstacle, whose path the mount is in or within 252 mm of. No other hint says to steer toward a path that's within 1.35 m, if its obstacle is within 20 m.
-- Only tested: the warning's words, and that its way round works. With no other horse near, it got past every clump that was tried. A rider who only follows the hints on routes 1 to 100 stumbles at most 100 times in all, or 200 if acting 0.3 s late. The fresh horse can still nudge you into an obstacle with too little warning.
+- Only tested: that those warnings and steers are put into the right words, and that the way round works. With no other horse near, it got past every clump that was tried. A rider who only follows the hints on routes 1 to 100 stumbles at most 100 times in all, or 200 if acting 0.3 s late. The fresh horse can still nudge you into an obstacle with too little warning.
 
 Also proved: the mail moves forward and the clock counts on every tick until it's delivered, a fresh horse turns for home in just the tick that takes the mount to its flag, and the logbook's best time for a route is the quicker of the old one and the new. When the logbook is read, each row that can be read is kept unless a time on its route is as quick, and no time is made up. Reading a single row, and saving, are only tested.
 
-Tested at the eight sizes: no message covers the clock, the map, a button, the hint, a gauge, or any part of the canvas that a horse or the lamps can be in.
+Tested at the eight sizes: no message covers the clock, the map, a button, the hint, a gauge, or any part of the canvas that a horse or the lamps can be in. If a best time can't be saved, Stet's own notice of that comes with the slip, and can lie over the controls of the next ride.
 
 The slip's figures and diagrams, the other hints, the controls and pausing are tested by playing the page, including whole rides, two of which end on the last tick that's on time and the first that's late. The tests run the sound code, but nobody has listened to it.
 
