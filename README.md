@@ -20,6 +20,21 @@ It's written in Stet, whose pages are experimental. It has been tried only in Ch
     stet test            # the page tests need Chromium
     slow/every_route.sh  # after a change to the rules
 
+## Practice
+
+A try is one change, ridden by the same rules as a ride. It never changes the logbook, and a timed ride always runs at full speed.
+
+- "Practice", on the title, lists the stations of the route in the Route box. A try starts 60 m short of one, on the previous station's horse, at 36 km/h with half its wind. It's on the line that a ride starts on, or the open one that a loose horse would pick instead.
+- "Practice this", on the slip, starts from your ride as it stood after the tick that first brought you within 60 m of that station. The same keys on the same ticks end as that station did.
+- Full, three-quarter or half speed changes only how fast the ticks pass. A reload goes back to full speed.
+- A try stands still for one real second, which a pause holds up. Keys that are down by then count from its first tick, even if you pressed them before the try began.
+- It ends at a good step, or when the horse turns for home. The leap plays out, but the clock has stopped and nothing more counts. If you pause in the leap and start over, the change still counts as made.
+- The card shows the station as the slip would, the try's false steps and stumbles, and how long each gauge was green, rounded up to a tenth of a second. For a miss, "Work on" names the gauge that was green least, with ties going to distance and then speed. It goes by the figures on the card, so two that read the same are a tie.
+- "Made 2 of 3" counts the finished tries at this station since you left the title or the slip.
+- On the card, Enter is "Again", unless you've tabbed to a button that would do something else. Escape is "Done", which goes back to the title or to your slip, as "Give up" does. A late press of Space does nothing.
+
+On the slip and the card, each figure has its limit beside it, and each diagram has a bar that shows 5 m of trail.
+
 ## The hints
 
 - The hint says "Step across!" exactly when a step would succeed.
