@@ -374,7 +374,7 @@ dialog.slip {
 .change svg, .no-prints {
   display: grid;
   width: 100%;
-  aspect-ratio: 36 / 11;
+  aspect-ratio: 36 / 13;
   border: 1px solid var(--sand);
   background: #efe0bb;
 }
@@ -390,9 +390,12 @@ dialog.slip {
 .change .shoe { fill: none; stroke: currentColor; stroke-width: 2.2; stroke-linecap: round; }
 .change .leap { stroke: var(--ink); stroke-width: 2.5; }
 .change .envelope { fill: none; stroke: white; stroke-width: 1.4; stroke-linejoin: round; }
+.scale-bar path { fill: none; stroke: var(--ink); stroke-width: 1.5; }
+.scale-bar text { fill: var(--ink); font-size: 17px; }
 .change .names { margin: 0.2rem 0; }
-.change dl { display: grid; grid-template-columns: repeat(3, 1fr); margin: 0; line-height: 1.2; }
-.change dt { color: var(--faded-ink); font-size: 0.8rem; }
+.change dl { display: block; margin: 0; line-height: 1.25; }
+.change dl div { display: flex; justify-content: space-between; align-items: baseline; }
+.change dt { color: var(--faded-ink); font-size: 0.9rem; }
 .slip dd { margin: 0; }
 .tally { display: grid; grid-template-columns: 1fr; gap: 0.5rem; align-content: center; margin: 0; }
 .tally div {

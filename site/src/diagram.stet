@@ -9,6 +9,11 @@ pub const height = 110.0
 const change_x = 310.0
 const scale = 0.02
 
+// A bar that shows the scale, in a strip of its own below the prints.
+pub const bar_meters = 5
+pub const bar_length = F64(bar_meters * 1_000) * scale
+pub const bar_strip = 20.0
+
 pub data Spot { x: F64, y: F64 }
 pub data Track { prints: List<Spot>, horse: Spot }
 pub data Diagram { from: Track, to: Track }

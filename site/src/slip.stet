@@ -69,7 +69,7 @@ view Change(station: Station, crossing: Crossing) {
       for measure in Measure.all {
         <div>
           <dt>{words.measure_name(measure)}</dt>
-          <dd>{words.amount(reading.gap, measure)}</dd>
+          <dd>"{words.amount(reading.gap, measure)} of {words.amount(reading.limits, measure)}"</dd>
         </div>
       }
     </dl>
@@ -88,7 +88,7 @@ view Hoofprints(crossing: Crossing) {
   (from, to) = (drawn.from.horse, drawn.to.horse)
 
   <svg
-    viewBox="0 0 {diagram.width} {diagram.height}"
+    viewBox="0 0 {diagram.width} {diagram.height + diagram.bar_strip}"
     role="img"
     aria-label="The hoofprints of {crossing.from.nature.name} and {crossing.to.nature.name}"
   >
@@ -96,7 +96,15 @@ view Hoofprints(crossing: Crossing) {
     <g class="from"><Trail track={drawn.from}/></g>
     <g class="to"><Trail track={drawn.to}/></g>
     <path class="envelope" d={envelope} transform="translate({to.x} {to.y})"/>
+    <ScaleBar/>
   </svg>
+}
+
+view ScaleBar() {
+  <g class="scale-bar" transform="translate(10 {diagram.height + diagram.bar_strip / 2.0})">
+    <path d="M0-4v8M0 0H{diagram.bar_length}m0-4v8"/>
+    <text x={diagram.bar_length + 8.0} y="5">"{diagram.bar_meters} m"</text>
+  </g>
 }
 
 const horseshoe = "M-4-3C7-8 7 8-4 3"

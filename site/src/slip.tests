@@ -6,12 +6,14 @@ import ./shadow { Shadowed }
 
 with test_tabs
 
-// What the page showed at the moment of a change.
+// What the page showed at the moment of a change, with each reading beside its gauge's limit.
 data Seen { readings: List<Text>, time: Text }
 
 fn make_change(tab: BrowserTab) -> Seen {
   follow_hints(tab)
-  seen = Seen { readings: tab.texts(css(".reading")), time: tab.texts(role(:timer))[0] }
+  (figures, limits) = (tab.texts(css(".reading")), tab.texts(css(".limit")))
+  readings = List.filled_by(3, at => "{figures[at]} {limits[at].replace("limit", "of")}")
+  seen = Seen { readings, time: tab.texts(role(:timer))[0] }
   tab.press("space")
   seen
 }
@@ -48,6 +50,13 @@ test "the slip records two changes as they were made, and three that were missed
     expect tab.attribute(css(".change:first-child .{horse} circle"), "cx")
       == tab.attribute(css(".change:first-child .leap"), end)
   }
+
+  // The prints are drawn at 20 units to a meter, in a picture that's 360 wide.
+  expect tab.texts(css(".scale-bar text")) == ["5 m", "5 m"]
+  bar = tab.bounding_box(css(".change:first-child .scale-bar path"))
+  picture = tab.bounding_box(css(".change:first-child svg"))
+  expect (bar.width / picture.width * 360.0).is_near(100.0, 2.0)
+  expect tab.bounding_boxes(css(".shoe")).all(shoe => not shoe.overlaps(bar))
 
   expect not tab.overflows_horizontally(css(".slip"))
   total = tab.texts(css(".total"))[0]
