@@ -133,6 +133,29 @@ fn ride_by_hints(seed: Seed, delay: Int) -> Ride {
   ride
 }
 
+// Whether such a rider makes the change, from the start that the title's list gives.
+fn makes_change_by_hints(seed: Seed, station: Size, delay: Int) -> Bool {
+  var ride = Ride.short_of(Route(seed), station), unheard = List.filled(delay, Text())
+  while ride.outcomes.size == station {
+    unheard.push(next_move(ride))
+    obey(edit ride, unheard.remove(0))
+  }
+
+  ride.changes_made() == 1
+}
+
+test "a rider who practices by the hints makes nearly every change" {
+  set_time_limit(5m)
+  made = List.filled_by(500, at => makes_change_by_hints(1 + at / 5, at % 5, delay: 0))
+  expect made.count(it => it) >= 490
+}
+
+test "a rider who practices half a second late, at half speed, mostly makes the fifth change" {
+  set_time_limit(5m)
+  made = List.filled_by(100, at => makes_change_by_hints(1 + at, 4, delay: 13))
+  expect made.count(it => it) >= 85
+}
+
 test "a rider who only follows the hints seldom stumbles, and is on time" {
   set_time_limit(10m)
   rides = List.filled_by(100, index => ride_by_hints(index + 1, delay: 0))

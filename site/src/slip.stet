@@ -31,6 +31,7 @@ pub view Slip(ride: Ride) {
         match outcome {
           :changed(crossing) => <Change station={station} crossing={crossing}/>
           :missed => <Miss station={station}/>
+          :skipped => continue
         }
       }
       <Tally ride={ride}/>

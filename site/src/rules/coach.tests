@@ -147,6 +147,7 @@ fn summary(ride: Ride) -> Text {
   changes = ride.outcomes.map(outcome => match outcome {
     :changed(crossing) => "{crossing.ticks}"
     :missed => "missed"
+    :skipped => "skipped"
   })
 
   "{ride.ticks} {ride.stumbles} {ride.balks} [{changes.join(" ")}] {ride.mount.across}"

@@ -1,12 +1,19 @@
 // One ride, from the start to the town. Only this file can change which horse carries the mail.
 import ./change { Gap, are_matched, can_change, gap_between, limits_for }
-import ./ground { trail_width }
-import ./horse { Aids, Horse, Nature, easy_gallop, walk }
+import ./footing
+import ./ground { across_of, trail_width }
+import ./horse { Aids, Horse, Nature, easy_gallop, full_wind, walk }
 import ./loose { Loose, are_touching, body_width }
 import ./route { Route, Station, changing_ground, route_length }
 
 // A groom lets go when the rider is this far short of the station.
 const release_lead = 17_000
+
+// Where across the trail a ride starts.
+const starting_line = 6_000
+
+// A try at one change starts this far short of its station.
+pub const run_up = 60_000
 
 pub const step_ticks = 26
 pub const balk_ticks = 50
@@ -17,7 +24,9 @@ pub type Seat = steady | stepping(Int) | balking(Int)
 
 // Both horses, as they were at the moment of a change.
 pub data Crossing { from: Horse, to: Horse, ticks: Int }
-pub type Outcome = changed(Crossing) | missed
+
+// A ride that starts partway along has skipped the stations that are behind it.
+pub type Outcome = changed(Crossing) | missed | skipped
 
 pub type Attempt = crossed | balked | ignored
 
@@ -48,9 +57,12 @@ pub type Ride {
         and are_matched(crossing.from, crossing.to, limits_for(crossing.to.nature.shyness))
     }
   }
-  // and the mail is on the horse of the last one, or on the first horse if there hasn't been one.
+  // and the mail is on the horse of the last one, or on the one it set out on if there's been none.
   claim @mount.number == 0 or (@mount.number > 0 and @outcomes[@mount.number - 1] != :missed)
   claim every index, outcome in @outcomes { index < @mount.number or outcome == :missed }
+  claim every index in 1..@outcomes.size {
+    @outcomes[index] != :skipped or @outcomes[index - 1] == :skipped
+  }
   // The fresh horse is the station's own, so it's judged by the limits that were shown beforehand.
   claim if @fresh is some(fresh) {
     @route.stations.get(@outcomes.size)?.horse == some(fresh.horse.nature)
@@ -64,16 +76,43 @@ pub fn Ride.new(take route: Route) -> Ride {
     number: 0,
     nature: route.first_horse,
     along: 0,
-    across: 6_000,
+    across: starting_line,
     speed: easy_gallop,
   }
 
   Ride { route, mount }
 }
 
+// A ride that starts a run-up short of this station, on the horse from the one before.
+pub fn Ride.short_of(take route: Route, station: Size) -> Ride {
+  require station < route.stations.size
+  spec mount = result.mount
+  claim result.route == route and result.station() == some(route.stations[station])
+  claim mount.along == route.stations[station].along - 60_000
+  claim mount.nature
+    == if station == 0 { route.first_horse } else { route.stations[station - 1].horse }
+  claim mount.speed == 10_000 and 2 * mount.wind == full_wind
+  claim every outcome in result.outcomes { outcome == :skipped }
+
+  // No obstacle is beside it, or on its line within 36 m.
+  claim mount.drift == 0 and footing.is_open(route.ground, mount.along, mount.across)
+
+  along = route.stations[station].along - run_up
+  horse = Horse {
+    number: station,
+    nature: if station == 0 { route.first_horse } else { route.stations[station - 1].horse },
+    along,
+    across: across_of(route.ground.pick_line(along, starting_line, starting_line)),
+    speed: easy_gallop,
+    wind: full_wind / 2,
+  }
+
+  Ride { route, mount: horse, outcomes: List.filled(station, Outcome.skipped) }
+}
+
 pub fn Ride.is_delivered(self) -> Bool { @mount.along >= route_length }
 
-pub fn Ride.changes_made(self) -> Int { @outcomes.count(outcome => outcome != :missed) }
+pub fn Ride.changes_made(self) -> Int { @outcomes.count(outcome => outcome is :changed(_)) }
 
 // The station whose horse is running loose, or else the next one to come.
 pub fn Ride.station(self) -> Station? { @route.stations.get(@outcomes.size) }

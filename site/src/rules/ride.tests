@@ -82,3 +82,20 @@ test "each fresh horse runs until the tick that takes the mount to its flag" (
     expect ride.outcomes == List.filled(index + 1, Outcome.missed)
   }
 }
+
+test "a ride that starts short of Plum Creek is on Dolly, and has made and missed nothing" {
+  ride = Ride.short_of(Route(7), 4)
+  expect ride.station()?.name == "Plum Creek" and ride.mount.nature.name == "Dolly"
+  expect (ride.mount.along, ride.mount.speed, ride.mount.wind) == (1_590_000, 10_000, 50_000)
+  expect ride.changes_made() == 0 and not ride.outcomes.has(:missed)
+  expect Ride.short_of(Route(7), 0).mount.nature.name == "Quill"
+}
+
+test "a rider who starts short of a station, and holds no key, goes 30 m without a stumble" {
+  route = Route(each(1..=100))
+  for index, station in route.stations {
+    var ride = Ride.short_of(route, index)
+    while ride.mount.along < station.along - 30_000 { ride.tick(Aids {}) }
+    expect ride.stumbles == 0
+  }
+}
