@@ -81,11 +81,12 @@
 }
 .setting-out input { width: 4.75rem; }
 .setting-out .primary {
-  grid-column: span 3;
+  grid-column: span 2;
   justify-self: stretch;
   min-height: 3rem;
   font-size: 1.25rem;
 }
+.setting-out .practice { place-self: stretch; }
 
 .how {
   display: grid;
@@ -313,8 +314,27 @@ dialog h2 { font-size: 1.6rem; }
 .logbook :is(th, td) { padding-inline: 0.25rem; }
 .paused .how { grid-template-columns: 1fr 1fr; margin: 1rem 0; }
 
-/* The delivery slip */
+.stations ol { display: grid; gap: 0.35rem; margin: 0.75rem 0; padding: 0; list-style: none; }
+.stations li { margin: 0; }
+.stations li button {
+  display: grid;
+  grid-template-columns: auto auto;
+  justify-content: space-between;
+  align-items: baseline;
+  width: 100%;
+  padding: 0.35rem 0.6rem;
+  border: 1px solid var(--sand);
+  border-radius: var(--radius);
+  background: #efe0bb;
+  line-height: 1.25;
+  text-align: left;
+}
+.stations li button:hover { background: var(--sand); }
+.stations li small { grid-column: span 2; color: var(--faded-ink); font-size: 0.9rem; }
 
+/* The delivery slip, and the card after a try */
+
+dialog.try-card { width: min(40rem, 100vw - 1rem); max-width: none; }
 dialog.slip {
   width: min(62rem, 100vw - 1rem);
   max-width: none;
@@ -322,8 +342,8 @@ dialog.slip {
   border-image: repeating-linear-gradient(-45deg, var(--mount) 0 14px, var(--paper) 0 24px, var(--fresh) 0 38px, var(--paper) 0 48px) 8;
   border-radius: 0;
 }
-.slip::backdrop { background: rgb(40 20 30 / 0.25); backdrop-filter: none; }
-.slip header {
+:is(.slip, .try-card)::backdrop { background: rgb(40 20 30 / 0.25); backdrop-filter: none; }
+:is(.slip, .try-card) header {
   display: flex;
   flex-wrap: wrap;
   gap: 0.5rem 1.5rem;
@@ -332,14 +352,14 @@ dialog.slip {
   border-bottom: 4px double var(--stitch);
   outline: none;
 }
-.slip hgroup { flex: 1 1 16rem; }
-.slip hgroup p {
+:is(.slip, .try-card) hgroup { flex: 1 1 16rem; }
+:is(.slip, .try-card) hgroup p {
   color: var(--faded-ink);
   font-size: 0.85rem;
   letter-spacing: 0.15em;
   text-transform: uppercase;
 }
-.slip h2 { font-size: clamp(1.4rem, 4vw, 2rem); }
+:is(.slip, .try-card) h2 { font-size: clamp(1.4rem, 4vw, 2rem); }
 .total { font-size: clamp(2.2rem, 6vw, 3.2rem); font-weight: bold; line-height: 1; }
 .stamp {
   display: grid;
@@ -396,7 +416,7 @@ dialog.slip {
 .change dl { display: block; margin: 0; line-height: 1.25; }
 .change dl div { display: flex; justify-content: space-between; align-items: baseline; }
 .change dt { color: var(--faded-ink); font-size: 0.9rem; }
-.slip dd { margin: 0; }
+:is(.slip, .try-card) dd { margin: 0; }
 .tally { display: grid; grid-template-columns: 1fr; gap: 0.5rem; align-content: center; margin: 0; }
 .tally div {
   display: flex;
@@ -405,6 +425,9 @@ dialog.slip {
 }
 .tally dt { color: var(--faded-ink); font-size: 1rem; }
 .tally dd { font-weight: bold; }
+.try-card hgroup { flex-basis: auto; }
+.try-card .changes { grid-template-columns: repeat(auto-fit, minmax(14rem, 1fr)); }
+.change .work-on { margin-top: 0.5rem; color: var(--mount); font-size: 1.2rem; font-weight: bold; }
 
 /* Smaller screens */
 

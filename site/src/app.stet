@@ -1,5 +1,6 @@
 // A game in which the player rides a mail relay, and changes horses without stopping.
 import widgets/toasts { ToastList }
+import ./card { Card }
 import ./controls
 import ./dashboard { Dashboard }
 import ./game
@@ -27,6 +28,7 @@ view Page() {
     if game.phase == :title { <menus.Briefing/> } else { <Dashboard/> }
     if game.phase == :paused { <menus.Paused/> }
     if game.phase == :delivered { <Slip ride={game.ride}/> }
+    if game.phase == :card and game.tries is some(tries) { <Card tries={tries} route={game.ride.route}/> }
     <ToastList/>
   </main>
 }

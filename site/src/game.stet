@@ -6,14 +6,16 @@ import ./hints
 import ./logbook
 import ./rules/coach
 import ./rules/horse { ticks_per_second }
+import ./rules/practice { Practice }
 import ./rules/ride { Ride }
 import ./rules/route { Route, Seed, last_seed }
 import ./sound
 
 const usual_route = 1860
 
-// Behind the title, the autopilot shows how it's done.
-pub type Phase = title | riding | paused | delivered
+// Behind the title, the autopilot shows how it's done. A try is ridden and paused as a timed ride
+// is, but it's never delivered, and ends with its card.
+pub type Phase = title | riding | paused | delivered | card
 
 pub var phase = Phase.title
 pub var ride = demonstration(Route(route_in_address() else usual_route))
@@ -22,22 +24,51 @@ pub var ride = demonstration(Route(route_in_address() else usual_route))
 // is the same at any frame rate.
 pub var part_tick = 0.0
 
+// This is none unless the ride is a try at one change.
+pub var tries: Practice? = none
+
+// A try stands still at first. This is for how much longer, in ticks of real time.
+var still_ticks = 0.0
+
 fn route_in_address() -> Seed? { Seed.of(try (try router.query("route")).to_int()) }
 
 pub fn random_route() -> Seed { 1 + Random.below(last_seed) }
 
-pub fn start_over() { start(@ride.route.seed) }
+pub fn start_over() {
+  if @tries is none { start(@ride.route.seed) } else { begin_try() }
+}
 
 // The route goes in the address, so that it can be sent to a friend.
 pub fn start(seed: Seed) {
   sound.wake()
   router.replace("?route={seed}")
+  @tries = none
   @ride = Ride(Route(seed))
   @part_tick = 0.0
   enter(:riding)
 }
 
+pub fn practice_from_title(route: Route, station: Size) {
+  @tries = Practice(practice.standard_starts(route), station)
+  begin_try()
+}
+
+pub fn practice_next_station() {
+  next = @tries?.next() else return
+  @tries = next
+  begin_try()
+}
+
+fn begin_try() {
+  if edit @tries is some(tries) { @ride = tries.begin() }
+  sound.wake()
+  @part_tick = 0.0
+  @still_ticks = F64(ticks_per_second)
+  enter(:riding)
+}
+
 pub fn show_title() {
+  @tries = none
   @ride = demonstration(@ride.route)
   enter(:title)
 }
@@ -84,6 +115,8 @@ pub fn step_across() {
     }
     :ignored => return
   }
+
+  if edit @tries is some(tries) { tries.note(@ride) }
 }
 
 fn announce(news: Str, kind: toasts.Kind) { toasts.show(news, kind: kind, duration: 3s) }
@@ -92,6 +125,7 @@ fn ride_one_tick() {
   fresh_name = @ride.fresh?.horse.nature.name
   stumbles = @ride.stumbles
   @ride.tick(controls.aids)
+  if edit @tries is some(tries) { tries.note_tick(@ride) }
 
   sound.hoofbeats(@ride.mount, pitch: 210.0, volume: 0.2)
   if @ride.fresh is some(fresh) { sound.hoofbeats(fresh.horse, pitch: 330.0, volume: 0.13) }
@@ -102,8 +136,10 @@ fn ride_one_tick() {
 }
 
 pub fn advance(seconds: F64) {
-  if @phase is :paused | :delivered { return }
-  @part_tick += seconds * F64(ticks_per_second)
+  if @phase is :paused | :delivered | :card { return }
+  real_ticks = seconds * F64(ticks_per_second)
+  if @tries is not none { return advance_try(real_ticks) }
+  @part_tick += real_ticks
   while @part_tick >= 1.0 {
     @part_tick -= 1.0
     if @phase == :title { coach.autopilot(edit @ride) } else { ride_one_tick() }
@@ -111,6 +147,20 @@ pub fn advance(seconds: F64) {
 
   if not @ride.is_delivered() { return }
   if @phase == :title { show_title() } else { deliver() }
+}
+
+fn advance_try(real_ticks: F64) {
+  stood = min(real_ticks, @still_ticks)
+  @still_ticks -= stood
+  @part_tick += real_ticks - stood
+  while @part_tick >= 1.0 {
+    @part_tick -= 1.0
+    ride_one_tick()
+    if @tries is some(tries) and tries.is_over(@ride) {
+      @part_tick = 0.0
+      return enter(:card)
+    }
+  }
 }
 
 fn deliver() {

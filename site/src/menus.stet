@@ -5,7 +5,8 @@ import widgets/shortcuts { KeyCaps }
 import ./game
 import ./keys
 import ./logbook { Logbook }
-import ./rules/route { Seed }
+import ./rules/route { Route, Seed }
+import ./stations { StationList }
 
 pub view Title() {
   <hgroup class="title">
@@ -28,9 +29,11 @@ pub view Briefing() {
 view SettingOut() {
   var route: Seed? = game.ride.route.seed
   var shows_logbook = false
+  var shows_stations = false
 
   <form class="setting-out" on.submit={if @route is some(seed) { game.start(seed) }}>
     <button class="primary" autofocus disabled={@route is none}>"Take the mail"</button>
+    <button type="button" class="practice" disabled={@route is none} on.click={@shows_stations = true}>"Practice"</button>
     <label>"Route" <input inputmode="numeric" placeholder="1–9999" value={edit @route}/></label>
     <button
       type="button"
@@ -42,6 +45,9 @@ view SettingOut() {
     </button>
     <button type="button" on.click={@shows_logbook = true}>"Logbook"</button>
   </form>
+  if @shows_stations and @route is some(seed) {
+    <StationList route={Route(seed)} on.close={@shows_stations = false}/>
+  }
   if @shows_logbook {
     <Logbook on.choose={game.start(value)} on.close={@shows_logbook = false}/>
   }

@@ -60,3 +60,21 @@ pub fn ride_to_town(tab: BrowserTab) {
 
   panic("the mail never arrived")
 }
+
+// Starts a try at one of route 7's stations, from the title.
+pub fn start_try(station: Str) -> BrowserTab {
+  tab = open_game()
+  tab.type("Route", "7")
+  tab.click("Practice")
+  tab.click(css(".stations b", text: station))
+  tab
+}
+
+pub fn wait_for_card(tab: BrowserTab) {
+  for _ in 0..60 {
+    if tab.count(css(".try-card")) == 1 { return }
+    wait(2s)
+  }
+
+  panic("the try never ended")
+}

@@ -5,7 +5,7 @@ import ./game
 import ./keys
 import ./logbook
 import ./rules/change { Measure }
-import ./rules/ride { Crossing, Ride, reading_of }
+import ./rules/ride { Crossing, Outcome, Ride, reading_of }
 import ./rules/route { Station, due_ticks }
 import ./words
 
@@ -28,11 +28,7 @@ pub view Slip(ride: Ride) {
     <div class="changes">
       for index, outcome in ride.outcomes key index {
         station = ride.route.stations.get(index) else continue
-        match outcome {
-          :changed(crossing) => <Change station={station} crossing={crossing}/>
-          :missed => <Miss station={station}/>
-          :skipped => continue
-        }
+        <article class="change"><AtStation station={station} outcome={outcome}/></article>
       }
       <Tally ride={ride}/>
     </div>
@@ -53,35 +49,39 @@ view Stamp(ticks: Int) {
   </p>
 }
 
+pub view AtStation(station: Station, outcome: Outcome) {
+  match outcome {
+    :changed(crossing) => <Change station={station} crossing={crossing}/>
+    :missed => <Miss station={station}/>
+    :skipped => return
+  }
+}
+
 view Change(station: Station, crossing: Crossing) {
   reading = reading_of(crossing.from, crossing.to)
   grade = reading.gap.grade(reading.limits)
 
-  <article class="change">
-    <h3>{station.name} <em class={grade.name}>{grade.label}</em></h3>
-    <Hoofprints crossing={crossing}/>
-    <p class="names">
-      <b class="from">{crossing.from.nature.name}</b>
-      " to "
-      <b class="to">{crossing.to.nature.name}</b>
-      " at {words.clock(crossing.ticks)}"
-    </p>
-    <dl>
-      for measure in Measure.all {
-        <div>
-          <dt>{words.measure_name(measure)}</dt>
-          <dd>"{words.amount(reading.gap, measure)} of {words.amount(reading.limits, measure)}"</dd>
-        </div>
-      }
-    </dl>
-  </article>
+  <h3>{station.name} <em class={grade.name}>{grade.label}</em></h3>
+  <Hoofprints crossing={crossing}/>
+  <p class="names">
+    <b class="from">{crossing.from.nature.name}</b>
+    " to "
+    <b class="to">{crossing.to.nature.name}</b>
+    " at {words.clock(crossing.ticks)}"
+  </p>
+  <dl>
+    for measure in Measure.all {
+      <div>
+        <dt>{words.measure_name(measure)}</dt>
+        <dd>"{words.amount(reading.gap, measure)} of {words.amount(reading.limits, measure)}"</dd>
+      </div>
+    }
+  </dl>
 }
 
 view Miss(station: Station) {
-  <article class="change">
-    <h3>{station.name} <em class="missed">"Missed"</em></h3>
-    <p class="no-prints">"{station.horse.name} went home unridden."</p>
-  </article>
+  <h3>{station.name} <em class="missed">"Missed"</em></h3>
+  <p class="no-prints">"{station.horse.name} went home unridden."</p>
 }
 
 view Hoofprints(crossing: Crossing) {

@@ -9,8 +9,12 @@ import ./words
 pub view TopBar() {
   <header class="top-bar">
     <p class="clock">
-      <b role="timer">{words.clock(game.ride.ticks)}</b>
-      <small>"Due at {words.clock(due_ticks)}"</small>
+      <b role="timer">{words.clock(game.tries?.score.ticks else game.ride.ticks)}</b>
+      if game.tries is none {
+        <small>"Due at {words.clock(due_ticks)}"</small>
+      } else {
+        <small>"Practice"</small>
+      }
     </p>
     <RouteMap/>
     <button class="icon" aria-label="Sound" aria-pressed={sound.is_on} on.click={sound.toggle()}>
