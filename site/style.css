@@ -32,8 +32,8 @@
   outline: none;
 }
 .game p { margin: 0; }
-:is(.setting-out, dialog footer) button:not(.primary) { background: #e9d8ae; color: var(--ink); }
-:is(.setting-out, dialog footer) button:not(.primary):hover { background: var(--sand); }
+:is(.setting-out, dialog footer, .change) button:not(.primary) { background: #e9d8ae; color: var(--ink); }
+:is(.setting-out, dialog footer, .change) button:not(.primary):hover { background: var(--sand); }
 .stage { position: relative; overflow: hidden; }
 .stage canvas { position: absolute; width: 100%; height: 100%; }
 
@@ -381,6 +381,8 @@ dialog.slip {
   gap: 1.1rem 1.5rem;
   margin-top: 1rem;
 }
+.change { display: flex; flex-direction: column; }
+.change button { margin-top: auto; }
 .change h3 {
   display: flex;
   justify-content: space-between;
@@ -398,7 +400,8 @@ dialog.slip {
   border: 1px solid var(--sand);
   background: #efe0bb;
 }
-.no-prints {
+.change .no-prints {
+  margin-bottom: 0.4rem;
   place-content: center;
   border-style: dashed;
   background: none;
@@ -413,7 +416,7 @@ dialog.slip {
 .scale-bar path { fill: none; stroke: var(--ink); stroke-width: 1.5; }
 .scale-bar text { fill: var(--ink); font-size: 17px; }
 .change .names { margin: 0.2rem 0; }
-.change dl { display: block; margin: 0; line-height: 1.25; }
+.change dl { display: block; margin: 0 0 0.4rem; line-height: 1.25; }
 .change dl div { display: flex; justify-content: space-between; align-items: baseline; }
 .change dt { color: var(--faded-ink); font-size: 0.9rem; }
 :is(.slip, .try-card) dd { margin: 0; }

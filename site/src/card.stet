@@ -18,7 +18,7 @@ pub view Card(tries: Practice, route: Route) {
     aria-label="Practice card"
     on.keydown={keys.press(event)}
     on.keydown.enter.prevent={if not event.repeat { game.start_over() }}
-    on.close={game.show_title()}
+    on.close={game.leave()}
   >
     // The focus starts here, so that a late press of Space neither presses a button nor scrolls.
     <header tabindex="-1" autofocus on.keydown.space.prevent={}>
@@ -38,9 +38,7 @@ pub view Card(tries: Practice, route: Route) {
       <Tally score={score}/>
     </div>
     <footer>
-      <button on.keydown.enter={event.stop_propagation()} on.click={game.show_title()}>
-        "Done"
-      </button>
+      <button on.keydown.enter={event.stop_propagation()} on.click={game.leave()}>"Done"</button>
       if tries.has_next() {
         <button on.keydown.enter={event.stop_propagation()} on.click={game.practice_next_station()}>
           "Next station"

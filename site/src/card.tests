@@ -1,5 +1,5 @@
 import test_tabs { css, role, wait }
-import ./playing { follow_hints, start_try, wait_for_card }
+import ./playing { follow_hints, ride_to_town, start_ride, start_try, wait_for_card }
 
 with test_tabs
 
@@ -63,5 +63,52 @@ test "a false step is on the card, and Enter presses the button that's been tabb
   expect tab.texts(css(".try-card h2")) == ["Made 2 of 2"]
   expect tab.texts(css(".tally div"))[0] == "False steps 0"
   tab.press_in("Done", "enter")
+  expect tab.is_visible("Take the mail")
+}
+
+test "a try from the slip starts as the ride stood, and Done goes back to the same slip" {
+  set_time_limit(5m)
+  tab = start_ride("/?route=7")
+  tab.set_frame_rate(5)
+  ride_to_town(tab)
+  tab.key_up("right")
+  (slip, saved) = (tab.screen(), tab.stored(:local, "records"))
+  expect tab.texts(css(".change button")) == List.filled(5, "Practice this")
+
+  tab.click(css(".change:nth-child(3) button"))
+  expect tab.has_text(css(".horse.mount p"), "Quill 36 km/h")
+  expect tab.attribute(css(".mount .level"), "aria-valuenow") == "0"
+  expect tab.texts(role(:timer)) == ["0:00.0"] and tab.count(css(".route-map .missed")) == 0
+  tab.key_down("right")
+  wait_for_card(tab)
+  expect tab.texts(css(".try-card :is(h2, .total, h3 em, .work-on)"))
+    == ["Made 0 of 1", "0:37.6", "Missed", "Work on: Distance"]
+  expect tab.texts(css(".tally div")) == [
+    "False steps 0",
+    "Stumbles 3",
+    "Distance green 1.4 s",
+    "Speed green 20.8 s",
+    "Stride green 10.1 s",
+    "All three green 0.0 s",
+  ]
+  expect tab.count(css(".route-map .missed")) == 1
+  tab.key_up("right")
+
+  // Escape is still down when the slip comes back.
+  tab.key_down("escape")
+  tab.key_repeat("escape")
+  tab.key_up("escape")
+  expect tab.screen() == slip
+
+  tab.click(css(".change:nth-child(1) button"))
+  tab.press("escape")
+  tab.click("Give up")
+  expect tab.screen() == slip
+  expect tab.stored_keys(:local) == ["records"] and tab.stored(:local, "records") == saved
+
+  // The slip is forgotten once it's been closed.
+  tab.click("Ride it again")
+  tab.press("escape")
+  tab.click("Give up")
   expect tab.is_visible("Take the mail")
 }

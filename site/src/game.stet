@@ -27,6 +27,11 @@ pub var part_tick = 0.0
 // This is none unless the ride is a try at one change.
 pub var tries: Practice? = none
 
+// The timed ride as it stood on coming up to each station, and as it ended if its slip has been left
+// for practice.
+var approaches: List<Ride> = []
+var on_slip: Ride? = none
+
 // A try stands still at first. This is for how much longer, in ticks of real time.
 var still_ticks = 0.0
 
@@ -43,6 +48,7 @@ pub fn start(seed: Seed) {
   sound.wake()
   router.replace("?route={seed}")
   @tries = none
+  @approaches = []
   @ride = Ride(Route(seed))
   @part_tick = 0.0
   enter(:riding)
@@ -50,6 +56,12 @@ pub fn start(seed: Seed) {
 
 pub fn practice_from_title(route: Route, station: Size) {
   @tries = Practice(practice.standard_starts(route), station)
+  begin_try()
+}
+
+pub fn practice_from_slip(station: Size) {
+  @on_slip = @ride
+  @tries = Practice(@approaches, station)
   begin_try()
 }
 
@@ -65,6 +77,14 @@ fn begin_try() {
   @part_tick = 0.0
   @still_ticks = F64(ticks_per_second)
   enter(:riding)
+}
+
+// Leaves a ride or a try, for the title or for the slip that the try came from.
+pub fn leave() {
+  delivered = @on_slip.take() else return show_title()
+  @tries = none
+  @ride = delivered
+  enter(:delivered)
 }
 
 pub fn show_title() {
@@ -125,7 +145,7 @@ fn ride_one_tick() {
   fresh_name = @ride.fresh?.horse.nature.name
   stumbles = @ride.stumbles
   @ride.tick(controls.aids)
-  if edit @tries is some(tries) { tries.note_tick(@ride) }
+  if edit @tries is some(tries) { tries.note_tick(@ride) } else { practice.note_approach(edit @approaches, @ride) }
 
   sound.hoofbeats(@ride.mount, pitch: 210.0, volume: 0.2)
   if @ride.fresh is some(fresh) { sound.hoofbeats(fresh.horse, pitch: 330.0, volume: 0.13) }

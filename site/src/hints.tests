@@ -4,6 +4,7 @@ import ./playing { follow_hints, start_ride }
 import ./rules/change { Gap, limits_for }
 import ./rules/ground { Obstacle }
 import ./rules/horse { Aids }
+import ./rules/practice { Practice, note_approach, ride_try }
 import ./rules/route { Route, Seed, due_ticks }
 
 test "an excuse names just the measures that were over their limits" {
@@ -154,6 +155,32 @@ test "a rider who practices half a second late, at half speed, mostly makes the 
   set_time_limit(5m)
   made = List.filled_by(100, at => makes_change_by_hints(1 + at, 4, delay: 13))
   expect made.count(it => it) >= 85
+}
+
+test "a rider who follows the hints at Cold Spring does just as well again in a try" {
+  var ride = Ride(Route(7)), starts = List<Ride>()
+  while not ride.is_delivered() {
+    obey(edit ride, next_move(ride))
+    note_approach(edit starts, ride)
+  }
+
+  var tries = Practice(starts, 1)
+  _ = ride_try(edit tries, (edit again) => {
+    hint = next_move(again)
+    if hint == "Step across!" { _ = again.step_across() }
+    aids_named_in(hint)
+  })
+
+  (score, green) = (tries.score, tries.score.green)
+  (:changed(first), some(:changed(second))) = (ride.outcomes[1], score.outcome) else panic("missed")
+  expect (second.from, second.to) == (first.from, first.to)
+  expect change.gap_between(second.from, second.to) == Gap { distance: 11, speed: 34, stride: 12 }
+  expect words.clock(score.ticks) == "0:11.8"
+  expect [green.distance, green.speed, green.stride, green.together].map(it => words.seconds(it))
+    == ["2.0 s", "2.4 s", "1.5 s", "0.1 s"]
+  expect starts[1..3].map(
+    start => (start.mount.nature.name, words.pace(start.mount.speed), start.mount.wind / 1_000)
+  ) == [("Ginger", "54 km/h", 42), ("Tansy", "55 km/h", 46)]
 }
 
 test "a rider who only follows the hints seldom stumbles, and is on time" {

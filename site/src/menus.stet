@@ -82,7 +82,7 @@ pub view Paused() {
       "or leaning on it frays its nerves until it shies. The shyer ones mind if you linger, too."
     </p>
     <footer>
-      <button on.click={game.show_title()}>"Give up"</button>
+      <button on.click={game.leave()}>"Give up"</button>
       <button on.click={game.start_over()}>"Start over"</button>
       <button class="primary" autofocus on.click={game.resume()}>"Ride on"</button>
     </footer>

@@ -10,10 +10,12 @@ import ./rules/route { Station, due_ticks }
 import ./words
 
 pub view Slip(ride: Ride) {
+  // The Escape that closed a try's card may still be held down, and mustn't close this.
   <AlertDialog
     class="slip"
     aria-label="Delivery slip"
     on.keydown={keys.press(event)}
+    on.keydown.escape={if event.repeat { event.prevent_default() }}
     on.close={game.show_title()}
   >
     // The focus starts here, so that a late press of Space can't throw the slip away.
@@ -28,7 +30,10 @@ pub view Slip(ride: Ride) {
     <div class="changes">
       for index, outcome in ride.outcomes key index {
         station = ride.route.stations.get(index) else continue
-        <article class="change"><AtStation station={station} outcome={outcome}/></article>
+        <article class="change">
+          <AtStation station={station} outcome={outcome}/>
+          <button aria-description={station.name} on.click={game.practice_from_slip(index)}>"Practice this"</button>
+        </article>
       }
       <Tally ride={ride}/>
     </div>

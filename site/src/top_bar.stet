@@ -30,9 +30,10 @@ view RouteMap() {
   <div class="route-map" role="img" aria-label="{game.ride.outcomes.size} of 5 stations behind you">
     for index, station in game.ride.route.stations key index {
       outcome: read Outcome? = game.ride.outcomes.get(index)
+      is_marked = game.tries is none or game.tries?.station == index
       <i
-        class.changed={outcome is some(:changed(_))}
-        class.missed={outcome is some(:missed)}
+        class.changed={is_marked and outcome is some(:changed(_))}
+        class.missed={is_marked and outcome is some(:missed)}
         style.left="{percent_along(station.along)}%"
       ></i>
     }

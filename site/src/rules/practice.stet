@@ -2,7 +2,7 @@
 // score.
 import ./change { Measure }
 import ./horse { ticks_per_second }
-import ./ride { Crossing, Outcome, Reading, Ride }
+import ./ride { Crossing, Outcome, Reading, Ride, run_up }
 import ./route { Route }
 
 // For how many ticks each gauge was green, and all three at once.
@@ -74,6 +74,20 @@ pub fn Practice.new(take starts: List<Ride>, station: Size) -> Practice {
 
 pub fn standard_starts(route: Route) -> List<Ride> {
   List.filled_by(route.stations.size, station => Ride.short_of(route, station))
+}
+
+// Keeps the ride as it stands, if its last tick was the first to bring it within a station's
+// run-up.
+pub fn note_approach(edit starts: List<Ride>, ride: Ride) {
+  spec next = ride.route.stations.get(old starts.size)
+  claim if next is some(station) and station.along - ride.mount.along <= 60_000 {
+    starts == old starts + [ride]
+  } else {
+    starts == old starts
+  }
+
+  station = ride.route.stations.get(starts.size) else return
+  if station.along - ride.mount.along <= run_up { starts.push(ride) }
 }
 
 // Begins a try, and returns the ride that it starts from.

@@ -1,5 +1,7 @@
+import random
 import ./coach
 import ./horse { Aids }
+import ./route { Seed }
 
 // Rides one try to its card, as the page does. The rider may step, and then gives the tick's aids.
 pub fn ride_try(edit tries: Practice, rider: fn(edit Ride) -> Aids) -> Ride {
@@ -50,4 +52,92 @@ test "the count is of finished tries at one station, and starts afresh at the ne
 
   last = tries.next() else panic("there's a fifth station")
   expect (last.station, last.made, last.finished) == (4, 0, 0) and last.next() is none
+}
+
+test "urging all the way to Mud Wells, and again in a try, gives the ticket's figures" {
+  var ride = Ride(Route(7)), starts = List<Ride>()
+  while not ride.is_delivered() {
+    ride.tick(Aids { pace: 1 })
+    note_approach(edit starts, ride)
+  }
+
+  var tries = Practice(starts, 2)
+  _ = ride_try(edit tries, (edit _) => Aids { pace: 1 })
+  expect tries.score.green == Green { distance: 69, speed: 1_040, stride: 505, together: 0 }
+  expect (tries.score.balks, tries.score.stumbles, in_tenths(tries.score.ticks)) == (0, 3, 376)
+}
+
+data Keys { steps: Bool, aids: Aids }
+
+// A rider who mostly follows the coach, but has whims, lets chances go and takes false steps.
+fn erratic_keys(seed: Seed) -> List<Keys> {
+  var ride = Ride(Route(seed)), rng = random.new(seed), whim: Aids? = none, keys = List<Keys>()
+  while not ride.is_delivered() {
+    if rng.chance(0.02) {
+      whim = if rng.chance(0.2) {
+        Aids { pace: rng.between(-1, 1), steer: rng.between(-1, 1) }
+      } else {
+        none
+      }
+    }
+
+    steps = rng.chance(if ride.is_ready() { 0.05 } else { 0.003 })
+    if steps { _ = ride.step_across() }
+    aids = whim else coach.advised_aids(ride)
+    ride.tick(aids)
+    keys.push(Keys { steps, aids })
+  }
+
+  keys
+}
+
+// What a plain look at a whole ride says that a try at this station should come to.
+fn score_within_ride(seed: Seed, keys: [Keys], station: Size) -> Score {
+  var ride = Ride(Route(seed)), score = Score {}
+  for key in keys {
+    is_counted = ride.mount.along >= 70_000 + 380_000 * station
+    if key.steps and ride.step_across() == :balked and is_counted { score.balks += 1 }
+    if ride.outcomes.size > station { break }
+    ride.tick(key.aids)
+    if not is_counted { continue }
+    score.ticks += 1
+    if ride.mount.stumbling == 30 { score.stumbles += 1 }
+    if ride.outcomes.size > station { break }
+    Reading { gap, limits } = ride.reading() else continue
+    met = [gap.distance <= limits.distance, gap.speed <= limits.speed, gap.stride <= limits.stride]
+    if met[0] { score.green.distance += 1 }
+    if met[1] { score.green.speed += 1 }
+    if met[2] { score.green.stride += 1 }
+    if not met.has(false) { score.green.together += 1 }
+  }
+
+  score.outcome = match ride.outcomes[station] {
+    :changed(crossing) => Outcome.changed(Crossing { ..crossing, ticks: score.ticks })
+    else => ride.outcomes[station]
+  }
+
+  score
+}
+
+test "a try that's given a ride's keys on the same ticks ends as that station did" (seed: Seed) {
+  set_time_limit(3m)
+  keys = erratic_keys(seed)
+  var ride = Ride(Route(seed)), starts = List<Ride>()
+  for key in keys {
+    if key.steps { _ = ride.step_across() }
+    ride.tick(key.aids)
+    note_approach(edit starts, ride)
+  }
+
+  expect starts.size == 5
+  for station in 0..5 {
+    var tries = Practice(starts, station)
+    _ = ride_try(edit tries, (edit again) => {
+      key = keys[again.ticks]
+      if key.steps { _ = again.step_across() }
+      key.aids
+    })
+
+    expect tries.score == score_within_ride(seed, keys, station)
+  }
 }
