@@ -32,8 +32,8 @@
   outline: none;
 }
 .game p { margin: 0; }
-:is(.setting-out, dialog footer, .change) button:not(.primary) { background: #e9d8ae; color: var(--ink); }
-:is(.setting-out, dialog footer, .change) button:not(.primary):hover { background: var(--sand); }
+:is(.setting-out, dialog footer, .change, .tempo) button:not(.primary) { background: #e9d8ae; color: var(--ink); }
+:is(.setting-out, dialog footer, .change, .tempo) button:not(.primary):hover { background: var(--sand); }
 .stage { position: relative; overflow: hidden; }
 .stage canvas { position: absolute; width: 100%; height: 100%; }
 
@@ -313,6 +313,10 @@ dialog h2 { font-size: 1.6rem; }
 .logbook :is(table, tr, th, td) { --row-background: var(--paper); background-color: var(--paper); }
 .logbook :is(th, td) { padding-inline: 0.25rem; }
 .paused .how { grid-template-columns: 1fr 1fr; margin: 1rem 0; }
+
+.tempo { display: flex; gap: 0.35rem; margin-top: 0.75rem; }
+.tempo button { flex: auto; height: auto; padding: 0.25rem 0.5rem; line-height: 1.1; white-space: normal; }
+dialog .tempo button[aria-pressed="true"]:is(*, :hover) { background: var(--ink); color: var(--paper); }
 
 .stations ol { display: grid; gap: 0.35rem; margin: 0.75rem 0; padding: 0; list-style: none; }
 .stations li { margin: 0; }

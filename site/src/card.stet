@@ -6,18 +6,17 @@ import ./rules/change { Measure }
 import ./rules/practice { Practice, Score }
 import ./rules/route { Route }
 import ./slip { AtStation }
+import ./tempo { TempoButtons }
 import ./words
 
 pub view Card(tries: Practice, route: Route) {
   score = tries.score
   (some(outcome), some(station)) = (score.outcome, route.stations.get(tries.station)) else return
 
-  // Enter is "Again", except on a button that keeps that key for itself.
   <AlertDialog
     class="try-card"
     aria-label="Practice card"
-    on.keydown={keys.press(event)}
-    on.keydown.enter.prevent={if not event.repeat { game.start_over() }}
+    on.keydown={press(event)}
     on.close={game.leave()}
   >
     // The focus starts here, so that a late press of Space neither presses a button nor scrolls.
@@ -37,6 +36,7 @@ pub view Card(tries: Practice, route: Route) {
       </article>
       <Tally score={score}/>
     </div>
+    <TempoButtons/>
     <footer>
       <button on.keydown.enter={event.stop_propagation()} on.click={game.leave()}>"Done"</button>
       if tries.has_next() {
@@ -47,6 +47,13 @@ pub view Card(tries: Practice, route: Route) {
       <button class="primary" on.click={game.start_over()}>"Again"</button>
     </footer>
   </AlertDialog>
+}
+
+// Enter is "Again", except on a button that keeps that key for itself.
+fn press(event: KeyEvent) {
+  if event.key != "Enter" or event.shift { return keys.press(event) }
+  event.prevent_default()
+  if not event.repeat { game.start_over() }
 }
 
 view Tally(score: Score) {

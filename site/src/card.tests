@@ -94,6 +94,17 @@ test "a try from the slip starts as the ride stood, and Done goes back to the sa
   expect tab.count(css(".route-map .missed")) == 1
   tab.key_up("right")
 
+  // Enter is still "Again" after a click on a tempo.
+  card = tab.texts(css(".try-card"))[0]
+  tab.click("Half speed")
+  tab.press("enter")
+  tab.key_down("right")
+  wait(70s)
+  expect tab.count(css(".try-card")) == 0
+  wait_for_card(tab)
+  expect tab.texts(css(".try-card")) == [card.replace("Made 0 of 1", "Made 0 of 2")]
+  tab.key_up("right")
+
   // Escape is still down when the slip comes back.
   tab.key_down("escape")
   tab.key_repeat("escape")
@@ -106,8 +117,10 @@ test "a try from the slip starts as the ride stood, and Done goes back to the sa
   expect tab.screen() == slip
   expect tab.stored_keys(:local) == ["records"] and tab.stored(:local, "records") == saved
 
-  // The slip is forgotten once it's been closed.
+  // Half speed is still chosen, and the old slip is forgotten.
   tab.click("Ride it again")
+  wait(10s)
+  expect tab.texts(css(".clock > *")) == ["0:10.0", "Due at 2:35.0"]
   tab.press("escape")
   tab.click("Give up")
   expect tab.is_visible("Take the mail")

@@ -10,6 +10,7 @@ import ./rules/practice { Practice }
 import ./rules/ride { Ride }
 import ./rules/route { Route, Seed, last_seed }
 import ./sound
+import ./tempo
 
 const usual_route = 1860
 
@@ -172,7 +173,7 @@ pub fn advance(seconds: F64) {
 fn advance_try(real_ticks: F64) {
   stood = min(real_ticks, @still_ticks)
   @still_ticks -= stood
-  @part_tick += real_ticks - stood
+  @part_tick += (real_ticks - stood) * tempo.chosen.rate
   while @part_tick >= 1.0 {
     @part_tick -= 1.0
     ride_one_tick()

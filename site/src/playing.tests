@@ -34,12 +34,16 @@ const keys_for_hints: List<(Text, Text)> = [
   ("shorten", "d"),
 ]
 
+pub fn key_named_in(hint: Str) -> Text? {
+  keys_for_hints.first_where(pair => hint.lower_ascii().contains(pair.0))?.1
+}
+
 // Rides by the page's own words, until they say to step across.
 pub fn follow_hints(tab: BrowserTab) {
   for _ in 0..400 {
     hint = tab.texts(css(".hint"))[0]
     if hint == "Step across!" { return }
-    if keys_for_hints.first_where(pair => hint.lower_ascii().contains(pair.0)) is some((_, key)) {
+    if key_named_in(hint) is some(key) {
       tab.key_down(key)
       wait(200ms)
       tab.key_up(key)

@@ -4,6 +4,7 @@ import ./game
 import ./keys
 import ./rules/change { Measure, limits_for }
 import ./rules/route { Route }
+import ./tempo { TempoButtons }
 import ./words
 
 pub view StationList(route: Route, on.close) {
@@ -14,6 +15,7 @@ pub view StationList(route: Route, on.close) {
     on.close={on.close()}
   >
     <h2>"Practice on route {route.seed}"</h2>
+    <TempoButtons/>
     <ol>
       for index, station in route.stations key index {
         limits = limits_for(station.horse.shyness)

@@ -4,6 +4,7 @@ import ./game
 import ./rules/ride { Outcome }
 import ./rules/route { due_ticks, route_length }
 import ./sound
+import ./tempo
 import ./words
 
 pub view TopBar() {
@@ -14,6 +15,7 @@ pub view TopBar() {
         <small>"Due at {words.clock(due_ticks)}"</small>
       } else {
         <small>"Practice"</small>
+        if tempo.chosen != :full { <small>{tempo.chosen.label}</small> }
       }
     </p>
     <RouteMap/>
