@@ -14,6 +14,9 @@ pub table Control | key: Str     | label: Str {
 var held_by_keys = Set<Control>()
 var held_by_pointers = Map<Int, Control>()
 
+// The keys that are down, including those that a pause let go of or that were pressed in a dialog.
+var keys_down = Set<Control>()
+
 pub live aids = Aids {
   pace: axis(:rein, :urge),
   steer: axis(:steer_up, :steer_down),
@@ -41,16 +44,25 @@ fn control_for(event: KeyEvent) -> Control? {
   Control.all.first_where(control => control.key == key)
 }
 
-pub fn press_key(event: KeyEvent) {
+pub fn press_key(event: KeyEvent, is_riding: Bool) {
   if event.ctrl or event.alt or event.meta { return }
   control = control_for(event) else return
+  @keys_down.add(control)
+  if not is_riding { return }
   event.prevent_default()
   @held_by_keys.add(control)
 }
 
 pub fn release_key(event: KeyEvent) {
-  if control_for(event) is some(control) { @held_by_keys.swap_remove(control) }
+  control = control_for(event) else return
+  @keys_down.swap_remove(control)
+  @held_by_keys.swap_remove(control)
 }
+
+pub fn hold_keys_that_are_down() { @held_by_keys = @keys_down }
+
+// A key that's let go in another window is never heard.
+pub fn forget_keys_that_are_down() { @keys_down = Set() }
 
 pub fn release_all() {
   @held_by_keys = Set()

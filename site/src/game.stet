@@ -109,15 +109,17 @@ pub fn resume() {
   if @phase == :paused { enter(:riding) }
 }
 
-// A key that's let go in a dialog or in another window is never heard, so none stays held.
+// No control stays held from one phase to the next, but a try starts with whatever keys are down.
 fn enter(next: Phase) {
   @phase = next
   controls.release_all()
+  if next == :riding and @tries is not none and @still_ticks > 0.0 { controls.hold_keys_that_are_down() }
 }
 
 task pause_when_left {
   loop {
     await Window.wait_for(["blur", "visibilitychange"])
+    controls.forget_keys_that_are_down()
     pause()
   }
 }

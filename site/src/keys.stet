@@ -17,7 +17,7 @@ var listener = shortcuts.Listener()
 
 pub fn press(event: KeyEvent) {
   is_riding = game.phase == :riding
-  if is_riding { controls.press_key(event) }
+  controls.press_key(event, is_riding)
 
   // At other times, Space and Escape are left to the buttons and the dialogs.
   available = commands.filter(command => is_riding or command.id == :sound)

@@ -1,5 +1,5 @@
 import test_tabs { BrowserTab, css }
-import ./playing { open_game, ride_to_town, start_ride }
+import ./playing { open_game, ride_to_town, start_ride, wait_for_card }
 
 with test_tabs
 
@@ -61,5 +61,18 @@ test "on every screen, each press of M turns the sound on or off, and does nothi
   tab.press_in("Ride on", "space")
   tab.set_frame_rate(5)
   ride_to_town(tab)
+  expect_m_to_toggle_once_a_press(tab)
+}
+
+test "M works on the list of stations, in a try and on its card" {
+  set_time_limit(3m)
+  tab = open_game()
+  tab.click("Practice")
+  expect_m_to_toggle_once_a_press(tab)
+  tab.click(css(".stations li:first-child button"))
+  expect_m_to_toggle_once_a_press(tab)
+  tab.set_frame_rate(5)
+  tab.key_down("right")
+  wait_for_card(tab)
   expect_m_to_toggle_once_a_press(tab)
 }

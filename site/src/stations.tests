@@ -1,5 +1,5 @@
 import test_tabs { css, role, wait }
-import ./playing { open_game, start_try }
+import ./playing { is_held, open_game, start_try }
 
 with test_tabs
 
@@ -58,4 +58,42 @@ test "a paused try can be started over, or given up for the title" {
   tab.click("Take the mail")
   wait(1s)
   expect tab.texts(css(".clock > *")) == ["0:01.0", "Due at 2:35.0"]
+}
+
+test "keys count from a try's first tick, whether they went down in its still second or before" {
+  tab = open_game()
+  tab.click("Practice")
+  tab.key_down("right")
+  tab.key_down("a")
+  tab.key_down("up")
+  tab.key_up("up")
+  tab.click(css(".stations li:first-child button"))
+  tab.key_down("down")
+  wait(1s)
+  expect ["Urge", "Lengthen", "Steer up", "Steer down"].map(control => is_held(tab, control))
+    == [true, true, false, true]
+  expect tab.has_text(css(".horse.mount p"), " 36 km/h ")
+
+  // Each tick of urging adds 0.18 km/h.
+  wait(1s)
+  expect tab.has_text(css(".horse.mount p"), " 45 km/h ")
+
+  // Once the try is moving, a pause lets go of the keys, as it does in a ride.
+  tab.press("escape")
+  tab.key_up("a")
+  tab.click("Ride on")
+  expect not is_held(tab, "Urge")
+  tab.press("escape")
+  tab.key_up("down")
+  tab.click("Start over")
+  expect ["Urge", "Lengthen", "Steer down"].map(control => is_held(tab, control))
+    == [true, false, false]
+
+  // A key may be let go unheard while the tab is hidden, and the still second waits.
+  tab.hide()
+  tab.show()
+  wait(2s)
+  tab.click("Ride on")
+  wait(1s)
+  expect not is_held(tab, "Urge") and tab.texts(role(:timer)) == ["0:00.0"]
 }
