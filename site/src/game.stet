@@ -75,6 +75,7 @@ pub fn practice_next_station() {
 fn begin_try() {
   if edit @tries is some(tries) { @ride = tries.begin() }
   sound.wake()
+  dismiss_news()
   @part_tick = 0.0
   @still_ticks = F64(ticks_per_second)
   enter(:riding)
@@ -143,6 +144,12 @@ pub fn step_across() {
 }
 
 fn announce(news: Str, kind: toasts.Kind) { toasts.show(news, kind: kind, duration: 3s) }
+
+// The last try's message would read as news of this one. Only a toast's own button can dismiss it.
+fn dismiss_news() {
+  buttons = ".toast button"
+  for index in reverse 0..Window.find(buttons, "").size { Window.click_match(buttons, index) }
+}
 
 fn ride_one_tick() {
   fresh_name = @ride.fresh?.horse.nature.name
