@@ -135,6 +135,7 @@
 }
 .clock b { font-size: 1.7rem; line-height: 1.05; }
 .clock small { color: var(--faded-ink); }
+.clock small + small { font-size: 0.7rem; line-height: 1.1; }
 
 .route-map {
   position: relative;
@@ -300,6 +301,8 @@
 
 @container (max-width: 32rem) {
   .horses { gap: 0.5rem; }
+  .horse p { font-size: min(0.9rem, 4.2cqi); white-space: normal; }
+  .horse small { font-size: 0.85em; white-space: nowrap; }
   .gauge { padding-inline: 0.25rem; }
   .gauge :is(h2, .reading) { font-size: min(0.75rem, 3.2cqi); }
   .gauge .limit { font-size: min(0.75rem, 4cqi); }
@@ -463,7 +466,25 @@ dialog.slip {
   .toast { padding-block: 1px; font-size: 0.8rem; line-height: 1.05; }
 }
 
+/* There's little sky on a small phone. The lamps are drawn no higher than the top bar's foot. */
+@media (max-width: 520px) and (max-height: 700px), (max-height: 500px) {
+  .top-bar { inset: 0.25rem 0.25rem auto; gap: 0.25rem; }
+  .clock { padding: 0.1rem 0; }
+  .clock b { font-size: 1.25rem; }
+  .clock small { font-size: 0.75rem; line-height: 1.05; }
+  .route-map { margin: 0.65rem 1rem 0; }
+  .route-map small { line-height: 1.25; }
+}
+
+@media (max-width: 520px) and (500px < height <= 700px) {
+  .top-bar { height: 5.1rem; }
+  .hint { top: 3.5rem; font-size: 1rem; line-height: 1.2; }
+}
+
 @media (max-height: 500px) {
+  .top-bar { height: 1.75rem; }
+  .route-map { margin-right: 7rem; }
+  .route-map small { inset: -1.5px auto auto calc(100% + 1rem); translate: 0 -50%; }
   .briefing { gap: 0.4rem 1.5rem; padding: 0.6rem 1rem; }
   .title p { display: none; }
   .title h1 { font-size: 1.8rem; }

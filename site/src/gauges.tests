@@ -1,5 +1,5 @@
 import test_tabs { BrowserTab, css, wait }
-import ./playing { screens, start_ride }
+import ./playing { open_game, screens, start_ride }
 import ./rules/horse { Aids }
 import ./rules/route { Route }
 import ./shadow { Shadowed }
@@ -104,6 +104,40 @@ test "every gauge shows its mark, its zone, its reading and its limit, on any sc
 
     expect not tab.overflows_horizontally(css(".gauge, .gauge > p, .gauge > h2"))
   }
+}
+
+fn expect_strides_to_be_whole(tab: BrowserTab) {
+  tab.press("escape")
+  for (width, height) in screens {
+    tab.resize(width, height)
+    for horse in [".horse.mount", ".horse.fresh"] {
+      expect is_inside(tab, "{horse} small", horse)
+      expect tab.bounding_box(css("{horse} p")).height < 30.0
+    }
+
+    expect not tab.overflows_horizontally(css(".horse, .horse p"))
+  }
+}
+
+test "both horses' strides can be read whole, on any screen" {
+  set_time_limit(2m)
+  tab = start_ride("/?route=7")
+  tab.key_down("right")
+  wait(9200ms)
+  expect tab.texts(css(".horse small")) == ["6.2 m stride", "6.6 m stride"]
+  expect_strides_to_be_whole(tab)
+}
+
+test "the stride can be read whole after the longest name and shyness" {
+  set_time_limit(2m)
+  seed = List
+    .filled_by(100, at => at + 1)
+    .first_where(it => Route(it).stations[1].horse.name == "Juniper")
+  tab = open_game("/?route={seed else panic("no route has Juniper there")}")
+  tab.click("Practice")
+  tab.click(css(".stations li:nth-child(2) button"))
+  expect tab.has_text(css(".horse.fresh p"), "Juniper watchful")
+  expect_strides_to_be_whole(tab)
 }
 
 // A horse's limits in meters, km/h and hundredths of a stride, written out here and not looked up.

@@ -1,5 +1,6 @@
 // The canvas, and the loop that runs the game and paints it.
 import browser
+import page
 import ./game
 import ./paint/camera { Camera }
 import ./paint/scene
@@ -23,8 +24,18 @@ fn animate(canvas: HTMLCanvasElement) {
     (width, height) = fit_to_screen(canvas, pen)
     if width == 0.0 or height == 0.0 { continue }
     closeness += (wanted_closeness() - closeness) * 1.5 * seconds
-    scene.draw(pen, Camera { width, height, closeness }, game.ride, game.part_tick)
+    scene.draw(
+      pen,
+      Camera { width, height, closeness, headroom: headroom() },
+      game.ride,
+      game.part_tick,
+    )
   }
+}
+
+// The style sheet makes the top bar as deep as the room that the lamps have to keep out of.
+fn headroom() -> F64 {
+  page.rect(".top-bar").map(bar => bar.y + bar.height) else 0.0
 }
 
 // The camera closes in as the two horses come level.

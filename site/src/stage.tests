@@ -1,5 +1,9 @@
-import test_tabs { BrowserTab, TestColor, css, wait }
-import ./playing { start_ride }
+import test_tabs { BoundingBox, BrowserTab, TestColor, css, wait }
+import ./paint/camera { Camera }
+import ./playing { screens, start_ride }
+import ./rules/horse { Aids }
+import ./rules/ride { Ride }
+import ./rules/route { Route }
 
 with test_tabs
 
@@ -51,4 +55,59 @@ test "each lamp is lit just when its gauge is green" {
     lamp = tab.color_at(css("canvas"), 330.0 + 20.0 * F64(index), F64(top + 5))
     expect lamp == (if tab.count(css(".{gauge}.met")) == 1 { lit } else { dark })
   }
+}
+
+// Where the lamps are on the canvas, going by the blue between the first two of them.
+fn find_lamps(tab: BrowserTab, x: F64) -> BoundingBox {
+  blue = TestColor { r: 0x1d, g: 0x6f, b: 0xa5, a: 255 }
+  for y in 0..500 by 16 {
+    if tab.color_at(css("canvas"), x - 10.0, F64(y)) != blue { continue }
+    var top = F64(y)
+    while top > 0.0 and tab.color_at(css("canvas"), x - 10.0, top - 1.0) == blue { top -= 1.0 }
+    return BoundingBox { x: x - 32.0, y: top - 1.0, width: 64.0, height: 32.0 }
+  }
+
+  panic("there are no lamps")
+}
+
+// Pauses and resumes, so that the camera comes to rest and the hint shows.
+fn expect_lamps_in_the_clear(tab: BrowserTab, twin: Ride) {
+  (mount, fresh) = (twin.mount, twin.fresh?.horse else panic("no horse is loose"))
+  tab.press("escape")
+  wait(4s)
+  for (width, height) in screens {
+    tab.resize(width, height)
+    wait(100ms)
+    tab.press("escape")
+    canvas = tab.bounding_box(css("canvas"))
+    closeness = ((7.0 - camera.meters((fresh.along - mount.along).abs())) / 4.0).clamp(0.0, 1.0)
+    lens = Camera {
+      width: canvas.width,
+      height: canvas.height,
+      along: camera.meters(mount.along),
+      closeness,
+    }
+
+    x = lens.point(camera.meters(fresh.along), camera.meters(fresh.across)).0
+    lamps = find_lamps(tab, x.clamp(40.0, canvas.width - 40.0))
+
+    // They're clear of the map and the hint wherever along the trail the fresh horse may be.
+    row = BoundingBox { ..lamps, x: 0.0, width: canvas.width }
+    covers = tab.bounding_boxes(css(".hint, .route-map, .route-map > *"))
+    expect covers.size == 9 and covers.filter(box => box.overlaps(row)) == []
+    expect not tab.bounding_box(css(".hint")).overlaps(tab.bounding_box(css(".clock")))
+    tab.press("escape")
+  }
+}
+
+test "neither the hint nor the map covers the lamps, on any screen, even at the trail's far edge" {
+  set_time_limit(5m)
+  steer = each(0, -1)
+  tab = start_ride("/?route=7")
+  tab.key_down("right")
+  if steer < 0 { tab.key_down("up") }
+  wait(9200ms)
+  var twin = Ride(Route(7))
+  for _ in 0..460 { twin.tick(Aids { pace: 1, steer }) }
+  expect_lamps_in_the_clear(tab, twin)
 }

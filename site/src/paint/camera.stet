@@ -15,6 +15,8 @@ pub data Camera {
   along: F64 = 0.0,
   // From 0 in open riding to 1 when it has closed in on a change.
   closeness: F64 = 0.0,
+  // How much of the canvas's top the page has put things over.
+  headroom: F64 = 0.0,
 }
 
 // Pixels to a meter, before any closing in. A narrow screen shows less of the trail.

@@ -40,11 +40,12 @@ pub fn draw_ribbon(pen: Pen, camera: Camera, runner: Horse, pose: Pose, color: S
   })
 }
 
-// A lamp for each gauge. They stay at the canvas's edge while the fresh horse is out of sight.
+// A lamp for each gauge. They stay at the canvas's edge while the fresh horse is out of sight, and
+// below the map and the hint.
 pub fn draw_lamps(pen: Pen, camera: Camera, mount: Pose, fresh: Pose, reading: Reading) {
   x = camera.point(fresh.along, fresh.across).0.clamp(40.0, max(camera.width - 40.0, 40.0))
   furthest = min(mount.across, fresh.across)
-  y = camera.y(furthest) - 2.7 * camera.scale(furthest) - 14.0
+  y = max(camera.y(furthest) - 2.7 * camera.scale(furthest) - 14.0, camera.headroom + 12.0)
   line(pen, colors.fresh, 24.0, [(x - 20.0, y), (x + 20.0, y)])
   polygon(pen, colors.fresh, [(x - 7.0, y + 11.0), (x, y + 19.0), (x + 7.0, y + 11.0)])
   for index, measure in Measure.all {
