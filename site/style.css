@@ -474,11 +474,19 @@ dialog.slip {
   .clock small { font-size: 0.75rem; line-height: 1.05; }
   .route-map { margin: 0.65rem 1rem 0; }
   .route-map small { line-height: 1.25; }
+  dialog:is(.stations, .try-card) { padding: 0.75rem; }
+  .try-card header { column-gap: 0.5rem; padding-bottom: 0.4rem; }
+  .try-card .changes { row-gap: 0.5rem; margin-top: 0.5rem; }
+  .try-card .tally { gap: 0; }
+  .try-card .no-prints { aspect-ratio: auto; padding-block: 0.5rem; }
+  .try-card footer { margin-top: 0.5rem; }
 }
 
 @media (max-width: 520px) and (500px < height <= 700px) {
   .top-bar { height: 5.1rem; }
   .hint { top: 3.5rem; font-size: 1rem; line-height: 1.2; }
+  .try-card .tally { grid-template-columns: 1fr 1fr; column-gap: 0.75rem; }
+  .try-card .tally :is(dt, dd) { font-size: 0.85rem; }
 }
 
 @media (max-height: 500px) {
@@ -486,6 +494,7 @@ dialog.slip {
   .route-map { margin-right: 7rem; }
   .route-map small { inset: -1.5px auto auto calc(100% + 1rem); translate: 0 -50%; }
   .briefing { gap: 0.4rem 1.5rem; padding: 0.6rem 1rem; }
+  .setting-out { align-content: start; }
   .title p { display: none; }
   .title h1 { font-size: 1.8rem; }
   .title em { display: inline; font-size: 1em; }

@@ -33,7 +33,14 @@ view SettingOut() {
 
   <form class="setting-out" on.submit={if @route is some(seed) { game.start(seed) }}>
     <button class="primary" autofocus disabled={@route is none}>"Take the mail"</button>
-    <button type="button" class="practice" disabled={@route is none} on.click={@shows_stations = true}>"Practice"</button>
+    <button
+      type="button"
+      class="practice"
+      disabled={@route is none}
+      on.click={@shows_stations = true}
+    >
+      "Practice"
+    </button>
     <label>"Route" <input inputmode="numeric" placeholder="1–9999" value={edit @route}/></label>
     <button
       type="button"

@@ -1,5 +1,5 @@
-import test_tabs { BrowserTab, css }
-import ./playing { open_game, screens, start_ride }
+import test_tabs { BrowserTab, css, open_blank_tab, wait }
+import ./playing { follow_hints, open_game, ride_to_town, screens, start_ride, wait_for_card }
 import ./rules/route { Route }
 
 with test_tabs
@@ -66,4 +66,59 @@ test "nothing on the title, the ride or the pause runs off the side of any scree
   expect_to_fit_every_screen(tab, ".clock, .hint, .horse, .gauge, button")
   tab.click("Pause")
   expect_to_fit_every_screen(tab, "dialog :is(p, li > *, button)")
+}
+
+// A finger can't land on a button that's covered or out of reach. This one is taken away unlifted,
+// so that the same screen can be tried at every size.
+fn expect_buttons_within_reach(tab: BrowserTab, screen: Str, buttons: [Text]) {
+  expect tab.count(css("{screen} button:not(.toast *)")) == buttons.size
+  for (width, height) in screens {
+    tab.resize(width, height)
+    expect not tab.overflows_horizontally(css("html, .game, {screen}"))
+    for button in buttons {
+      tab.finger_down(button, 20.0, 20.0)
+      tab.cancel_touch()
+      box = tab.bounding_box(button)
+      expect 0.0 <= box.x and box.x + box.width <= F64(width) and box.height >= 40.0
+      expect -20.0 < box.y and box.y + 20.0 < F64(height)
+    }
+  }
+
+  tab.resize(320, 568)
+}
+
+test "a finger can reach every button of the title, the list, the card and the slip, on any screen" {
+  set_time_limit(10m)
+  tab = open_blank_tab()
+  tab.add_touch_screen()
+  tab.visit("/?route=7")
+  tab.set_frame_rate(5)
+  wait(400ms)
+  expect_buttons_within_reach(tab, ".briefing", [
+    "Take the mail",
+    "Practice",
+    "Pick a route at random",
+    "Logbook",
+  ])
+
+  tab.tap("Practice")
+  tempos: List<Text> = ["Full speed", "Three-quarter speed", "Half speed"]
+  stations = List.filled_by(5, at => css(".stations li:nth-child({at + 1}) button"))
+  expect_buttons_within_reach(tab, ".stations", tempos + stations + ["Close"])
+
+  tab.tap(stations[0])
+  follow_hints(tab)
+  tab.tap("Step across")
+  wait_for_card(tab)
+  expect_buttons_within_reach(tab, ".try-card", tempos + ["Done", "Next station", "Again"])
+
+  tab.tap("Done")
+  tab.tap("Take the mail")
+  follow_hints(tab)
+  tab.tap("Step across")
+  ride_to_town(tab)
+  changes = List.filled_by(5, at => css(".change:nth-child({at + 1}) button"))
+  expect_buttons_within_reach(tab, ".slip", changes + ["Close", "New route", "Ride it again"])
+  tab.tap(changes[4])
+  expect tab.texts(css(".clock > *")) == ["0:00.0", "Practice"]
 }
