@@ -6,10 +6,14 @@ import ./dashboard { Dashboard }
 import ./game
 import ./hints
 import ./keys
+import ./logbook
 import ./menus
 import ./slip { Slip }
 import ./stage { Stage }
 import ./top_bar { TopBar }
+
+// Practice never changes the logbook. Only a delivery does, and that requires that no try is open.
+claim never uses logbook.record except [game.deliver]
 
 view Page() {
   <main
@@ -28,7 +32,9 @@ view Page() {
     if game.phase == :title { <menus.Briefing/> } else { <Dashboard/> }
     if game.phase == :paused { <menus.Paused/> }
     if game.phase == :delivered { <Slip ride={game.ride}/> }
-    if game.phase == :card and game.tries is some(tries) { <Card tries={tries} route={game.ride.route}/> }
+    if game.phase == :card and game.tries is some(tries) {
+      <Card tries={tries} route={game.ride.route}/>
+    }
     <ToastList/>
   </main>
 }

@@ -28,8 +28,8 @@ pub var part_tick = 0.0
 // This is none unless the ride is a try at one change.
 pub var tries: Practice? = none
 
-// The timed ride as it stood on coming up to each station, and as it ended if its slip has been left
-// for practice.
+// The timed ride as it stood on coming up to each station, and as it ended if its slip has been
+// left for practice.
 var approaches: List<Ride> = []
 var on_slip: Ride? = none
 
@@ -114,7 +114,9 @@ pub fn resume() {
 fn enter(next: Phase) {
   @phase = next
   controls.release_all()
-  if next == :riding and @tries is not none and @still_ticks > 0.0 { controls.hold_keys_that_are_down() }
+  if next == :riding and @tries is not none and @still_ticks > 0.0 {
+    controls.hold_keys_that_are_down()
+  }
 }
 
 task pause_when_left {
@@ -155,7 +157,11 @@ fn ride_one_tick() {
   fresh_name = @ride.fresh?.horse.nature.name
   stumbles = @ride.stumbles
   @ride.tick(controls.aids)
-  if edit @tries is some(tries) { tries.note_tick(@ride) } else { practice.note_approach(edit @approaches, @ride) }
+  if edit @tries is some(tries) {
+    tries.note_tick(@ride)
+  } else {
+    practice.note_approach(edit @approaches, @ride)
+  }
 
   sound.hoofbeats(@ride.mount, pitch: 210.0, volume: 0.2)
   if @ride.fresh is some(fresh) { sound.hoofbeats(fresh.horse, pitch: 330.0, volume: 0.13) }
@@ -168,32 +174,32 @@ fn ride_one_tick() {
 pub fn advance(seconds: F64) {
   if @phase is :paused | :delivered | :card { return }
   real_ticks = seconds * F64(ticks_per_second)
-  if @tries is not none { return advance_try(real_ticks) }
-  @part_tick += real_ticks
-  while @part_tick >= 1.0 {
+  @part_tick += if @tries is none { real_ticks } else { ticks_of_try(real_ticks) }
+  while @part_tick >= 1.0 and not is_try_over() {
     @part_tick -= 1.0
     if @phase == :title { coach.autopilot(edit @ride) } else { ride_one_tick() }
   }
 
-  if not @ride.is_delivered() { return }
-  if @phase == :title { show_title() } else { deliver() }
-}
-
-fn advance_try(real_ticks: F64) {
-  stood = min(real_ticks, @still_ticks)
-  @still_ticks -= stood
-  @part_tick += (real_ticks - stood) * tempo.chosen.rate
-  while @part_tick >= 1.0 {
-    @part_tick -= 1.0
-    ride_one_tick()
-    if @tries is some(tries) and tries.is_over(@ride) {
-      @part_tick = 0.0
-      return enter(:card)
-    }
+  if is_try_over() {
+    @part_tick = 0.0
+    enter(:card)
+  } else if @tries is none and @ride.is_delivered() {
+    if @phase == :title { show_title() } else { deliver() }
   }
 }
 
-fn deliver() {
+// Real time first uses up a try's still second, and then passes at the chosen tempo.
+fn ticks_of_try(real_ticks: F64) -> F64 {
+  stood = min(real_ticks, @still_ticks)
+  @still_ticks -= stood
+  (real_ticks - stood) * tempo.chosen.rate
+}
+
+fn is_try_over() -> Bool { @tries is some(tries) and tries.is_over(@ride) }
+
+pub fn deliver() {
+  proved require @tries is none
+
   sound.arrival_call()
   logbook.record(@ride)
   enter(:delivered)

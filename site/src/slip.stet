@@ -32,7 +32,9 @@ pub view Slip(ride: Ride) {
         station = ride.route.stations.get(index) else continue
         <article class="change">
           <AtStation station={station} outcome={outcome}/>
-          <button aria-description={station.name} on.click={game.practice_from_slip(index)}>"Practice this"</button>
+          <button aria-description={station.name} on.click={game.practice_from_slip(index)}>
+            "Practice this"
+          </button>
         </article>
       }
       <Tally ride={ride}/>
