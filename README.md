@@ -8,7 +8,8 @@ A game on a 2D canvas. You carry the mail two kilometers over the grassland, and
 | ↑ ↓ | Steer |
 | A, D | Lengthen or shorten the stride while held, which slides your horse's rise and fall against the other's |
 | Space | Step across |
-| Esc | Pause |
+| Esc | Pause, or leave a try's card |
+| Enter | Try again, from a try's card |
 | M | Turn the sound on or off, on any screen, except while typing in the Route box |
 
 The buttons on the page do the same for a finger or a mouse. On a keyboard with no Latin letters, use the keys in the places of A, D and M. A route's number is its seed, so a link such as `?route=42` gives a friend the same ground and horses. The logbook keeps your best time on each route, in your browser. It skips a saved row that it can't read, and keeps the rest. Storage that can't be read at all counts as an empty logbook.
@@ -49,17 +50,17 @@ On the slip and the card, each figure has its limit beside it, and each diagram 
 - A step outside the limits leaves you in your own saddle. The fresh horse shies, and you can't try again for a second, even if the gauges are green.
 - A fresh horse turns for home at a flag 310 m past its station. You ride on, and the slip says "Missed".
 - The mail changes horses in the instant of the step. The leap that you then see is only a picture.
-- A message shows for three seconds, on the line between the trail and the gauges, and only while you're riding. That place needs CSS anchor positioning. A browser without it shows the message at the top, over the map.
+- A message shows for three seconds, on the line between the trail and the gauges, and only while you're riding. A new try clears it. That place needs CSS anchor positioning. A browser without it shows the message at the top, over the map.
 - Riding over an obstacle costs speed and a tenth of a full wind.
 - A horse sees obstacles up to 36 m ahead. A fresh one holds back if running on would leave it no room to turn.
 
 ## The rules, and how they're kept
 
-The proofs are about the code in site/src/rules and the words "Step across!" in hints.stet, and cover calls that return. No proof covers what the page draws, or that it passes the player's keys to the rules. That the page never panics is only tested. No rule depends on a check at run time.
+The proofs are about the code in site/src/rules, the words "Step across!" in hints.stet and when a time is recorded, and cover calls that return. A try is a ride that starts partway along, so what's proved of the first four rules below holds in practice too. No proof covers what the page draws, or that it passes the player's keys to the rules. That the page never panics is only tested. No rule depends on a check at run time.
 
 **A change succeeds only when distance, speed and stride are all within the displayed limits.**
 - Proved: a seated rider's step succeeds exactly when the three readings are within the limits that the gauges are given. The horses then really are that close, with no help from rounding. The limits are those of the station's horse, both before and after it's let go.
-- Proved of every ride, whatever code moves it on: each change in its record is within the limits of that station's horse, and the mail is on the horse of the last one. A good step records the two horses as they were, and the time. Drawing that on the slip is only tested.
+- Proved of every ride, whatever code moves it on: each change in its record is within the limits of that station's horse, and the mail is on the horse of the last one, if there's been one. A good step records the two horses as they were, and the time. Drawing that on the slip is only tested.
 - Tested, at all five stations of one route, and so for every kind of horse: the gauges' limits and green zones, that a gauge is green just when the horses are within its limit, and, from the canvas, the ring's size and color, the mount's dot and both ribbons.
 - Tested at the first station only: the readings' figures, the lamps, and that all of each gauge shows at eight sizes of screen, from 320 px wide.
 
@@ -79,9 +80,18 @@ The rule has a limit: a horse that you leave too near an obstacle for any steeri
 - Proved: the hint's words are "Step across!" exactly when a step would succeed. At any other time, an obstacle that's in the mount's path within 20 m brings a warning, of that one or a nearer one. A warning is always of a real obstacle, whose path the mount is in or within 252 mm of. No other hint says to steer toward a path that's within 1.35 m, if its obstacle is within 20 m.
 - Only tested: that those warnings and steers are put into the right words, and that the way round works. With no other horse near, it got past every clump that was tried. A rider who only follows the hints on routes 1 to 100 stumbles at most 100 times in all, or 200 if acting 0.3 s late. The fresh horse can still nudge you into an obstacle with too little warning.
 
+**Practice.**
+- Proved: no time is put in the logbook while a try is open. That rests on Stet's experimental model of a page. Going back to the same slip, with the same storage, is only tested.
+- Proved: a start from the title has the place, horse, speed and wind that are given above, and no obstacle beside it or on its line within 36 m. The ride that's kept for "Practice this" is an exact copy, taken within 60 m of its station. That it's taken on the first such tick is only tested.
+- Proved: a try's score is closed when its station is settled, adds one to the count, as made just if it was a change, and doesn't change again until the next try. "Work on" picks the least of the three times, with ties as above. The times themselves, the false steps and the stumbles are only tested, against a plain count on generated rides.
+- Only tested: that a ride's keys give the same change in a try, at every station of generated rides and at each tempo on the page, and that a timed ride runs at full speed.
+- Tested on routes 1 to 100, from the title: a rider who follows the hints makes at least 490 of the 500 changes, and one who is 13 ticks late makes at least 85 of the fifth ones.
+
 Also proved: the mail moves forward and the clock counts on every tick until it's delivered, a fresh horse turns for home in just the tick that takes the mount to its flag, and the logbook's best time for a route is the quicker of the old one and the new. When the logbook is read, each row that can be read is kept unless a time on its route is as quick, and no time is made up. Reading a single row, and saving, are only tested.
 
 Tested at the eight sizes: no message covers the clock, the map, a button, the hint, a gauge, or any part of the canvas that a horse or the lamps can be in. If a best time can't be saved, Stet's own notice of that comes with the slip, and can lie over the controls of the next ride.
+
+Also tested at the eight sizes: a finger can reach every button of the title, the list, the card and the slip, though it may have to scroll down, neither the hint nor the map covers the lamps, and both strides show whole. On a phone that's held sideways, the lamps can still pass under the clock or the two buttons in the top corners.
 
 The slip's figures and diagrams, the other hints, the controls and pausing are tested by playing the page, including whole rides, two of which end on the last tick that's on time and the first that's late. The tests run the sound code, but nobody has listened to it.
 
@@ -89,8 +99,8 @@ That a route can be won is tested with the autopilot from behind the title, whic
 
 ## The code
 
-- site/src/rules has the game, in whole millimeters and fixed ticks, with no vars or views. Start at ride.stet. A loose horse looks ahead in dodge.stet. The hint is chosen in coach.stet, and its warnings come from lookout.stet.
+- site/src/rules has the game, in whole millimeters and fixed ticks, with no vars or views. Start at ride.stet. A loose horse looks ahead in dodge.stet. The hint is chosen in coach.stet, and its warnings come from lookout.stet. A try's score is kept in practice.stet.
 - site/src/paint draws the canvas. Start at scene.stet.
 - site/src has the state, in game.stet, and the views. Page tests check it against a twin ride, from shadow.tests, and read the canvas with stills.tests.
 
-The page uses Stet's look, icons, dialog, toasts, shortcuts and data_table. The keys that are held down don't go through widgets/shortcuts, which hears presses and not releases. Its help sheet is left out too, since it couldn't list those keys.
+The page uses Stet's look, icons, dialog, toasts, shortcuts and data_table. The keys that are held down don't go through widgets/shortcuts, which hears presses and not releases. Its help sheet is left out too, since it couldn't list those keys. The list of stations isn't a data_table, since it's five buttons in the route's order, with nothing to sort or filter. A try clears the last one's message by pressing its hidden ×, since toasts has no call for that.
