@@ -21,6 +21,13 @@ It's written in Stet, whose pages are experimental. It has been tried only in Ch
     stet test            # the page tests need Chromium
     slow/every_route.sh  # after a change to the rules
 
+## A press that's a moment late
+
+- A press that would be a false step is forgiven if the hint said "Step across!" on any of the 25 ticks before it, which is half a second. It isn't counted, the horse doesn't shy, and there's no thud, message or lockout.
+- It waits, and takes you across on the first of the next 50 ticks on which a step would succeed. The limits are never eased for it. The message, the grade, the diagram and a card's green times are those of a press on that tick.
+- Through the 50th of those ticks, the "Step across" button looks held down, and more presses do nothing. Then the press is dropped without a word. It's also dropped if the horse turns for home, which has its usual message.
+- A pause holds up both times, and a slower tempo stretches them. A new ride or try starts with no press waiting, and no hint to be late for.
+
 ## Practice
 
 A try is one change, ridden by the same rules as a ride. It never changes the logbook, and a timed ride always runs at full speed.
@@ -47,7 +54,7 @@ On the slip and the card, each figure has its limit beside it, and each diagram 
 ## What the brief left open
 
 - A shyer horse has tighter limits, wanders more and shies sooner. The horses get shyer along the route.
-- A step outside the limits leaves you in your own saddle. The fresh horse shies, and you can't try again for a second, even if the gauges are green.
+- A step outside the limits leaves you in your own saddle. Unless it's forgiven, the fresh horse shies, and you can't try again for a second, even if the gauges are green.
 - A fresh horse turns for home at a flag 310 m past its station. You ride on, and the slip says "Missed".
 - The mail changes horses in the instant of the step. The leap that you then see is only a picture.
 - A message shows for three seconds, on the line between the trail and the gauges, and only while you're riding. A new try clears it. That place needs CSS anchor positioning. A browser without it shows the message at the top, over the map.
