@@ -7,7 +7,7 @@ import ./logbook
 import ./rules/coach
 import ./rules/horse { ticks_per_second }
 import ./rules/practice { Practice }
-import ./rules/ride { Ride }
+import ./rules/ride { Reading, Ride }
 import ./rules/route { Route, Seed, last_seed }
 import ./sound
 import ./tempo
@@ -131,18 +131,20 @@ pub fn step_across() {
   if @phase != :riding { return }
   reading = @ride.reading() else return
   match @ride.step_across() {
-    :crossed => {
-      sound.change_call()
-      announce(hints.praise(reading, @ride.mount), :success)
-    }
+    :crossed => announce_change(reading)
     :balked => {
       sound.thud()
       announce(hints.excuse(reading), :warning)
     }
-    :ignored => return
+    :forgiven | :ignored => return
   }
 
   if edit @tries is some(tries) { tries.note(@ride) }
+}
+
+fn announce_change(reading: Reading) {
+  sound.change_call()
+  announce(hints.praise(reading, @ride.mount), :success)
 }
 
 fn announce(news: Str, kind: toasts.Kind) { toasts.show(news, kind: kind, duration: 3s) }
@@ -155,7 +157,7 @@ fn dismiss_news() {
 
 fn ride_one_tick() {
   fresh_name = @ride.fresh?.horse.nature.name
-  stumbles = @ride.stumbles
+  (station, stumbles) = (@ride.outcomes.size, @ride.stumbles)
   @ride.tick(controls.aids)
   if edit @tries is some(tries) {
     tries.note_tick(@ride)
@@ -166,7 +168,9 @@ fn ride_one_tick() {
   sound.hoofbeats(@ride.mount, pitch: 210.0, volume: 0.2)
   if @ride.fresh is some(fresh) { sound.hoofbeats(fresh.horse, pitch: 330.0, volume: 0.13) }
   if @ride.stumbles > stumbles { sound.thud() }
-  if fresh_name is some(name) and @ride.fresh is none {
+  if @ride.outcomes.get(station) is some(:changed(crossing)) {
+    announce_change(crossing.reading())
+  } else if fresh_name is some(name) and @ride.fresh is none {
     announce("Too late. {name} has turned for home.", :warning)
   }
 }

@@ -1,6 +1,6 @@
 import random
 import test_tabs { becomes_true, css, wait }
-import ./playing { follow_hints, start_ride }
+import ./playing { aids_named_in, follow_hints, start_ride }
 import ./rules/change { Gap, limits_for }
 import ./rules/ground { Obstacle }
 import ./rules/horse { Aids }
@@ -102,20 +102,6 @@ test "the hint warns of the first obstacle, and doing as it says gets past" with
   expect tab.has_text(css(".horse.mount p"), " 36 km/h ")
   wind = (tab.attribute(css(".mount .level"), "aria-valuenow") else "").to_int()
   expect wind is some(percent) and percent > 90
-}
-
-const aids_for_words: List<(Text, Aids)> = [
-  ("urge on", Aids { pace: 1 }),
-  ("rein in", Aids { pace: -1 }),
-  ("steer up", Aids { steer: -1 }),
-  ("steer down", Aids { steer: 1 }),
-  ("lengthen", Aids { stride: 1 }),
-  ("shorten", Aids { stride: -1 }),
-]
-
-fn aids_named_in(hint: Str) -> Aids {
-  lower = hint.lower_ascii()
-  aids_for_words.first_where(pair => lower.contains(pair.0))?.1 else Aids {}
 }
 
 fn obey(edit ride: Ride, hint: Str) {

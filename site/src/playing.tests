@@ -1,5 +1,6 @@
 // Steps that the page tests share.
 import test_tabs { BrowserTab, css, open_tab, wait }
+import ./rules/horse { Aids }
 
 // Phones held both ways, a tablet and a laptop.
 pub const screens = [
@@ -36,6 +37,20 @@ const keys_for_hints: List<(Text, Text)> = [
 
 pub fn key_named_in(hint: Str) -> Text? {
   keys_for_hints.first_where(pair => hint.lower_ascii().contains(pair.0))?.1
+}
+
+const aids_for_words: List<(Text, Aids)> = [
+  ("urge on", Aids { pace: 1 }),
+  ("rein in", Aids { pace: -1 }),
+  ("steer up", Aids { steer: -1 }),
+  ("steer down", Aids { steer: 1 }),
+  ("lengthen", Aids { stride: 1 }),
+  ("shorten", Aids { stride: -1 }),
+]
+
+pub fn aids_named_in(hint: Str) -> Aids {
+  lower = hint.lower_ascii()
+  aids_for_words.first_where(pair => lower.contains(pair.0))?.1 else Aids {}
 }
 
 // Rides by the page's own words, until they say to step across.

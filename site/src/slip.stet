@@ -5,7 +5,7 @@ import ./game
 import ./keys
 import ./logbook
 import ./rules/change { Measure }
-import ./rules/ride { Crossing, Outcome, Ride, reading_of }
+import ./rules/ride { Crossing, Outcome, Ride }
 import ./rules/route { Station, due_ticks }
 import ./words
 
@@ -65,7 +65,7 @@ pub view AtStation(station: Station, outcome: Outcome) {
 }
 
 view Change(station: Station, crossing: Crossing) {
-  reading = reading_of(crossing.from, crossing.to)
+  reading = crossing.reading()
   grade = reading.gap.grade(reading.limits)
 
   <h3>{station.name} <em class={grade.name}>{grade.label}</em></h3>

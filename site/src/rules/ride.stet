@@ -18,6 +18,12 @@ pub const run_up = 60_000
 pub const step_ticks = 26
 pub const balk_ticks = 50
 
+// A press is forgiven for this long after a step would have succeeded,
+const grace_ticks = 25
+
+// and then waits this long for the next chance.
+const waiting_ticks = 50
+
 // A step or a balk takes some ticks to play out, and these hold how many are left. They're only
 // for show and delay: the mail changes horses in the instant that a step begins.
 pub type Seat = steady | stepping(Int) | balking(Int)
@@ -28,7 +34,7 @@ pub data Crossing { from: Horse, to: Horse, ticks: Int }
 // A ride that starts partway along has skipped the stations that are behind it.
 pub type Outcome = changed(Crossing) | missed | skipped
 
-pub type Attempt = crossed | balked | ignored
+pub type Attempt = crossed | forgiven | balked | ignored
 
 pub type Ride {
   pub readonly route: Route,
@@ -43,6 +49,10 @@ pub type Ride {
   pub readonly ticks: Int = 0,
   pub readonly balks: Int = 0,
   pub readonly stumbles: Int = 0,
+  // The last tick, before this one, on which a step would have succeeded.
+  ready_at: Int? = none,
+  // The tick of a forgiven press, for as long as it's waiting.
+  pressed_at: Int? = none,
 }
   // The horse with the mail is never also running loose, and no horse is loose twice over.
   claim @mount.number <= @outcomes.size
@@ -134,6 +144,9 @@ pub fn reading_of(mount: Horse, fresh: Horse) -> Reading {
   Reading { gap: gap_between(mount, fresh), limits: limits_for(fresh.nature.shyness) }
 }
 
+// What the gauges showed at the moment of the change.
+pub fn Crossing.reading(self) -> Reading { reading_of(@from, @to) }
+
 pub fn Ride.reading(self) -> Reading? { @fresh.map(fresh => reading_of(@mount, fresh.horse)) }
 
 // The limits that the gauges show, from well before the station until the change is over.
@@ -150,8 +163,9 @@ pub fn Ride.is_ready(self) -> Bool {
   @seat == :steady and @fresh is some(fresh) and can_change(@mount, fresh.horse)
 }
 
-// The rider tries to step across. If the horses aren't matched, the rider stays in the saddle and
-// the fresh horse shies.
+// The rider tries to step across. If the horses aren't matched, the rider stays in the saddle. A
+// press that's only a moment late then waits for the next chance, and any other makes the fresh
+// horse shy.
 pub fn Ride.step_across(edit self) -> Attempt {
   spec before = old self
 
@@ -196,6 +210,12 @@ pub fn Ride.step_across(edit self) -> Attempt {
   if @seat != :steady { return :ignored }
   var fresh = @fresh else return :ignored
   if not can_change(@mount, fresh.horse) {
+    if @pressed_at is not none { return :ignored }
+    if @ready_at is some(at) and @ticks - at <= grace_ticks {
+      @pressed_at = @ticks
+      return :forgiven
+    }
+
     fresh.shy_from(@mount)
     @fresh = fresh
     @seat = :balking(balk_ticks)
@@ -212,7 +232,17 @@ pub fn Ride.step_across(edit self) -> Attempt {
   :crossed
 }
 
+// The horses move, and then a press that's waiting is made again if it would now succeed.
 pub fn Ride.tick(edit self, aids: Aids) {
+  if @is_ready() { @ready_at = @ticks }
+  waiting = @pressed_at.take()
+  @move_horses(aids)
+  if waiting is some(at) and @ticks - at <= waiting_ticks and @fresh is not none {
+    if @is_ready() { _ = @step_across() } else { @pressed_at = at }
+  }
+}
+
+fn Ride.move_horses(edit self, aids: Aids) {
   // Time alone never moves the mail to another horse, and the mail never stops short of the town.
   claim @mount.number == old @mount.number and @mount.nature == old @mount.nature
   claim old @is_delivered() or @mount.along > old @mount.along

@@ -49,6 +49,77 @@ test "a rider who is out of step balks, and can't try again for a second" {
   expect (ride.mount.number, ride.balks, ride.seat) == (0, 1, :steady)
 }
 
+// Moves the mount to where a step would succeed, or to where it's only out of step.
+fn place_mount(edit ride: Ride, is_matched: Bool) {
+  other = ride.fresh?.horse else panic("the fresh horse has gone")
+  ride.mount = Horse {
+    ..other,
+    number: 0,
+    nature: ride.mount.nature,
+    across: other.across + 1_000,
+    phase: (other.phase + (if is_matched { 0 } else { 5_000 })) % 10_000,
+  }
+}
+
+fn tick_out_of_step(edit ride: Ride, ticks: Int) {
+  for _ in 0..ticks {
+    ride.tick(Aids {})
+    if ride.fresh is not none { place_mount(edit ride, is_matched: false) }
+  }
+}
+
+test "a press is forgiven up to 25 ticks after a chance, and leaves no mark on the ride" {
+  var ride = matched()
+  tick_out_of_step(edit ride, each(1, 25))
+  before = copy ride
+  expect ride.step_across() == :forgiven
+  expect ride == Ride { ..before, pressed_at: before.ticks }
+}
+
+test "a press that's 26 ticks after a chance is a false step" {
+  var ride = matched()
+  tick_out_of_step(edit ride, 26)
+  expect ride.step_across() == :balked
+}
+
+test "a forgiven press takes a chance in the next 50 ticks, however often it's repeated" {
+  (chance, is_taken) = each((1, true), (50, true), (51, false))
+  is_repeated = each(false, true)
+  var ride = matched()
+  tick_out_of_step(edit ride, 1)
+  expect ride.step_across() == :forgiven
+  for _ in 1..chance {
+    tick_out_of_step(edit ride, 1)
+    if is_repeated { expect ride.step_across() == :ignored }
+  }
+
+  place_mount(edit ride, is_matched: true)
+  ride.tick(Aids {})
+  expect (ride.changes_made(), ride.balks) == (if is_taken { 1 } else { 0 }, 0)
+  expect ride.is_ready() == not is_taken
+}
+
+test "once a forgiven press has run out, the next one is a false step" {
+  var ride = matched()
+  tick_out_of_step(edit ride, 1)
+  expect ride.step_across() == :forgiven
+  tick_out_of_step(edit ride, 51)
+  expect ride.step_across() == :balked
+}
+
+test "a forgiven press is dropped when the horse turns for home, even on a tick with a chance" {
+  var ride = matched()
+  while ride.mount.along < 439_000 { tick_out_of_step(edit ride, 1) }
+  place_mount(edit ride, is_matched: true)
+  tick_out_of_step(edit ride, 1)
+  expect ride.step_across() == :forgiven
+  while ride.mount.along + ride.mount.speed / 50 < 440_000 { tick_out_of_step(edit ride, 1) }
+  place_mount(edit ride, is_matched: true)
+  ride.tick(Aids {})
+  expect ride.spare is some(spare) and can_change(ride.mount, spare.horse)
+  expect ride.outcomes == [Outcome.missed] and ride.pressed_at is none and ride.balks == 0
+}
+
 test "a rider who steers into the fresh horse is held off" {
   var ride = matched()
   for _ in 0..40 { ride.tick(Aids { steer: -1 }) }
