@@ -110,7 +110,13 @@ pub fn Practice.note_tick(edit self, ride: Ride) {
   claim if old @score.outcome is not none { identical(self, old self) }
 
   if @score.outcome is not none { return }
-  if ride.reading() is some(reading) { @score.green.add(reading) }
+  if ride.outcomes.get(@station) is some(:changed(crossing)) {
+    // A forgiven press has crossed on this tick, which was as green as that of any other change.
+    @score.green.add(crossing.reading())
+  } else if ride.reading() is some(reading) {
+    @score.green.add(reading)
+  }
+
   @note(ride)
 }
 

@@ -67,11 +67,32 @@ test "urging all the way to Mud Wells, and again in a try, gives the ticket's fi
   expect (tries.score.balks, tries.score.stumbles, in_tenths(tries.score.ticks)) == (0, 3, 376)
 }
 
+// The score at Plum Creek, for a rider who lets go of the keys at the first chance, at tick 687.
+fn score_with_press_at(tick: Int) -> Score {
+  var tries = Practice(standard_starts(Route(7)), 4)
+  _ = ride_try(edit tries, (edit ride) => {
+    if ride.ticks == tick { _ = ride.step_across() }
+    if ride.ticks < 687 { coach.hinted_aids(ride) } else { Aids {} }
+  })
+
+  tries.score
+}
+
+test "a forgiven press scores just as a press on the tick that it crosses" {
+  score = score_with_press_at(each(693..=717))
+  expect score == score_with_press_at(722)
+
+  // That's ticks 687 to 692, and 722.
+  expect (score.ticks, score.balks, score.green.together) == (722, 0, 7)
+}
+
 data Keys { steps: Bool, aids: Aids }
 
-// A rider who mostly follows the coach, but has whims, lets chances go and takes false steps.
+// A rider who mostly follows the coach, but has whims, lets chances go, presses just after them and
+// takes false steps.
 fn erratic_keys(seed: Seed) -> List<Keys> {
   var ride = Ride(Route(seed)), rng = random.new(seed), whim: Aids? = none, keys = List<Keys>()
+  var last_chance = -100
   while not ride.is_delivered() {
     if rng.chance(0.02) {
       whim = if rng.chance(0.2) {
@@ -81,7 +102,8 @@ fn erratic_keys(seed: Seed) -> List<Keys> {
       }
     }
 
-    steps = rng.chance(if ride.is_ready() { 0.05 } else { 0.003 })
+    if ride.is_ready() { last_chance = ride.ticks }
+    steps = rng.chance(if ride.ticks - last_chance <= 30 { 0.05 } else { 0.003 })
     if steps { _ = ride.step_across() }
     aids = whim else coach.advised_aids(ride)
     ride.tick(aids)
@@ -102,9 +124,14 @@ fn score_within_ride(seed: Seed, keys: [Keys], station: Size) -> Score {
     if not is_counted { continue }
     score.ticks += 1
     if ride.mount.stumbling == 30 { score.stumbles += 1 }
-    if ride.outcomes.size > station { break }
-    Reading { gap, limits } = ride.reading() else continue
-    met = [gap.distance <= limits.distance, gap.speed <= limits.speed, gap.stride <= limits.stride]
+    met = if ride.outcomes.size > station {
+      // A forgiven press crosses on three greens, and a miss has none.
+      [ride.outcomes[station] != :missed; 3]
+    } else {
+      Reading { gap, limits } = ride.reading() else continue
+      [gap.distance <= limits.distance, gap.speed <= limits.speed, gap.stride <= limits.stride]
+    }
+
     if met[0] { score.green.distance += 1 }
     if met[1] { score.green.speed += 1 }
     if met[2] { score.green.stride += 1 }
