@@ -39,6 +39,7 @@ view StepButton() {
     class="plain control step"
     class.ready={game.ride.is_ready()}
     aria-label="Step across"
+    aria-pressed={game.ride.is_press_waiting()}
     on.pointerdown={if event.button == 0 { game.step_across() }}
     on.click={if event.click_count == 0 { game.step_across() }}
   >

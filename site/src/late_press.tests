@@ -1,7 +1,7 @@
 // A press that comes a moment after "Step across!", in tries at Plum Creek on route 7.
 import test_tabs { BrowserTab, css, wait }
 import ./hints
-import ./playing { aids_named_in, key_named_in, start_try, wait_for_card }
+import ./playing { aids_named_in, is_held, key_named_in, start_try, wait_for_card }
 import ./rules/ride { Ride }
 import ./rules/route { Route }
 
@@ -61,6 +61,8 @@ fn Try.mount(self) -> Text { @tab.texts(css(".horse.mount b"))[0] }
 
 fn Try.messages(self) -> List<Text> { @tab.texts(css(".toast span")) }
 
+fn Try.looks_held(self) -> Bool { is_held(@tab, "Step across") }
+
 fn Try.card(self) -> List<Text> {
   @tab.set_frame_rate(5)
   wait_for_card(@tab)
@@ -92,11 +94,15 @@ test "a press that's 25 ticks late gets me across at the next chance" {
   expect go.hint() == "Step across!"
   go.ride_to(693)
   expect go.hint() != "Step across!"
+  expect not go.looks_held()
   go.press_at(717)
+  expect go.looks_held()
   go.ride_to(721)
+  expect go.looks_held()
   expect go.messages() == [] and go.mount() == "Dolly" and go.hint() != "Hold on!"
   go.ride_to(722)
   expect go.messages() == ["Narrow change! Vesper has the mail."] and go.mount() == "Vesper"
+  expect not go.looks_held()
   expect go.card()[..7] == [
     "Made 1 of 1",
     "0:14.5",
@@ -112,7 +118,7 @@ test "a press that's 26 ticks late is a false step, and locks me out for a secon
   set_time_limit(3m)
   var go = Try()
   go.press_at(718)
-  expect go.messages() == ["Not yet: 2.6 km/h off the pace."]
+  expect go.messages() == ["Not yet: 2.6 km/h off the pace."] and not go.looks_held()
   go.press_at(767)
   expect go.hint() == "Hold on!" and go.messages().size == 1
   go.ride_to(768)
@@ -125,4 +131,19 @@ test "a press before the hint has ever said to step is a false step at once" {
   var go = Try()
   go.press_at(600)
   expect go.messages() == ["Not yet: 3.2 m apart, 6.6 km/h off the pace, 21% out of step."]
+}
+
+test "a forgiven press that finds no chance lets go of the button after a second, without a word" {
+  set_time_limit(3m)
+  var go = Try()
+
+  // Tick 722 is the last chance.
+  go.press_at(723)
+  go.press_at(760)
+  go.ride_to(773)
+  expect go.looks_held()
+  go.ride_to(774)
+  expect not go.looks_held() and go.messages() == [] and go.mount() == "Dolly"
+  card = go.card()
+  expect card.has("Missed") and card.has("False steps 0")
 }

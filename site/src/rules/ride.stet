@@ -163,6 +163,9 @@ pub fn Ride.is_ready(self) -> Bool {
   @seat == :steady and @fresh is some(fresh) and can_change(@mount, fresh.horse)
 }
 
+// Whether a forgiven press is waiting for the next chance.
+pub fn Ride.is_press_waiting(self) -> Bool { @pressed_at is not none }
+
 // The rider tries to step across. If the horses aren't matched, the rider stays in the saddle. A
 // press that's only a moment late then waits for the next chance, and any other makes the fresh
 // horse shy.
@@ -210,7 +213,7 @@ pub fn Ride.step_across(edit self) -> Attempt {
   if @seat != :steady { return :ignored }
   var fresh = @fresh else return :ignored
   if not can_change(@mount, fresh.horse) {
-    if @pressed_at is not none { return :ignored }
+    if @is_press_waiting() { return :ignored }
     if @ready_at is some(at) and @ticks - at <= grace_ticks {
       @pressed_at = @ticks
       return :forgiven

@@ -103,7 +103,10 @@ test "once a forgiven press has run out, the next one is a false step" {
   var ride = matched()
   tick_out_of_step(edit ride, 1)
   expect ride.step_across() == :forgiven
-  tick_out_of_step(edit ride, 51)
+  tick_out_of_step(edit ride, 50)
+  expect ride.is_press_waiting() and ride.step_across() == :ignored
+  tick_out_of_step(edit ride, 1)
+  expect not ride.is_press_waiting()
   expect ride.step_across() == :balked
 }
 
@@ -117,7 +120,7 @@ test "a forgiven press is dropped when the horse turns for home, even on a tick 
   place_mount(edit ride, is_matched: true)
   ride.tick(Aids {})
   expect ride.spare is some(spare) and can_change(ride.mount, spare.horse)
-  expect ride.outcomes == [Outcome.missed] and ride.pressed_at is none and ride.balks == 0
+  expect ride.outcomes == [Outcome.missed] and not ride.is_press_waiting() and ride.balks == 0
 }
 
 test "a rider who steers into the fresh horse is held off" {
