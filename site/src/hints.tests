@@ -110,8 +110,9 @@ fn obey(edit ride: Ride, hint: Str) {
 }
 
 // A ride by someone who holds just the key that the hint names, this many ticks after it shows.
-fn ride_by_hints(seed: Seed, delay: Int) -> Ride {
-  var ride = Ride(Route(seed)), unheard = List.filled(delay, Text())
+// Until the first one gets through, they do as `meanwhile` says.
+fn ride_by_hints(seed: Seed, delay: Int, meanwhile: Str = "") -> Ride {
+  var ride = Ride(Route(seed)), unheard = List.filled(delay, Text(meanwhile))
   while not ride.is_delivered() {
     unheard.push(next_move(ride))
     obey(edit ride, unheard.remove(0))
@@ -169,12 +170,24 @@ test "a rider who follows the hints at Cold Spring does just as well again in a 
   ) == [("Ginger", "54 km/h", 42), ("Tansy", "55 km/h", 46)]
 }
 
+// The ticks that such a rider took on routes 1 to 100, before any press was forgiven.
+const prompt_times: List<Int> = [
+  7539, 7523, 7481, 7568, 7633, 7551, 7622, 7576, 7490, 7529, 7495, 7575, 7499, 7526, 7464, 7700,
+  7550, 7543, 7533, 7523, 7463, 7496, 7489, 7617, 7520, 7681, 7526, 7579, 7504, 7556, 7528, 7769,
+  7553, 7585, 7517, 7701, 7480, 7627, 7495, 7581, 7564, 7465, 7710, 7504, 7696, 7514, 7495, 7517,
+  7462, 7476, 7724, 7609, 7461, 7594, 7569, 7561, 7551, 7493, 7407, 7577, 7612, 7561, 7592, 7488,
+  7599, 7515, 7480, 7587, 7661, 7608, 7642, 7546, 7489, 7708, 7621, 7633, 7590, 7611, 7495, 7523,
+  7615, 7526, 7717, 7607, 7569, 7597, 7499, 7706, 7481, 7511, 7552, 7521, 7638, 7598, 7561, 7614,
+  7607, 7499, 7612, 7501,
+]
+
 test "a rider who only follows the hints seldom stumbles, and is on time" {
   set_time_limit(10m)
   rides = List.filled_by(100, index => ride_by_hints(index + 1, delay: 0))
   expect rides.sum(ride => ride.stumbles) <= 100
   expect rides.count(ride => ride.ticks <= due_ticks) >= 98
   expect rides.sum(ride => ride.changes_made()) >= 495
+  expect rides.map(ride => ride.ticks) == prompt_times
 }
 
 test "a rider who follows the hints 0.3 seconds late seldom stumbles, and is mostly on time" {
@@ -182,6 +195,52 @@ test "a rider who follows the hints 0.3 seconds late seldom stumbles, and is mos
   rides = List.filled_by(100, index => ride_by_hints(index + 1, delay: 15))
   expect rides.sum(ride => ride.stumbles) <= 200
   expect rides.count(ride => ride.ticks <= due_ticks) >= 65
+}
+
+// The one who urges on from the start used to make 306 false steps, and 363 changes.
+test "a rider who follows the hints half a second late takes no false step" {
+  set_time_limit(10m)
+  meanwhile = each("Urge on", "")
+  rides = List.filled_by(100, index => ride_by_hints(index + 1, delay: 25, meanwhile: meanwhile))
+  expect rides.sum(ride => ride.balks) == 0
+  expect rides.sum(ride => ride.changes_made()) >= 400
+}
+
+// The plain ride never has a press forgiven. Its rider goes by a list of what the hint has said,
+// and presses again for real when the time comes.
+test "late presses do what a plain model of forgiving them says" (seed: Seed) {
+  set_time_limit(3m)
+  var ride = Ride(Route(seed)), plain = Ride(Route(seed)), rng = random.new(seed)
+  var said = List<Text>(), good_until = -1
+  delay = rng.between(10, 35)
+  while not plain.is_delivered() {
+    now = plain.ticks
+    if plain.fresh is none { good_until = -1 }
+    if now <= good_until and next_move(plain) == "Step across!" {
+      expect plain.step_across() == :crossed
+      good_until = -1
+    }
+
+    said.push(next_move(plain))
+    heard = said[max(now - delay, 0)]
+    if rng.chance(if heard == "Step across!" { 0.3 } else { 0.004 }) {
+      _ = ride.step_across()
+      is_false_step = plain.seat == :steady and plain.fresh is not none and not plain.is_ready()
+      if now > good_until {
+        if is_false_step and said[max(now - 25, 0)..now].has("Step across!") {
+          good_until = now + 50
+        } else {
+          expect (plain.step_across() == :balked) == is_false_step
+        }
+      }
+    }
+
+    expect ride.is_press_waiting() == (now <= good_until) and not plain.is_press_waiting()
+    expect ride.mount == plain.mount and ride.fresh == plain.fresh and ride.spare == plain.spare
+    expect ride.outcomes == plain.outcomes and (ride.seat, ride.balks) == (plain.seat, plain.balks)
+    ride.tick(aids_named_in(heard))
+    plain.tick(aids_named_in(heard))
+  }
 }
 
 test "a rider who is slow to react can still make most of the changes" {

@@ -81,10 +81,11 @@ pub fn ride_to_town(tab: BrowserTab) {
 }
 
 // Starts a try at one of route 7's stations, from the title.
-pub fn start_try(station: Str) -> BrowserTab {
+pub fn start_try(station: Str, tempo: Str? = none) -> BrowserTab {
   tab = open_game()
   tab.type("Route", "7")
   tab.click("Practice")
+  if tempo is some(label) { tab.click(label) }
   tab.click(css(".stations b", text: station))
   tab
 }
