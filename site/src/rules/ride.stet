@@ -80,6 +80,13 @@ pub type Ride {
   // Every loose horse is always making for open ground.
   claim if @fresh is some(fresh) { fresh.heads_for_open(@route.ground) }
   claim if @spare is some(spare) { spare.heads_for_open(@route.ground) }
+  // A press waits no more than a second, only while there's a horse, and never lets a chance go by.
+  claim if @pressed_at is some(at) {
+    0 <= @ticks - at <= 50
+      and @seat == :steady
+      and @fresh is some(fresh)
+      and not can_change(@mount, fresh.horse)
+  }
 
 pub fn Ride.new(take route: Route) -> Ride {
   mount = Horse {
@@ -210,6 +217,26 @@ pub fn Ride.step_across(edit self) -> Attempt {
       and @spare == before.spare
   }
 
+  // Any other press by a seated rider, with a horse to go to and no press waiting, is forgiven if
+  // there was a chance in the last 25 ticks, and is otherwise a false step.
+  spec is_amiss = before.seat == :steady
+    and before.fresh is not none
+    and not before.is_ready()
+    and not before.is_press_waiting()
+  spec is_just_late = before.ready_at is some(at) and before.ticks - at <= 25
+  claim (result == :forgiven) == (is_amiss and is_just_late)
+  claim (result == :balked) == (is_amiss and not is_just_late)
+
+  // Only a false step is counted, startles the horse or locks the rider out, and only a forgiven
+  // press starts a wait.
+  claim @balks == before.balks + (if result == :balked { 1 } else { 0 })
+  claim @ready_at == before.ready_at
+  claim match result {
+    :forgiven => identical(self, Ride { ..before, pressed_at: before.ticks })
+    :ignored => identical(self, before)
+    :crossed | :balked => @pressed_at is none
+  }
+
   if @seat != :steady { return :ignored }
   var fresh = @fresh else return :ignored
   if not can_change(@mount, fresh.horse) {
@@ -237,6 +264,27 @@ pub fn Ride.step_across(edit self) -> Attempt {
 
 // The horses move, and then a press that's waiting is made again if it would now succeed.
 pub fn Ride.tick(edit self, aids: Aids) {
+  spec before = old self
+  spec moved = before.with_horses_moved(aids)
+  spec is_good = before.pressed_at is some(at) and moved.ticks - at <= 50
+
+  // The tick ends with an ordinary step just if a press from the last second can make one. If not,
+  // that press waits on for as long as the horse stays.
+  claim if is_good and moved.is_ready() {
+    identical(self, moved.after_step())
+  } else {
+    pressed_at = if is_good and moved.fresh is not none { before.pressed_at } else { none }
+    identical(self, Ride { ..moved, pressed_at })
+  }
+
+  // Every chance is remembered, and time alone makes no false step.
+  claim @ready_at == if before.is_ready() { some(before.ticks) } else { before.ready_at }
+  claim @balks == before.balks
+
+  // The mail never changes horses without a press in the last second.
+  claim @mount.number == before.mount.number
+    or (before.pressed_at is some(at) and 0 < @ticks - at <= 50)
+
   if @is_ready() { @ready_at = @ticks }
   waiting = @pressed_at.take()
   @move_horses(aids)
@@ -245,7 +293,22 @@ pub fn Ride.tick(edit self, aids: Aids) {
   }
 }
 
+spec fn Ride.with_horses_moved(self, aids: Aids) -> Ride {
+  ready_at = if @is_ready() { some(@ticks) } else { @ready_at }
+  var moved = Ride { ..self, ready_at, pressed_at: none }
+  moved.move_horses(aids)
+  moved
+}
+
+spec fn Ride.after_step(self) -> Ride {
+  var stepped = self
+  _ = stepped.step_across()
+  stepped
+}
+
 fn Ride.move_horses(edit self, aids: Aids) {
+  proved require @pressed_at is none
+
   // Time alone never moves the mail to another horse, and the mail never stops short of the town.
   claim @mount.number == old @mount.number and @mount.nature == old @mount.nature
   claim old @is_delivered() or @mount.along > old @mount.along
@@ -322,6 +385,8 @@ fn Ride.release_horse(edit self) {
 }
 
 fn Ride.turn_horse_home(edit self) {
+  proved require @pressed_at is none
+
   if @fresh is not none and @ground_left() is some(left) and left <= 0 {
     @spare = @fresh.take()
     @outcomes.push(:missed)
