@@ -6,6 +6,8 @@ import ./horse { Aids, Horse, Nature, easy_gallop, full_wind, walk }
 import ./loose { Loose, are_touching, body_width }
 import ./route { Route, Station, changing_ground, route_length }
 
+part proofs/ride
+
 // A groom lets go when the rider is this far short of the station.
 const release_lead = 17_000
 
@@ -49,7 +51,7 @@ pub type Ride {
   pub readonly ticks: Int = 0,
   pub readonly balks: Int = 0,
   pub readonly stumbles: Int = 0,
-  // The last tick, before this one, on which a step would have succeeded.
+  // The last tick that went by with a chance to step across.
   ready_at: Int? = none,
   // The tick of a forgiven press, for as long as it's waiting.
   pressed_at: Int? = none,
@@ -277,7 +279,7 @@ pub fn Ride.tick(edit self, aids: Aids) {
     identical(self, Ride { ..moved, pressed_at })
   }
 
-  // Every chance is remembered, and time alone makes no false step.
+  // A chance that goes by is remembered, and time alone makes no false step.
   claim @ready_at == if before.is_ready() { some(before.ticks) } else { before.ready_at }
   claim @balks == before.balks
 
