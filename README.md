@@ -63,44 +63,50 @@ On the slip and the card, each figure has its limit beside it, and each diagram 
 
 ## The rules, and how they're kept
 
-The proofs are about the code in site/src/rules, the words "Step across!" in hints.stet and when a time is recorded, and cover calls that return. A try is a ride that starts partway along, so what's proved of the first five rules below holds in practice too. No proof covers what the page draws, or that it passes the player's keys to the rules. That the page never panics is only tested. No rule depends on a check at run time.
+The proofs are about the game's rules, in site/src/rules, and about when the hint says "Step across!" and when a time is recorded. The rules move in ticks, 50 to a second. A try is a ride that starts partway along, so what's proved of the first five rules below holds in practice too. No rule depends on a check at run time.
+
+The page around the rules is only tested: what it draws and says, and that it hands the rules your keys, your chosen station and your time. It's also only tested that the game never crashes or hangs. REVIEWS.md lists the faults that have been found.
 
 **A change succeeds only when distance, speed and stride are all within the displayed limits.**
-- Proved: a seated rider's step succeeds exactly when the three readings are within the limits that the gauges are given. The horses then really are that close, with no help from rounding. The limits are those of the station's horse, both before and after it's let go.
-- Proved of every ride, whatever code moves it on: each change in its record is within the limits of that station's horse, and the mail is on the horse of the last one, if there's been one. A good step records the two horses as they were, and the time. Drawing that on the slip is only tested.
+- Proved: unless you're in a leap or locked out by a false step, a step succeeds exactly when the three readings are within the limits that the gauges are given. The horses then really are that close, with no help from rounding. The limits are those of the station's horse, both before and after it's let go.
+- Proved: every change in a ride's record is within the limits of that station's horse, and the mail is on the horse that you last changed to. A good step records the two horses as they were, and the time.
+- Only tested: that you get a chance to change. That is, each groom lets the horse go, and a lockout ends after a second.
 - Tested, at all five stations of one route, and so for every kind of horse: the gauges' limits and green zones, that a gauge is green just when the horses are within its limit, and, from the canvas, the ring's size and color, the mount's dot and both ribbons.
 - Tested at the first station only: the readings' figures, the lamps, and that all of each gauge shows at eight sizes of screen, from 320 px wide.
 
 **The rider and the mailbag belong to exactly one horse at a time.**
 - One field names the horse that carries both, so they can't be apart, on two horses or on none.
-- Proved: that horse is never also a loose one. A good step moves them to the fresh horse and turns the old one loose. A failed step leaves them where they are. So does the passing of time, unless a forgiven press makes its step.
+- Proved: that horse is never also a loose one. A good step moves the rider and the mailbag to the fresh horse, and turns the old one loose. A failed step leaves them where they are. So does the passing of time, unless a forgiven press makes its step.
 - Tested from the canvas, at one station: there's one rider with the mailbag, on the right horse, before and after a good step, and during and after a failed one. In the leap there's still just one.
 
-**A loose horse always picks open ground over a visible obstacle.** These are proved for every tick of a ride, for the fresh horse and the one that's left behind, on any ground. Their terms are defined in footing.stet.
+**A loose horse always picks open ground over a visible obstacle.** These are proved for every tick of a ride, for the fresh horse and the one that's left behind, on any ground. An obstacle is visible from 36 m, and footing.stet defines the other terms.
 - It has always picked a line with no visible obstacle on it, and there always is such a line.
-- It never runs into an obstacle that it could have dodged. If any steering at all, at up to 72 mm a tick while pulling up, would take it clear to a point within 34 m, then it doesn't stumble short of that point, and still has a way there after the tick. No rider can turn a horse more sharply or pull it up harder than that.
-- It steps 22 mm toward its line, or 72 mm if it's startled or off open ground, and less only to land on the line. It waits instead if its own path is clear for 12 m and the step would put it in one that isn't. It strays from that step, or from that wait, only as far as it must to get further without a stumble.
+- It never runs into an obstacle that it could have dodged. If there's a way through the next 34 m by pulling up and steering as hard as a rider can, it doesn't stumble there.
+- It moves toward its line by 22 mm a tick, or 72 mm if it's startled or off open ground. It waits instead if that would take it from a clear path into that of an obstacle within 12 m. It departs from this only as far as it must to get further without a stumble.
 
 The rule has a limit: a horse that you leave too near an obstacle for any steering to save it still stumbles. It doesn't jump, and a step on three greens is never refused for its sake. Tested, with one random chase on each route: a fresh horse never stumbles. Tested on generated routes: one that you leave stumbles only within 12 m, where a plain model finds no way out either. Which open line a horse prefers, and a fresh horse's pace, are only tested.
 
 **The hints warn of obstacles.**
-- Proved: the hint's words are "Step across!" exactly when a step would succeed. At any other time, an obstacle that's in the mount's path within 20 m brings a warning, of that one or a nearer one. A warning is always of a real obstacle, whose path the mount is in or within 252 mm of. No other hint says to steer toward a path that's within 1.35 m, if its obstacle is within 20 m.
-- Only tested: that those warnings and steers are put into the right words, and that the way round works. With no other horse near, it got past every clump that was tried. A rider who only follows the hints on routes 1 to 100 stumbles at most 100 times in all, or 200 if acting 0.3 s late. The fresh horse can still nudge you into an obstacle with too little warning.
+- Proved: the hint's words are "Step across!" exactly when a step would succeed. At any other time, an obstacle that's in the mount's path within 20 m brings a warning, of that one or a nearer one. Warnings start at 30 m, but only those last 20 are proved. A warning is always of a real obstacle, whose path the mount is in or within 252 mm of. No other hint says to steer toward a path that's within 1.35 m, if its obstacle is within 20 m.
+- Only tested: that warnings and steers are put into the right words, and that the way round works. With no other horse near, it got past every clump that was tried. A rider who only follows the hints on routes 1 to 100 stumbles at most 100 times in all, or 200 if acting 0.3 s late. The fresh horse can still nudge you into an obstacle with too little warning.
 
 **A press that's a moment late is forgiven.**
-- Proved: from a tick on which the hint says "Step across!" through the 25th after it, no run of presses and keys makes a false step. A press that would otherwise be one is forgiven just if the last chance that went by was within 25 ticks. It then changes nothing but that it's waiting, and more presses change nothing at all.
+- Proved: from a tick on which the hint says "Step across!" through the 25th after it, no run of presses and keys makes a false step. A press outside the limits is forgiven only in that time. It then just waits, and more presses do nothing.
 - Proved: you change horses only at a press, or within 50 ticks after a forgiven one. A waiting press makes an ordinary step, at the end of the first tick on which that would succeed, so the limits above hold for it. Until then it's dropped only when its 50 ticks are up or the horse has gone.
 - Only tested, on the page: Space and the button, the held look, the messages, the card, pausing, each tempo, and that starting over drops the press. That there's no thud isn't tested.
 - Tested on generated rides, against a plain model that keeps a list of what the hint said. Tested on routes 1 to 100: a rider who follows the hints 25 ticks late takes no false step and makes at least 400 changes, and one who follows them at once has the same times as before presses were forgiven.
 
 **Practice.**
-- Proved: no time is put in the logbook while a try is open. That rests on Stet's experimental model of a page. Going back to the same slip, with the same storage, is only tested.
+- Practice never changes the logbook. Proved: the code that records a delivery never runs during a try. That rests on Stet's experimental model of a page. That nothing else writes to the logbook, and that you go back to the same slip, are only tested.
 - Proved: a start from the title has the place, horse, speed and wind that are given above, and no obstacle beside it or on its line within 36 m. The ride that's kept for "Practice this" is an exact copy, taken within 60 m of its station. That it's taken on the first such tick is only tested.
-- Proved: a try's score is closed when its station is settled, adds one to the count, as made just if it was a change, and doesn't change again until the next try. "Work on" picks the least of the three times, with ties as above. The times themselves, the false steps and the stumbles are only tested, against a plain count on generated rides.
+- Proved: a try that has ended is counted once in "Made 2 of 3", and as made only if it was a change. Its score then stays as it is until the next try. "Work on" picks the least of the three green times, with ties as above.
+- Only tested: that the end of a try is noticed when it comes. The green times, the false steps and the stumbles are tested against a plain count on generated rides.
 - Only tested: that a ride's keys give the same change in a try, at every station of generated rides, late presses included, and at each tempo on the page, and that a timed ride runs at full speed.
 - Tested on routes 1 to 100, from the title: a rider who follows the hints makes at least 490 of the 500 changes, and one who is 13 ticks late makes at least 85 of the fifth ones.
 
-Also proved: the mount moves forward and the clock counts on every tick until it's delivered, a fresh horse turns for home in just the tick that takes the mount to its flag, and the logbook's best time for a route is the quicker of the old one and the new. When the logbook is read, each row that can be read is kept unless a time on its route is as quick, and no time is made up. Reading a single row, and saving, are only tested.
+**The clock, the flag and the logbook.**
+- Proved: the mount moves forward and the clock counts on every tick until the mail is delivered. A fresh horse turns for home in just the tick that takes the mount to its flag.
+- Proved: a route's best time is the quicker of the old one and the new. When the logbook is read, each route keeps the quickest of its rows that can be read, and no time is made up. Reading a single row, and saving, are only tested.
 
 Tested at the eight sizes: no message covers the clock, the map, a button, the hint, a gauge, or any part of the canvas that a horse or the lamps can be in. If a best time can't be saved, Stet's own notice of that comes with the slip, and can lie over the controls of the next ride.
 
