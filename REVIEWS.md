@@ -30,3 +30,27 @@ Nothing was wrong with: presses 25 and 26 ticks late at full and half speed, pau
 - **The notice of a failed save blocks a phone's controls.** With storage full, deliver the mail and ride again. At 390 by 844 and 320 by 568, the notice covers the middle of Step across, Rein, Steer down and Urge. It was still there after 40 seconds, and the clock runs while you dismiss it.
 - **The fresh horse can nudge you into an obstacle with one tick's warning.** On route 47, do just as the hints say. The hint is "Shorten your stride" until 0:14.6, then "Thorn bush ahead: rein in" for one tick, and you drop from 45 to 25 km/h. Such a rider stumbled 37 times on routes 1 to 1,000. Of the 12 on routes 1 to 250, all were in a chase, and 9 had one tick's warning.
 - **A screen that's shorter than the eight tested ones cuts off the controls.** At 740 by 300, the foot of the gauges, Step across and Steer down is off the screen until you scroll.
+
+## 2027-01-08, a second look, at 99a268c
+
+I played the built page in Chromium, and looked where the review above didn't. Its three bugs and its gaps are still open. No real phone or other browser was tried.
+
+Nothing was wrong with: mixing the mouse and the keys, clicks outside the card, a double click on "Done", sorting the logbook and riding from it, blocked storage, a failed save and then a good one, dark mode, four locales, or the layout at 28 more sizes, from 344 to 3,440 px wide. On the rules alone, I followed the hints on routes 1 to 5,000, and rode at every clump of all 9,999 routes from both edges and the middle.
+
+### Bugs
+
+**4. With no other horse near, a warning's way round can lead into a boulder.**
+- Input: take the mail on route 4670. Hold just the key that the hint names, and step when told to. At 1:24.6, between stations, the hints have left you at the trail's far edge at 58 km/h, and say "Thorn bush ahead: steer down". Hold ↓ at once, and keep it held.
+- Right: no stumble. README.md says "The way round leads past the whole clump", and that with no other horse near it got past every clump that was tried. There is a way: holding ← as well as ↓ from that tick gets past cleanly.
+- Seen: the hint says "steer down" for 1.6 s, for a thorn bush, a stump, a thorn bush and a boulder in turn, and never says to rein in. At 1:26.2 I hit the boulder, drop from 55 to 33 km/h, and lose a tenth of the wind. It happened tick by tick and on a real clock. Route 2633 does the same at 1:52.1.
+- How often: those are the only two of the 5,000 rides. For a rider who comes up along an edge at 54 km/h, 224 of the 9,999 routes have such a clump, including 12 and 30. From the middle, none has.
+- The gate can meet it by chance. Its test "alone, doing as the warnings say gets past every clump, from any line" fails if it draws seed 3386. A copy of its loop also stumbled on 4355, 4664, 6748 and 9179, and on no other.
+
+**5. Pause and Sound ignore a finger while another holds a riding control.** This one is small, and touch was emulated.
+- Input: at 390 by 844 or 844 by 390, take the mail, hold "Urge" with one thumb, and tap Pause with the other.
+- Right: the ride pauses, as it does for Esc with → held. README.md says that the buttons do the same for a finger, and a second finger does reach "Lengthen" and "Step across".
+- Seen: nothing happens, even when the first thumb lifts, and the clock runs on. Sound is the same. Pause works once no other finger is down.
+
+### For the owner to decide
+
+- **On a sideways phone, the hint lies over the near part of the trail.** At 568 by 320, take the mail on route 7 and hold ↓. At 0:24.7, "Stump ahead: steer up" hides most of that stump, and of the thorn bush after it. At 844 by 390 it hides less. README.md promises only that the hint keeps clear of the lamps.
