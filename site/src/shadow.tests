@@ -1,7 +1,8 @@
 // A ride on the page, with a twin beside it that gets the same aids. The twin tells a test where
 // the horses really are, so that it can check what the page shows.
 import test_tabs { BrowserTab, role, wait }
-import ./playing { start_ride }
+import ./hints
+import ./playing { aids_named_in, start_ride }
 import ./rules/coach
 import ./rules/horse { Aids, Horse }
 import ./rules/ride { Attempt, Ride }
@@ -42,6 +43,15 @@ pub fn Shadowed.ride_until(edit self, is_there: fn(Ride) -> Bool) {
 pub fn Shadowed.ride_frames(edit self, count: Int) {
   end = @twin.ticks + 10 * count
   @ride_until(twin => twin.ticks >= end)
+}
+
+// Holds just the keys that the hint names, on every tick. The tab needs a frame for each one.
+pub fn Shadowed.follow_hints_to(edit self, tick: Int) {
+  while @twin.ticks < tick {
+    (aids, start) = (aids_named_in(hints.next_move(@twin)), @twin.ticks)
+    while @twin.ticks < tick and aids_named_in(hints.next_move(@twin)) == aids { @twin.tick(aids) }
+    hold(@tab, aids, 20ms * (@twin.ticks - start))
+  }
 }
 
 pub fn Shadowed.hold_for(edit self, aids: Aids, frames: Int) {

@@ -1,0 +1,45 @@
+import test_tabs { BrowserTab, css, role, wait }
+import ./playing { open_game, start_ride }
+import ./rules/ride { Ride }
+import ./rules/route { Route }
+import ./shadow { Shadowed }
+
+with test_tabs
+
+fn messages(tab: BrowserTab) -> List<Text> { tab.texts(css(".toast span")) }
+
+test "a second false step's message replaces the first's, and has its own three seconds" {
+  set_time_limit(2m)
+  tab = start_ride("/?route=7")
+  tab.key_down("right")
+  wait(9s)
+  tab.press("space")
+  wait(1500ms)
+  expect tab.texts(css(".reading")) == ["5.5 m", "8.8 km/h", "45%"]
+  tab.press("space")
+  second: List<Text> = ["Not yet: 5.5 m apart, 8.8 km/h off the pace, 45% out of step."]
+  wait(300ms)
+  expect messages(tab) == second
+  wait(2400ms)
+  expect messages(tab) == second and tab.texts(role(:timer)) == ["0:13.2"]
+  wait(600ms)
+  expect messages(tab) == []
+}
+
+test "a good change soon after a false step doesn't read Not yet" {
+  set_time_limit(3m)
+  tab = open_game("/?route=20")
+  tab.click("Practice")
+  tab.click(css(".stations b", text: "Red Butte"))
+  tab.set_frame_rate(50)
+  wait(1s)
+  var go = Shadowed { tab, twin: Ride.short_of(Route(20), 0) }
+  go.follow_hints_to(566)
+  expect go.step_across() == :balked and messages(tab) == ["Not yet: 16% out of step."]
+  go.follow_hints_to(662)
+  expect go.step_across() == :crossed
+  for _ in 0..5 {
+    expect messages(tab) == ["Narrow change! Ember has the mail."]
+    wait(100ms)
+  }
+}
