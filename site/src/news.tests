@@ -1,3 +1,4 @@
+import random
 import test_tabs { BrowserTab, css, role, wait }
 import ./playing { open_game, start_ride }
 import ./rules/ride { Ride }
@@ -41,5 +42,40 @@ test "a good change soon after a false step doesn't read Not yet" {
   for _ in 0..5 {
     expect messages(tab) == ["Narrow change! Ember has the mail."]
     wait(100ms)
+  }
+}
+
+// This rider is never near the fresh horse. With storage full, M always brings the same words.
+test "whatever messages come, and however soon, just the newest shows, for three seconds" {
+  set_time_limit(3m)
+  var rng = random.new(each(1, 2))
+  tab = start_ride()
+  tab.set_storage_full(true)
+  wait(13s)
+  var newest = "", now = 0s, shown_until = 0s, locked_until = 0s
+  while now < 25s {
+    match rng.below(4) {
+      0 => {
+        tab.press("m")
+        (newest, shown_until) = ("The sound setting couldn't be saved.", now + 3s)
+      }
+      1 if now >= locked_until => {
+        newest = "Not yet: {tab.texts(css(".reading"))[0]} apart"
+        (shown_until, locked_until) = (now + 3s, now + 1s)
+        tab.press("space")
+      }
+      else => {
+        time = 100ms * rng.between(1, 20)
+        wait(time)
+        now += time
+      }
+    }
+
+    shown = messages(tab)
+    expect if now < shown_until {
+      shown is [only] and only.starts_with(newest)
+    } else {
+      shown == []
+    }
   }
 }
