@@ -57,7 +57,7 @@ On the slip and the card, each figure has its limit beside it, and each diagram 
 - A step outside the limits leaves you in your own saddle. Unless it's forgiven, the fresh horse shies, and you can't try again for a second, even if the gauges are green.
 - A fresh horse turns for home at a flag 310 m past its station. You ride on, and the slip says "Missed".
 - The mail changes horses in the instant of the step. The leap that you then see is only a picture.
-- A message shows for three seconds, on the line between the trail and the gauges, and only while you're riding. A new try clears it. That place needs CSS anchor positioning. A browser without it shows the message at the top, over the map.
+- A message shows for three seconds, on the line between the trail and the gauges, and only while you're riding. A new one replaces it at once, and has its own three seconds, even if the words are the same. A new try clears it. That place needs CSS anchor positioning. A browser without it shows the message at the top, over the map.
 - Riding over an obstacle costs speed and a tenth of a full wind.
 - A horse sees obstacles up to 36 m ahead. A fresh one holds back if running on would leave it no room to turn.
 
@@ -122,4 +122,4 @@ That a route can be won is tested with the autopilot from behind the title, whic
 - site/src/paint draws the canvas. Start at scene.stet.
 - site/src has the state, in game.stet, and the views. Page tests check it against a twin ride, from shadow.tests, and read the canvas with stills.tests.
 
-The page uses Stet's look, icons, dialog, toasts, shortcuts and data_table. The keys that are held down don't go through widgets/shortcuts, which hears presses and not releases. Its help sheet is left out too, since it couldn't list those keys. The list of stations isn't a data_table, since it's five buttons in the route's order, with nothing to sort or filter. A try clears the last one's message by pressing its hidden ×, since toasts has no call for that.
+The page uses Stet's look, icons, dialog, toasts, shortcuts and data_table. The keys that are held down don't go through widgets/shortcuts, which hears presses and not releases. Its help sheet is left out too, since it couldn't list those keys. The list of stations isn't a data_table, since it's five buttons in the route's order, with nothing to sort or filter. A message is a toast with a hidden button, since no other kind can be taken back.

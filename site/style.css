@@ -181,8 +181,8 @@
 }
 .hint.ready { background: var(--met); color: var(--ink); font-weight: bold; scale: 1.2; }
 
-/* The news lies on the dashboard's top margin and the verge, where there's nothing to hide. Only
-   the latest shows, and only during a ride, since it would float over a dialog. */
+/* The news lies on the dashboard's top margin and the verge, where there's nothing to hide. It
+   shows only during a ride, since it would float over a dialog. */
 .toasts {
   --toasts-inset: 0.25rem 0 auto 0;
   width: max-content;
@@ -207,7 +207,7 @@
   animation: none;
   transition: none;
 }
-.toast button, .toast:has(~ .toast), .game:has(dialog, .briefing) .toast { display: none; }
+.toast :is(button, kbd), .game:has(dialog, .briefing) .toast { display: none; }
 
 /* The dashboard */
 

@@ -8,12 +8,17 @@ import ./hints
 import ./keys
 import ./logbook
 import ./menus
+import ./news
 import ./slip { Slip }
 import ./stage { Stage }
 import ./top_bar { TopBar }
 
 // Practice never changes the logbook. Only a delivery does, and that requires that no try is open.
 claim never uses logbook.record except [game.deliver]
+
+// No message is shown in a way that would leave it up beside a newer one.
+claim never uses toasts.show
+claim never uses toasts.show_with_button except [news.announce]
 
 view Page() {
   <main

@@ -1,9 +1,9 @@
 // The state of the page, and the clock that moves the ride on.
 import router
-import widgets/toasts
 import ./controls
 import ./hints
 import ./logbook
+import ./news
 import ./rules/coach
 import ./rules/horse { ticks_per_second }
 import ./rules/practice { Practice }
@@ -75,7 +75,7 @@ pub fn practice_next_station() {
 fn begin_try() {
   if edit @tries is some(tries) { @ride = tries.begin() }
   sound.wake()
-  dismiss_news()
+  news.clear()
   @part_tick = 0.0
   @still_ticks = F64(ticks_per_second)
   enter(:riding)
@@ -134,7 +134,7 @@ pub fn step_across() {
     :crossed => announce_change(reading)
     :balked => {
       sound.thud()
-      announce(hints.excuse(reading), :warning)
+      news.announce(hints.excuse(reading), :warning)
     }
     :forgiven | :ignored => return
   }
@@ -144,15 +144,7 @@ pub fn step_across() {
 
 fn announce_change(reading: Reading) {
   sound.change_call()
-  announce(hints.praise(reading, @ride.mount), :success)
-}
-
-fn announce(news: Str, kind: toasts.Kind) { toasts.show(news, kind: kind, duration: 3s) }
-
-// The last try's message would read as news of this one. Only a toast's own button can dismiss it.
-fn dismiss_news() {
-  buttons = ".toast button"
-  for index in reverse 0..Window.find(buttons, "").size { Window.click_match(buttons, index) }
+  news.announce(hints.praise(reading, @ride.mount), :success)
 }
 
 fn ride_one_tick() {
@@ -171,7 +163,7 @@ fn ride_one_tick() {
   if @ride.outcomes.get(station) is some(:changed(crossing)) {
     announce_change(crossing.reading())
   } else if fresh_name is some(name) and @ride.fresh is none {
-    announce("Too late. {name} has turned for home.", :warning)
+    news.announce("Too late. {name} has turned for home.", :warning)
   }
 }
 

@@ -1,7 +1,7 @@
 // Hoofbeats and a bugle. Two horses that are in step can be heard to fall into one rhythm.
 import browser
 import storage
-import widgets/toasts
+import ./news
 import ./rules/horse { Horse }
 
 live muted = storage.slot("muted", false, shows_notice: false)
@@ -20,9 +20,7 @@ pub fn wake() {
 // The slot's own notice of a failed save would cover the controls.
 pub fn toggle() {
   @muted.set(@is_on)
-  if @muted.has_failed {
-    toasts.show("The sound setting couldn't be saved.", kind: :warning, duration: 3s)
-  }
+  if @muted.has_failed { news.announce("The sound setting couldn't be saved.", :warning) }
 }
 
 pub fn hoofbeats(runner: Horse, pitch: F64, volume: F64) {
