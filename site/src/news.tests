@@ -1,6 +1,6 @@
 import random
 import test_tabs { BrowserTab, css, role, wait }
-import ./playing { open_game, start_ride }
+import ./playing { follow_hints, open_game, start_ride, start_try }
 import ./rules/ride { Ride }
 import ./rules/route { Route }
 import ./shadow { Shadowed }
@@ -78,4 +78,24 @@ test "whatever messages come, and however soon, just the newest shows, for three
       shown == []
     }
   }
+}
+
+test "a new ride doesn't say who had the mail in the last ride, or in the last try" {
+  set_time_limit(3m)
+  is_try = each(false, true)
+  tab = if is_try { start_try("Plum Creek") } else { start_ride("/?route=7") }
+  follow_hints(tab)
+  tab.press("space")
+  expect tab.has_text(css(".toast"), "has the mail.")
+  if is_try {
+    wait(600ms)
+    tab.click("Done")
+    tab.click("Take the mail")
+  } else {
+    tab.press("escape")
+    tab.click("Start over")
+  }
+
+  wait(500ms)
+  expect tab.texts(role(:timer)) == ["0:00.5"] and messages(tab) == []
 }
