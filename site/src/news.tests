@@ -1,6 +1,6 @@
 import random
 import test_tabs { BrowserTab, css, role, wait }
-import ./playing { follow_hints, open_game, start_ride, start_try }
+import ./playing { follow_hints, open_game, ride_to_town, start_ride, start_try, wait_for_card }
 import ./rules/ride { Ride }
 import ./rules/route { Route }
 import ./shadow { Shadowed }
@@ -98,4 +98,48 @@ test "a new ride doesn't say who had the mail in the last ride, or in the last t
 
   wait(500ms)
   expect tab.texts(role(:timer)) == ["0:00.5"] and messages(tab) == []
+}
+
+// With storage full, M brings a message on any screen, though it shows only during a ride.
+fn expect_to_start_with_no_message(tab: BrowserTab, button: Str) {
+  tab.set_storage_full(true)
+  tab.press("m")
+  tab.set_storage_full(false)
+  expect tab.count(css(".toast")) == 1
+  tab.click(button)
+  expect tab.texts(role(:timer)) == ["0:00.0"] and tab.count(css(".toast")) == 0
+}
+
+test "every way into a ride or a try starts it with no message" {
+  set_time_limit(10m)
+  tab = open_game("/?route=7")
+  tab.set_frame_rate(5)
+  tab.click("Practice")
+  expect_to_start_with_no_message(tab, css(".stations li:first-child button"))
+  for button in ["Again", "Next station"] {
+    follow_hints(tab)
+    tab.press("space")
+    wait_for_card(tab)
+    expect_to_start_with_no_message(tab, button)
+  }
+
+  tab.press("escape")
+  expect_to_start_with_no_message(tab, "Start over")
+  tab.press("escape")
+  tab.click("Give up")
+  expect_to_start_with_no_message(tab, "Take the mail")
+  tab.press("escape")
+  expect_to_start_with_no_message(tab, "Start over")
+  ride_to_town(tab)
+  tab.key_up("right")
+  expect_to_start_with_no_message(tab, css(".change:first-child button"))
+  tab.press("escape")
+  tab.click("Give up")
+  expect_to_start_with_no_message(tab, "Ride it again")
+  ride_to_town(tab)
+  expect_to_start_with_no_message(tab, "New route")
+  tab.press("escape")
+  tab.click("Give up")
+  tab.click("Logbook")
+  expect_to_start_with_no_message(tab, "Route 7")
 }
