@@ -57,7 +57,7 @@ On the slip and the card, each figure has its limit beside it, and each diagram 
 - A step outside the limits leaves you in your own saddle. Unless it's forgiven, the fresh horse shies, and you can't try again for a second, even if the gauges are green.
 - A fresh horse turns for home at a flag 310 m past its station. You ride on, and the slip says "Missed".
 - The mail changes horses in the instant of the step. The leap that you then see is only a picture.
-- A message shows for three seconds, on the line between the trail and the gauges, and only while you're riding. A new one replaces it at once, and has its own three seconds, even if the words are the same. A new try clears it. That place needs CSS anchor positioning. A browser without it shows the message at the top, over the map.
+- A message shows for three seconds, on the line between the trail and the gauges, and only while you're riding. A new one replaces it at once, and has its own three seconds, even if the words are the same. Every new ride or try starts with none. That place needs CSS anchor positioning. A browser without it shows the message at the top, over the map.
 - Riding over an obstacle costs speed and a tenth of a full wind.
 - A horse sees obstacles up to 36 m ahead. A fresh one holds back if running on would leave it no room to turn.
 

@@ -46,13 +46,11 @@ pub fn start_over() {
 
 // The route goes in the address, so that it can be sent to a friend.
 pub fn start(seed: Seed) {
-  sound.wake()
   router.replace("?route={seed}")
   @tries = none
   @approaches = []
   @ride = Ride(Route(seed))
-  @part_tick = 0.0
-  enter(:riding)
+  set_out()
 }
 
 pub fn practice_from_title(route: Route, station: Size) {
@@ -74,10 +72,15 @@ pub fn practice_next_station() {
 
 fn begin_try() {
   if edit @tries is some(tries) { @ride = tries.begin() }
+  @still_ticks = F64(ticks_per_second)
+  set_out()
+}
+
+// Every new ride and try starts here.
+fn set_out() {
   sound.wake()
   news.clear()
   @part_tick = 0.0
-  @still_ticks = F64(ticks_per_second)
   enter(:riding)
 }
 
