@@ -1,5 +1,5 @@
 import test_tabs { BrowserTab, css, role, wait }
-import ./playing { follow_hints, start_ride, start_try }
+import ./playing { follow_hints, screens, start_ride, start_try }
 
 with test_tabs
 
@@ -52,17 +52,122 @@ test "a tap on Done does nothing after 0.3 s, and works after 0.7 s, also at hal
   expect tab.is_visible("Take the mail")
 }
 
-test "a finger that's on a riding control when the slip comes leaves it there" {
-  set_time_limit(4m)
+// The slip comes in 0.4 s.
+fn nearly_in_town() -> BrowserTab {
   tab = start_ride("/?route=7")
   tab.set_frame_rate(5)
   tab.key_down("right")
   wait(192s)
   tab.resize(390, 844)
   expect tab.texts(role(:timer)) == ["3:12.0"]
+  tab
+}
+
+test "a finger that's on a riding control when the slip comes leaves it there" {
+  set_time_limit(4m)
+  tab = nearly_in_town()
   touch_middle(tab, "Steer up")
   wait(500ms)
   expect tab.count(css(".slip")) == 1
   tab.finger_up()
   expect tab.texts(css(".slip .total")) == ["3:12.4"]
+}
+
+const tempos: List<Text> = ["Full speed", "Three-quarter speed", "Half speed"]
+
+fn slip_buttons() -> List<Text> {
+  List.filled_by(5, at => css(".change:nth-child({at + 1}) button"))
+    + ["Close", "New route", "Ride it again"]
+}
+
+test "no button of the card or the slip takes a touch from its first half second, however long" {
+  set_time_limit(8m)
+  (is_slip, held) = each((false, 1ms), (false, 5s), (true, 1ms))
+  tab = if is_slip { nearly_in_town() } else { card_at_lone_elm() }
+  if is_slip { wait(400ms) }
+  buttons = if is_slip { slip_buttons() } else { tempos + ["Done", "Next station", "Again"] }
+  expect tab.count(css("dialog button:not(.toast *)")) == buttons.size
+  shown = tab.screen()
+  for time in [0ms, 499ms] {
+    wait(time)
+    for button in buttons {
+      tab.tap(button)
+      expect tab.screen() == shown and tab.is_focused(css("dialog header"))
+    }
+  }
+
+  last = buttons[buttons.size - 1]
+  touch_middle(tab, last)
+  wait(held)
+  tab.finger_up()
+  expect tab.screen() == shown
+  tab.tap(last)
+  expect tab.texts(role(:timer)) == ["0:00.0"]
+}
+
+// `show` brings up the dialog by the keyboard, and `hide` takes it away.
+fn expect_no_earlier_touch_to_press(tab: BrowserTab, buttons: [Text], show: fn(), hide: fn()) {
+  for button in buttons {
+    tab.focus(button)
+    (box, shown) = (tab.bounding_box(button), tab.texts(css("dialog")))
+    hide()
+    tab.finger_down(css(".game"), box.x + box.width / 2.0, box.y + box.height / 2.0)
+    show()
+    wait(600ms)
+    tab.finger_up()
+    expect tab.texts(css("dialog")) == shown
+  }
+}
+
+test "a touch that began before the pause menu presses nothing on it, on any screen" {
+  set_time_limit(5m)
+  tab = start_ride()
+  tab.press("escape")
+  for (width, height) in screens {
+    tab.resize(width, height)
+    expect_no_earlier_touch_to_press(
+      tab,
+      ["Give up", "Start over", "Ride on"],
+      () => tab.press("escape"),
+      () => tab.press("escape"),
+    )
+  }
+
+  // The menu has no half second of its own.
+  tab.press("escape")
+  tab.press("escape")
+  tab.tap("Ride on")
+  expect tab.count(css("dialog")) == 0
+}
+
+test "a touch that began before I came back to the slip presses nothing on it" {
+  set_time_limit(5m)
+  tab = nearly_in_town()
+  wait(1s)
+  tab.resize(1280, 800)
+  expect_no_earlier_touch_to_press(
+    tab,
+    slip_buttons(),
+    () => {
+      tab.press("escape")
+      tab.press_in("Give up", "enter")
+    },
+    () => tab.press_in(slip_buttons()[0], "enter"),
+  )
+}
+
+test "Enter, Escape and the mouse work 0.1 s after the card comes, even after a touch that didn't" {
+  set_time_limit(5m)
+  way = each("enter", "escape", "click")
+  tab = card_at_lone_elm()
+  wait(100ms)
+  touch_middle(tab, "Next station")
+  tab.finger_up()
+  if way == "click" { tab.click("Done") } else { tab.press(way) }
+
+  // The half second goes with the card.
+  if way != "enter" { tab.tap("Take the mail") }
+  expect tab.texts(css(".horse b")) == ["Quill", "Ginger"]
+  tab.tap("Pause")
+  expect tab.is_visible("Ride on")
 }
