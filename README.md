@@ -28,6 +28,11 @@ It's written in Stet, whose pages are experimental. It has been tried only in Ch
 - Through the 50th of those ticks, the "Step across" button looks held down, and more presses do nothing. Then the press is dropped without a word. It's also dropped if the horse turns for home, which has its usual message.
 - A pause holds up both times, and a slower tempo stretches them. A new ride or try starts with no press waiting, and no hint to be late for.
 
+## Touch
+
+- When a try or a ride ends, a touch presses nothing on the card or the slip if it began before that appeared, or in its first half second of real time. That's so however long it's held. A later touch works as usual, and keys and the mouse work at once.
+- Nor does a touch that began before the pause menu appeared, or before you came back to a slip or the title, press anything there. Those have no half second.
+
 ## Practice
 
 A try is one change, ridden by the same rules as a ride. It never changes the logbook, and a timed ride always runs at full speed.

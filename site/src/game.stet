@@ -11,8 +11,12 @@ import ./rules/ride { Reading, Ride }
 import ./rules/route { Route, Seed, last_seed }
 import ./sound
 import ./tempo
+import ./touches
 
 const usual_route = 1860
+
+// A touch this soon after a ride or a try has ended was probably meant for a riding control.
+const time_to_notice = 500ms
 
 // Behind the title, the autopilot shows how it's done. A try is ridden and paused as a timed ride
 // is, but it's never delivered, and ends with its card.
@@ -113,8 +117,11 @@ pub fn resume() {
   if @phase == :paused { enter(:riding) }
 }
 
-// No control stays held from one phase to the next, but a try starts with whatever keys are down.
+// No control stays held from one phase to the next, and no touch presses anything there. But a try
+// starts with whatever keys are down.
 fn enter(next: Phase) {
+  has_ended = @phase == :riding and next is :card | :delivered
+  if next != @phase { touches.shut_out(if has_ended { time_to_notice } else { 0ms }) }
   @phase = next
   controls.release_all()
   if next == :riding and @tries is not none and @still_ticks > 0.0 {

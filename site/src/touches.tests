@@ -166,8 +166,12 @@ test "Enter, Escape and the mouse work 0.1 s after the card comes, even after a 
   if way == "click" { tab.click("Done") } else { tab.press(way) }
 
   // The half second goes with the card.
-  if way != "enter" { tab.tap("Take the mail") }
-  expect tab.texts(css(".horse b")) == ["Quill", "Ginger"]
-  tab.tap("Pause")
-  expect tab.is_visible("Ride on")
+  if way == "enter" {
+    expect tab.texts(css(".horse b")) == ["Quill", "Ginger"]
+    tab.tap("Pause")
+    expect tab.is_visible("Ride on")
+  } else {
+    tab.tap("Logbook")
+    expect tab.is_visible("No mail delivered yet.")
+  }
 }

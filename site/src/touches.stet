@@ -1,0 +1,48 @@
+// Which touches may press a button. A browser clicks whatever is under a finger when it lifts, even
+// if that wasn't there when it landed.
+import browser
+
+// The fingers that have landed on this screen since it opened to them.
+var welcome = Set<Int>()
+var opens_at = Clock.monotonic()
+
+// The finger whose click may be about to come. Not every browser says that in the click itself.
+var lifted: Int? = none
+
+// No touch that has begun by now presses anything, and nor does one that begins within `time`.
+pub fn shut_out(time: Duration) {
+  @welcome = Set()
+  @opens_at = Clock.monotonic() + time
+}
+
+task watch_touches {
+  window.on_pointerdown(event => land(event), capture: true)
+  window.on_pointerup(event => @lifted = finger_of(event), capture: true)
+
+  // This is the event that would move the focus.
+  window.on_mousedown(event => stop_if_shut_out(event), capture: true)
+  window.on_click(event => {
+    stop_if_shut_out(event)
+    @lifted = none
+  }, capture: true)
+}
+
+fn finger_of(event: browser.PointerEvent) -> Int? {
+  if event.pointer_type == "touch" { event.pointer_id } else { none }
+}
+
+fn land(event: browser.PointerEvent) {
+  match finger_of(event) {
+    some(finger) if Clock.monotonic() >= @opens_at => @welcome.add(finger)
+    some(finger) => @welcome.swap_remove(finger)
+    none => @lifted = none
+  }
+}
+
+// A click with no count comes from a keyboard.
+fn stop_if_shut_out(event: MouseEvent) {
+  if event.detail > 0 and @lifted is some(finger) and not @welcome.has(finger) {
+    event.prevent_default()
+    event.stop_propagation()
+  }
+}
