@@ -1,5 +1,5 @@
 import test_tabs { BrowserTab, css, role, wait }
-import ./playing { follow_hints, screens, start_ride, start_try }
+import ./playing { follow_hints, is_held, screens, start_ride, start_try }
 
 with test_tabs
 
@@ -174,4 +174,23 @@ test "Enter, Escape and the mouse work 0.1 s after the card comes, even after a 
     tab.tap("Logbook")
     expect tab.is_visible("No mail delivered yet.")
   }
+}
+
+test "a second finger's tap works Sound and Pause, while the first holds Urge" {
+  set_time_limit(2m)
+  (width, height) = each((390, 844), (844, 390))
+  tab = start_ride()
+  tab.resize(width, height)
+  touch_middle(tab, "Urge")
+  wait(1s)
+  touch_middle(tab, "Sound", finger: 2)
+  tab.finger_up(finger: 2)
+  expect not is_held(tab, "Sound") and is_held(tab, "Urge")
+  wait(1s)
+  touch_middle(tab, "Pause", finger: 2)
+  tab.finger_up(finger: 2)
+  wait(1s)
+  tab.finger_up()
+  wait(1s)
+  expect tab.is_visible("Ride on") and tab.texts(role(:timer)) == ["0:02.0"]
 }
