@@ -194,3 +194,53 @@ test "a second finger's tap works Sound and Pause, while the first holds Urge" {
   wait(1s)
   expect tab.is_visible("Ride on") and tab.texts(role(:timer)) == ["0:02.0"]
 }
+
+test "Sound and Pause act once for each tap, whatever other fingers are down" {
+  set_time_limit(5m)
+  tab = start_ride()
+  var is_on = true
+  hands: List<List<Text>> = [
+    [],
+    ["Rein"],
+    ["Step across"],
+    ["The trail"],
+    ["Steer up", "Shorten", "Urge"],
+  ]
+  for others in hands {
+    for index, other in others { touch_middle(tab, other, finger: index + 2) }
+    for held in [0ms, 0ms, 1s] {
+      touch_middle(tab, "Sound")
+      wait(held)
+      tab.finger_up()
+      is_on = not is_on
+      expect is_held(tab, "Sound") == is_on
+    }
+
+    touch_middle(tab, "Pause")
+    tab.finger_up()
+    for index, _ in others { tab.finger_up(finger: index + 2) }
+    expect tab.is_visible("Ride on")
+    tab.press("escape")
+    expect is_held(tab, "Sound") == is_on
+  }
+}
+
+test "a click or Enter switches Sound once, and a finger that slides off or is interrupted doesn't" {
+  set_time_limit(2m)
+  tab = start_ride()
+  tab.tap("Sound")
+  expect not is_held(tab, "Sound")
+  tab.click("Sound")
+  expect is_held(tab, "Sound")
+  tab.tap("Sound")
+  tab.press_in("Sound", "enter")
+  expect is_held(tab, "Sound")
+
+  touch_middle(tab, "Sound")
+  tab.finger_move("Sound", 10.0, 120.0)
+  tab.finger_up()
+  expect is_held(tab, "Sound")
+  touch_middle(tab, "Sound")
+  tab.cancel_touch()
+  expect is_held(tab, "Sound")
+}
