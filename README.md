@@ -32,6 +32,7 @@ It's written in Stet, whose pages are experimental. It has been tried only in Ch
 
 - When a try or a ride ends, a touch presses nothing on the card or the slip if it began before that appeared, or in its first half second of real time. That's so however long it's held. A later touch works as usual, and keys and the mouse work at once.
 - Nor does a touch that began before the pause menu appeared, or before you came back to a slip or the title, press anything there. Those have no half second.
+- Pause and Sound act once for each tap, as the finger lifts, whatever other fingers are down. The buttons of a menu, the card and the slip need the other fingers to be lifted first.
 
 ## Practice
 

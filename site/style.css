@@ -124,7 +124,7 @@
   gap: 0.5rem;
   align-items: start;
 }
-.top-bar button { border: 0; background: var(--paper); color: var(--ink); }
+.top-bar button { border: 0; background: var(--paper); color: var(--ink); touch-action: none; }
 .clock {
   display: grid;
   width: 6.5rem;

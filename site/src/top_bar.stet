@@ -5,6 +5,7 @@ import ./rules/ride { Outcome }
 import ./rules/route { due_ticks, route_length }
 import ./sound
 import ./tempo
+import ./touches
 import ./words
 
 pub view TopBar() {
@@ -19,13 +20,20 @@ pub view TopBar() {
       }
     </p>
     <RouteMap/>
-    <button class="icon" aria-label="Sound" aria-pressed={sound.is_on} on.click={sound.toggle()}>
+    <BarButton aria-label="Sound" aria-pressed={sound.is_on} on.press={sound.toggle()}>
       <Icon name={if sound.is_on { icons.volume_2 } else { icons.volume_x }}/>
-    </button>
-    <button class="icon" aria-label="Pause" on.click={game.pause()}>
+    </BarButton>
+    <BarButton aria-label="Pause" on.press={game.pause()}>
       <Icon name={icons.pause}/>
-    </button>
+    </BarButton>
   </header>
+}
+
+// The other thumb may be on a riding control.
+view BarButton(on.press, children: view(), ...button) {
+  <button class="icon" on.pointerup={if touches.take_tap_in_company(event) { on.press() }} on.click={on.press()} ...>
+    children()
+  </button>
 }
 
 view RouteMap() {

@@ -9,6 +9,9 @@ var opens_at = Clock.monotonic()
 // The finger whose click may be about to come. Not every browser says that in the click itself.
 var lifted: Int? = none
 
+// Whether the latest finger landed while another was down.
+var has_company = false
+
 // No touch that has begun by now presses anything, and nor does one that begins within `time`.
 pub fn shut_out(time: Duration) {
   @welcome = Set()
@@ -32,11 +35,13 @@ fn finger_of(event: browser.PointerEvent) -> Int? {
 }
 
 fn land(event: browser.PointerEvent) {
-  match finger_of(event) {
-    some(finger) if Clock.monotonic() >= @opens_at => @welcome.add(finger)
-    some(finger) => @welcome.swap_remove(finger)
-    none => @lifted = none
+  finger = finger_of(event) else {
+    @lifted = none
+    return
   }
+
+  @has_company = not event.is_primary
+  if Clock.monotonic() >= @opens_at { @welcome.add(finger) } else { @welcome.swap_remove(finger) }
 }
 
 // A click with no count comes from a keyboard.
@@ -45,4 +50,13 @@ fn stop_if_shut_out(event: MouseEvent) {
     event.prevent_default()
     event.stop_propagation()
   }
+}
+
+// A browser clicks only for a finger that's alone. This says whether one that wasn't has just
+// tapped the handler's element, and if so makes sure that no click follows.
+pub fn take_tap_in_company(event: PointerEvent) -> Bool {
+  is_inside = 0.0 <= event.x <= event.width and 0.0 <= event.y <= event.height
+  is_tap = event.touch and @has_company and is_inside and @welcome.has(event.id)
+  if is_tap { @welcome.swap_remove(event.id) }
+  is_tap
 }

@@ -203,7 +203,7 @@ test "Sound and Pause act once for each tap, whatever other fingers are down" {
     [],
     ["Rein"],
     ["Step across"],
-    ["The trail"],
+    [css("canvas")],
     ["Steer up", "Shorten", "Urge"],
   ]
   for others in hands {
@@ -240,7 +240,39 @@ test "a click or Enter switches Sound once, and a finger that slides off or is i
   tab.finger_move("Sound", 10.0, 120.0)
   tab.finger_up()
   expect is_held(tab, "Sound")
+  touch_middle(tab, "Urge", finger: 2)
+  touch_middle(tab, "Sound")
+  tab.finger_move("Sound", 10.0, 120.0)
+  tab.finger_up()
+  expect is_held(tab, "Sound")
   touch_middle(tab, "Sound")
   tab.cancel_touch()
   expect is_held(tab, "Sound")
+}
+
+test "Sound takes a tap during which another finger lands, or lifts" {
+  tab = start_ride()
+  touch_middle(tab, "Sound")
+  touch_middle(tab, "Urge", finger: 2)
+  tab.finger_up()
+  expect not is_held(tab, "Sound") and is_held(tab, "Urge")
+  touch_middle(tab, "Sound")
+  tab.finger_up(finger: 2)
+  tab.finger_up()
+  expect is_held(tab, "Sound")
+}
+
+// The second tap lands outside the menu, where a later one would close it.
+test "a double tap on Pause leaves the ride paused, with or without a thumb on Urge" {
+  set_time_limit(1m)
+  tab = start_ride()
+  pause = tab.bounding_box("Pause")
+  if each(false, true) { touch_middle(tab, "Urge", finger: 2) }
+  touch_middle(tab, "Pause")
+  tab.finger_up()
+  wait(150ms)
+  menu = tab.bounding_box(css("dialog"))
+  tab.finger_down(css("dialog"), pause.x + 15.0 - menu.x, pause.y + 15.0 - menu.y)
+  tab.finger_up()
+  expect tab.is_visible("Ride on")
 }
