@@ -121,7 +121,10 @@ pub fn resume() {
 // starts with whatever keys are down.
 fn enter(next: Phase) {
   has_ended = @phase == :riding and next is :card | :delivered
-  if next != @phase { touches.shut_out(if has_ended { time_to_notice } else { 0ms }) }
+  if next != @phase {
+    touches.shut_out(if has_ended { time_to_notice } else { 0ms })
+  }
+
   @phase = next
   controls.release_all()
   if next == :riding and @tries is not none and @still_ticks > 0.0 {

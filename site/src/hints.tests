@@ -109,7 +109,7 @@ fn obey(edit ride: Ride, hint: Str) {
   ride.tick(aids_named_in(hint))
 }
 
-// A ride by someone who holds just the key that the hint names, this many ticks after it shows.
+// A ride by someone who holds just the keys that the hint names, this many ticks after it shows.
 // Until the first one gets through, they do as `meanwhile` says.
 fn ride_by_hints(seed: Seed, delay: Int, meanwhile: Str = "") -> Ride {
   var ride = Ride(Route(seed)), unheard = List.filled(delay, Text(meanwhile))
@@ -119,6 +119,10 @@ fn ride_by_hints(seed: Seed, delay: Int, meanwhile: Str = "") -> Ride {
   }
 
   ride
+}
+
+test "the hints lead into no boulder on the routes where they used to" {
+  expect ride_by_hints(each(4_670, 2_633), delay: 0).stumbles == 0
 }
 
 // Whether such a rider makes the change, from the start that the title's list gives.

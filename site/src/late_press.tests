@@ -1,7 +1,7 @@
 // A press that comes a moment after "Step across!", mostly at Plum Creek on route 7.
 import test_tabs { BrowserTab, css, wait }
 import ./hints
-import ./playing { aids_named_in, is_held, key_named_in, start_try, wait_for_card }
+import ./playing { aids_named_in, is_held, keys_named_in, start_try, wait_for_card }
 import ./rules/horse { Aids }
 import ./rules/ride { Ride }
 import ./rules/route { Route }
@@ -10,12 +10,12 @@ import ./shadow { Shadowed }
 with test_tabs
 
 // The keys that the hints name until they first say to step, and for how many ticks each is held.
-fn hinted_keys() -> List<(Text?, Int)> {
-  var ride = Ride.short_of(Route(7), 4), keys = List<(Text?, Int)>()
+fn hinted_keys() -> List<(List<Text>, Int)> {
+  var ride = Ride.short_of(Route(7), 4), keys = List<(List<Text>, Int)>()
   while not ride.is_ready() {
     hint = hints.next_move(ride)
-    key = key_named_in(hint)
-    if keys.is_empty() or keys[keys.size - 1].0 != key { keys.push((key, 0)) }
+    named = keys_named_in(hint)
+    if keys.is_empty() or keys[keys.size - 1].0 != named { keys.push((named, 0)) }
     keys[keys.size - 1].1 += 1
     ride.tick(aids_named_in(hint))
   }
@@ -42,12 +42,12 @@ fn Try.new(speed: Speed = :full) -> Try {
 // Holds the key that the hint names until tick 687, and none from then on.
 fn Try.ride_to(edit self, tick: Int) {
   var end = 0
-  for (key, ticks) in hinted_keys() {
+  for (keys, ticks) in hinted_keys() {
     end += ticks
     if @now >= min(end, tick) { continue }
-    if key is some(name) { @tab.key_down(name) }
+    for key in keys { @tab.key_down(key) }
     @wait_until(min(end, tick))
-    if key is some(name) { @tab.key_up(name) }
+    for key in keys { @tab.key_up(key) }
   }
 
   @wait_until(tick)

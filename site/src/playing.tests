@@ -35,8 +35,8 @@ const keys_for_hints: List<(Text, Text)> = [
   ("shorten", "d"),
 ]
 
-pub fn key_named_in(hint: Str) -> Text? {
-  keys_for_hints.first_where(pair => hint.lower_ascii().contains(pair.0))?.1
+pub fn keys_named_in(hint: Str) -> List<Text> {
+  keys_for_hints.filter(pair => hint.lower_ascii().contains(pair.0)).map(pair => pair.1)
 }
 
 const aids_for_words: List<(Text, Aids)> = [
@@ -50,7 +50,12 @@ const aids_for_words: List<(Text, Aids)> = [
 
 pub fn aids_named_in(hint: Str) -> Aids {
   lower = hint.lower_ascii()
-  aids_for_words.first_where(pair => lower.contains(pair.0))?.1 else Aids {}
+  named = aids_for_words.filter(pair => lower.contains(pair.0)).map(pair => pair.1)
+  Aids {
+    pace: named.sum(aids => aids.pace),
+    steer: named.sum(aids => aids.steer),
+    stride: named.sum(aids => aids.stride),
+  }
 }
 
 // Rides by the page's own words, until they say to step across.
@@ -58,13 +63,10 @@ pub fn follow_hints(tab: BrowserTab) {
   for _ in 0..400 {
     hint = tab.texts(css(".hint"))[0]
     if hint == "Step across!" { return }
-    if key_named_in(hint) is some(key) {
-      tab.key_down(key)
-      wait(200ms)
-      tab.key_up(key)
-    } else {
-      wait(if hint.ends_with(" m") { 1s } else { 200ms })
-    }
+    keys = keys_named_in(hint)
+    for key in keys { tab.key_down(key) }
+    wait(if keys.is_empty() and hint.ends_with(" m") { 1s } else { 200ms })
+    for key in keys { tab.key_up(key) }
   }
 
   panic("the hints never said to step")

@@ -20,7 +20,9 @@ pub fn wake() {
 // The slot's own notice of a failed save would cover the controls.
 pub fn toggle() {
   @muted.set(@is_on)
-  if @muted.has_failed { news.announce("The sound setting couldn't be saved.", :warning) }
+  if @muted.has_failed {
+    news.announce("The sound setting couldn't be saved.", :warning)
+  }
 }
 
 pub fn hoofbeats(runner: Horse, pitch: F64, volume: F64) {

@@ -1,5 +1,5 @@
 import test_tabs { BrowserTab, css, wait }
-import ./playing { key_named_in, open_game, ride_to_town, start_ride, wait_for_card }
+import ./playing { keys_named_in, open_game, ride_to_town, start_ride, wait_for_card }
 import ./words
 
 with test_tabs
@@ -45,10 +45,10 @@ test "the tempo stays as it was chosen, until a reload" {
   expect chosen_tempo(tab) == ["Full speed"]
 }
 
-fn hold(tab: BrowserTab, key: read Text?, time: Duration) {
-  if key is some(name) { tab.key_down(name) }
+fn hold(tab: BrowserTab, keys: [Text], time: Duration) {
+  for key in keys { tab.key_down(key) }
   wait(time)
-  if key is some(name) { tab.key_up(name) }
+  for key in keys { tab.key_up(key) }
 }
 
 // The first change in a dialog: its grade, its figures, and where each hoofprint is drawn.
@@ -70,10 +70,10 @@ test "a ride's keys on the same ticks make the same change in a try, at every te
 
   // The try starts 70 m along, at tick 350. From there the rider chooses a key every 15 ticks.
   wait(7s)
-  var pressed = List<Text?>()
+  var pressed = List<List<Text>>()
   while tab.texts(css(".hint")) != ["Step across!"] {
     expect pressed.size < 100
-    pressed.push(key_named_in(tab.texts(css(".hint"))[0]))
+    pressed.push(keys_named_in(tab.texts(css(".hint"))[0]))
     hold(tab, pressed[pressed.size - 1], 300ms)
   }
 
@@ -98,7 +98,7 @@ test "a ride's keys on the same ticks make the same change in a try, at every te
     }
 
     wait(1s)
-    for key in pressed { hold(tab, key, fifteen_ticks) }
+    for keys in pressed { hold(tab, keys, fifteen_ticks) }
     tab.press("space")
     wait_for_card(tab)
     expect first_change(tab) == in_ride

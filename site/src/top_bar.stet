@@ -31,7 +31,12 @@ pub view TopBar() {
 
 // The other thumb may be on a riding control.
 view BarButton(on.press, children: view(), ...button) {
-  <button class="icon" on.pointerup={if touches.take_tap_in_company(event) { on.press() }} on.click={on.press()} ...>
+  <button
+    class="icon"
+    on.pointerup={if touches.take_tap_in_company(event) { on.press() }}
+    on.click={on.press()}
+    ...
+  >
     children()
   </button>
 }

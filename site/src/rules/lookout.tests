@@ -1,5 +1,6 @@
 import random
 import ./ground { Across }
+import ./horse { Nature, Speed }
 import ./route { Route, Seed }
 import ./samples { sample_horse }
 
@@ -46,23 +47,60 @@ test "with the fresh horse in the way, the rider goes round the other side, or e
   expect way_from(1_500, ground, sample_horse(along: 5_000, across: 2_500)) == Way.steer_down
 }
 
+fn aids_for(way: Way) -> Aids {
+  match way {
+    :steer_up => Aids { steer: -1 }
+    :steer_down => Aids { steer: 1 }
+    :rein => Aids { pace: -1 }
+  }
+}
+
+// Where each clump begins.
+fn clumps(ground: Ground) -> List<Int> {
+  ground.placed
+    .map(one => one.obstacle.along)
+    .filter(along => ground.visible_from(along - sight - 1).is_empty())
+}
+
+// No route has a faster horse than this.
+const top_speed = 17_000
+
+fn coming_up_to(clump: Int, across: Across, speed: Speed) -> Horse {
+  mount = sample_horse(along: clump - 36_000, across: across, speed: speed)
+  Horse { ..mount, nature: Nature { ..mount.nature, best_speed: top_speed } }
+}
+
+// Rides past the clump that's 36 m ahead, or until a stumble. When no way is named, the rider
+// either holds the pace or urges on as the other hints would say.
+fn ride_past(ground: Ground, take mount: Horse, urges: Bool, way_for: fn(Horse) -> Way?) -> Horse {
+  end = mount.along + 44_000
+  while mount.along < end and mount.stumbling == 0 {
+    pace = if urges and mount.speed < mount.top_speed() - 500 { 1 } else { 0 }
+    mount.obey(way_for(mount).map(aids_for) else Aids { pace }, ground)
+  }
+
+  mount
+}
+
+fn ride_by_warnings(ground: Ground, mount: Horse, urges: Bool) -> Horse {
+  ride_past(ground, mount, urges, runner => warning(ground, runner, none)?.way)
+}
+
 test "alone, doing as the warnings say gets past every clump, from any line" (seed: Seed) {
   var rng = random.new(seed)
   ground = Route(seed).ground
-  for one in ground.placed {
-    start = one.obstacle.along - sight
-    if not ground.visible_from(start - 1).is_empty() { continue }
-    (across, speed) = (rng.between(0, trail_width), rng.between(lope, 17_000))
-    var mount = sample_horse(along: start, across: across, speed: speed)
-    while mount.along < one.obstacle.along + 8_000 {
-      steer = match warning(ground, mount, none)?.way {
-        some(:steer_up) => -1
-        some(:steer_down) => 1
-        else => 0
-      }
+  for clump in clumps(ground) {
+    mount = coming_up_to(clump, rng.between(0, trail_width), rng.between(lope, top_speed))
+    expect ride_by_warnings(ground, mount, urges: false).stumbling == 0
+  }
+}
 
-      mount.obey(Aids { steer }, ground)
-      expect mount.stumbling == 0
-    }
+// Route 6008 has the clump that needs the earliest warning.
+test "the warnings get a fast rider past the widest clumps, from either edge" {
+  set_time_limit(2m)
+  ground = Route(each(12, 30, 481, 6_008)).ground
+  (across, speed, urges) = (each(0, trail_width), each(15_000, top_speed), each(false, true))
+  for clump in clumps(ground) {
+    expect ride_by_warnings(ground, coming_up_to(clump, across, speed), urges).stumbling == 0
   }
 }
