@@ -1,5 +1,5 @@
-import random
-import ./ground { Across }
+import random { Rng }
+import ./ground { Across, Kind }
 import ./horse { Nature, Speed }
 import ./route { Route, Seed }
 import ./samples { sample_horse }
@@ -102,5 +102,39 @@ test "the warnings get a fast rider past the widest clumps, from either edge" {
   (across, speed, urges) = (each(0, trail_width), each(15_000, top_speed), each(false, true))
   for clump in clumps(ground) {
     expect ride_by_warnings(ground, coming_up_to(clump, across, speed), urges).stumbling == 0
+  }
+}
+
+// A clump that's harder than a route's usually are. Up to seven obstacles lie within 6 m from 50 m
+// on, in a wall from one edge that has narrow gaps or none, and leave the way past at the other.
+fn wall(edit rng: Rng) -> Ground {
+  var laid = Ground(), reached = 0
+  is_from_far_edge = rng.chance(0.5)
+  for index in 0..7 {
+    kind = Kind.all[rng.below(Kind.all.size)]
+    middle = min(reached + kind.radius + rng.between(-200, 300), trail_width)
+    along = 50_000 + (if index == 3 { 0 } else { rng.below(6_000) })
+    (across, way_past) = if is_from_far_edge { (middle, 16) } else { (trail_width - middle, 0) }
+    _ = laid.place(Obstacle { kind, along, across }, way_past)
+    reached = middle + kind.radius + 150
+  }
+
+  laid
+}
+
+// Half of these riders are on an edge, and half are at full speed.
+fn coming_up_to_wall(edit rng: Rng) -> Horse {
+  across = if rng.chance(0.5) { trail_width * rng.below(2) } else { rng.between(0, trail_width) }
+  speed = if rng.chance(0.5) { top_speed } else { rng.between(lope, top_speed) }
+  Horse { ..coming_up_to(50_000, across, speed), drift: rng.between(-72, 72) }
+}
+
+test "alone, the warnings get past any wall, from any line, drift and speed" (seed: u16) {
+  set_time_limit(2m)
+  var rng = random.new(seed)
+  ground = wall(edit rng)
+  for _ in 0..4 {
+    mount = coming_up_to_wall(edit rng)
+    expect ride_by_warnings(ground, mount, urges: rng.chance(0.5)).stumbling == 0
   }
 }
