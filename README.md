@@ -53,7 +53,9 @@ On the slip and the card, each figure has its limit beside it, and each diagram 
 
 - The hint says "Step across!" exactly when a step would succeed.
 - At any other time, if holding your line would trip your mount within 30 m, it names the nearest such obstacle and the way round, as in "Thorn bush ahead: steer up". Your line includes the drift that's left when you stop steering.
-- The way round leads past the whole clump. It's the nearer side, unless that would trip you, meet the fresh horse, or leave little room to overshoot. If the fresh horse is in the only good way, the hint says to rein in.
+- The way round is the nearer side, unless that would trip you, meet the fresh horse, or leave little room to overshoot. If the fresh horse is in the only good way, the hint says to rein in.
+- Only where that advice would trip you, the hint does more. It warns sooner, as early as 36 m before the clump begins, and if steering alone isn't enough it asks for two keys, as in "Thorn bush ahead: rein in and steer down".
+- So with no other horse near, doing at once as the hint says from 36 m before a clump gets you past all of it, from any line and at any speed. If you leave a warning too long, or steer into an obstacle's path after that point, there may be no way past. The hint then still names a side.
 - No other hint steers you toward the path of an obstacle that's within 30 m ahead and 1.35 m to that side. It says to hold your pace instead. It also holds you back from the fresh horse's tail, if giving way to that would put you in an obstacle's path.
 - The hints name the stride that gets you in step sooner, which can be the long way round.
 

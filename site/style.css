@@ -168,6 +168,7 @@
 /* What the page says */
 
 .hint {
+  --hint-size: clamp(1rem, min(5vw, 3.2vh), 1.6rem);
   position: absolute;
   top: max(3.75rem, 17%);
   left: 50%;
@@ -176,9 +177,10 @@
   border-radius: 2em;
   background: rgb(47 32 23 / 0.82);
   color: var(--paper);
-  font-size: clamp(1rem, min(5vw, 3.2vh), 1.6rem);
+  font-size: var(--hint-size);
   white-space: nowrap;
 }
+.hint.long { font-size: min(var(--hint-size), 4.2vw); }
 .hint.ready { background: var(--met); color: var(--ink); font-weight: bold; scale: 1.2; }
 
 /* The news lies on the dashboard's top margin and the verge, where there's nothing to hide. It
@@ -484,7 +486,7 @@ dialog.slip {
 
 @media (max-width: 520px) and (500px < height <= 700px) {
   .top-bar { height: 5.1rem; }
-  .hint { top: 3.5rem; font-size: 1rem; line-height: 1.2; }
+  .hint { --hint-size: 1rem; top: 3.5rem; line-height: 1.2; }
   .try-card .tally { grid-template-columns: 1fr 1fr; column-gap: 0.75rem; }
   .try-card .tally :is(dt, dd) { font-size: 0.85rem; }
 }

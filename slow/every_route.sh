@@ -14,4 +14,21 @@ test "every route" {
   expect_no_fresh_horse_stumbles(seed)
 }
 END
-stet test --optimized --only "every route" "$copy/coach.tests"
+cat >> "$copy/lookout.tests" <<'END'
+
+test "every route's clumps" {
+  set_time_limit(20m)
+  ground = Route(each(1..=9_999)).ground
+  for clump in clumps(ground) {
+    for across in [0, 5_000, trail_width] {
+      for speed in [15_000, top_speed] {
+        mount = coming_up_to(clump, across, speed)
+        if not expect_no_needless_delay(ground, mount) {
+          expect ride_by_warnings(ground, mount, urges: true).stumbling == 0
+        }
+      }
+    }
+  }
+}
+END
+stet test --optimized --only "every route" "$copy/coach.tests" "$copy/lookout.tests"

@@ -31,7 +31,10 @@ view Page() {
       <Stage/>
       if game.phase == :title { <menus.Title/> } else { <TopBar/> }
       if game.phase == :riding {
-        <p class="hint" class.ready={game.ride.is_ready()}>{hints.next_move(game.ride)}</p>
+        hint = hints.next_move(game.ride)
+        <p class="hint" class.ready={game.ride.is_ready()} class.long={hint.contains(" and ")}>
+          {hint}
+        </p>
       }
     </div>
     if game.phase == :title { <menus.Briefing/> } else { <Dashboard/> }

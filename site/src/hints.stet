@@ -27,9 +27,11 @@ table obstacle_name(kind: Kind) -> Str {
 }
 
 table way_round(way: Way) -> Str {
-  :steer_up   => "steer up"
-  :steer_down => "steer down"
-  :rein       => "rein in"
+  :steer_up            => "steer up"
+  :steer_down          => "steer down"
+  :rein                => "rein in"
+  :rein_and_steer_up   => "rein in and steer up"
+  :rein_and_steer_down => "rein in and steer down"
 }
 
 fn onward(advice: Advice, ride: Ride) -> Text {

@@ -1,6 +1,6 @@
 import random
 import test_tabs { becomes_true, css, wait }
-import ./playing { aids_named_in, follow_hints, start_ride }
+import ./playing { aids_named_in, follow_hints, screens, start_ride }
 import ./rules/change { Gap, limits_for }
 import ./rules/ground { Obstacle }
 import ./rules/horse { Aids }
@@ -104,6 +104,36 @@ test "the hint warns of the first obstacle, and doing as it says gets past" with
   expect wind is some(percent) and percent > 90
 }
 
+test "a warning that asks for two keys fits every screen, and holding both gets past"
+    with test_tabs {
+  set_time_limit(2m)
+  tab = start_ride("/?route=339")
+  tab.key_down("right")
+  wait(4300ms)
+  tab.key_up("right")
+  expect tab.texts(css(".hint")) == ["Thorn bush ahead: rein in and steer down"]
+  for (width, height) in screens {
+    tab.resize(width, height)
+    box = tab.bounding_box(css(".hint"))
+
+    // This leaves room for a font that's an eighth wider than the test's, as a phone's may be.
+    expect box.x >= box.width / 16.0 and box.x + box.width * 17.0 / 16.0 <= F64(width)
+    expect tab.bounding_boxes(css(".clock, button")).filter(it => it.overlaps(box)) == []
+  }
+
+  tab.key_down("left")
+  tab.key_down("down")
+  wait(1500ms)
+  var twin = Ride(Route(339))
+  for tick in 0..290 {
+    twin.tick(if tick < 215 { Aids { pace: 1 } } else { Aids { pace: -1, steer: 1 } })
+  }
+
+  expect twin.stumbles == 0
+    and tab.has_text(css(".horse.mount p"), " {words.pace(twin.mount.speed)} ")
+  expect not tab.has_text(css(".hint"), " ahead: ")
+}
+
 fn obey(edit ride: Ride, hint: Str) {
   if hint == "Step across!" { _ = ride.step_across() }
   ride.tick(aids_named_in(hint))
@@ -188,10 +218,22 @@ const prompt_times: List<Int> = [
 test "a rider who only follows the hints seldom stumbles, and is on time" {
   set_time_limit(10m)
   rides = List.filled_by(100, index => ride_by_hints(index + 1, delay: 0))
-  expect rides.sum(ride => ride.stumbles) <= 100
+  expect rides.sum(ride => ride.stumbles) <= 10
   expect rides.count(ride => ride.ticks <= due_ticks) >= 98
   expect rides.sum(ride => ride.changes_made()) >= 495
   expect rides.map(ride => ride.ticks) == prompt_times
+}
+
+// "Ride for the post office!" names no key. The rider above just holds the pace there, and so is
+// late on route 32.
+test "a rider who follows the hints, and urges on for the post office, is always on time" {
+  set_time_limit(10m)
+  var ride = Ride(Route(each(1..=100)))
+  while not ride.is_delivered() {
+    obey(edit ride, next_move(ride).replace("Ride for the post office!", "Urge on"))
+  }
+
+  expect ride.ticks <= due_ticks
 }
 
 test "a rider who follows the hints 0.3 seconds late seldom stumbles, and is mostly on time" {
@@ -263,7 +305,8 @@ fn expect_a_safe_hint(ride: Ride, hint: Str) {
   (subject, way) = hint.cut_text(" ahead: ")
   if way is some(words) {
     expect subject is "Boulder" | "Thorn bush" | "Stump"
-    expect words is "steer up" | "steer down" or (words == "rein in" and ride.fresh is not none)
+    steer = words.strip_prefix("rein in and ") else words
+    expect steer is "steer up" | "steer down" or (words == "rein in" and ride.fresh is not none)
   } else if hint != "Step across!" {
     expect in_the_way(ride, ride.mount, within: 20_000) == []
     steer = aids_named_in(hint).steer

@@ -73,7 +73,7 @@ fn advise_between_stations(ride: Ride) -> Advice {
     return if mount.speed > approach_speed { :rein } else { :hold }
   }
 
-  if mount.speed < mount.top_speed() - 500 { :urge } else { :hold }
+  if lookout.has_speed_to_spare(mount) { :urge } else { :hold }
 }
 
 fn advise_anywhere(ride: Ride) -> Advice {

@@ -10,11 +10,7 @@ pub fn advised_aids(ride: Ride) -> Aids { aids_for(advise_anywhere(ride)) }
 pub fn hinted_aids(ride: Ride) -> Aids {
   match hint(ride) {
     :advice(advice) => aids_for(advice)
-    :warning(warning) => match warning.way {
-      :steer_up => aids_for(:steer_up)
-      :steer_down => aids_for(:steer_down)
-      :rein => aids_for(:rein)
-    }
+    :warning(warning) => Aids { pace: warning.way.pace, steer: warning.way.steer }
     :hold_on => Aids {}
   }
 }

@@ -4,7 +4,9 @@ import ./ground { Ground, Obstacle, sight, trail_width }
 import ./horse { Aid, Aids, Horse, lope, steering, ticks_per_second }
 import ./loose { are_touching, body_width }
 
-// A clump is up to 6 m long, so by this distance all of it is in sight.
+const clump_length = 6_000
+
+// A warning usually comes at this distance, by when all of the clump is in sight.
 const warning_distance = 30_000
 
 // How far across a horse goes if its rider steers for 0.3 seconds too long, and then lets go.
@@ -13,14 +15,22 @@ const late_swing = 1_350
 // From this far behind, a mount that's gaining on the fresh horse can still keep off its tail.
 const closing_in = 4_000
 
-pub type Way = steer_up | steer_down | rein
+pub table Way         | pace: Aid | steer: Aid {
+  steer_up            | 0         | -1
+  steer_down          | 0         | 1
+  rein                | -1        | 0
+  rein_and_steer_up   | -1        | -1
+  rein_and_steer_down | -1        | 1
+}
+
 pub data Warning { obstacle: Obstacle, way: Way }
 
 pub spec fn is_close_ahead(obstacle: Obstacle, mount: Horse) -> Bool {
   0 <= obstacle.along - mount.along <= 20_000
 }
 
-// The nearest obstacle that would trip the mount if it held its line.
+// The nearest obstacle that would trip the mount if it held its line. The warning comes sooner, or
+// names another way, only if the usual one wouldn't get past.
 pub fn warning(ground: Ground, mount: Horse, fresh: read Horse?) -> Warning? {
   claim every one in ground.placed {
     if is_close_ahead(one.obstacle, mount) and footing.is_in_line(one.obstacle, mount.across) {
@@ -31,13 +41,18 @@ pub fn warning(ground: Ground, mount: Horse, fresh: read Horse?) -> Warning? {
   // It's always of a real obstacle, whose path the mount is in or within a drift of.
   claim if result is some(given) {
     ground.placed.any(one => one.obstacle == given.obstacle)
-      and -2_000 < given.obstacle.along - mount.along <= 30_000
+      and -2_000 < given.obstacle.along - mount.along <= 42_000
       and (given.obstacle.across - mount.across).abs() < given.obstacle.kind.radius + 150 + 252
   }
 
-  in_line = still_ahead(ground, mount, warning_distance).filter(one => is_in_line(one, mount))
-  obstacle = try in_line.min_by(one => one.along)
-  Warning { obstacle, way: way_round(still_ahead(ground, mount, sight), mount, fresh) }
+  obstacles = clump_ahead(ground, mount)
+  obstacle = try nearest_in_line(obstacles, mount)
+  if would_trip_as_usual(obstacles, mount) and way_out(obstacles, mount, fresh) is some(way) {
+    return Warning { obstacle, way }
+  }
+
+  if obstacle.along - mount.along > warning_distance { return none }
+  Warning { obstacle, way: usual_way(obstacles, mount, fresh) }
 }
 
 pub fn is_safe_to_steer(ground: Ground, mount: Horse, steer: Aid) -> Bool {
@@ -57,9 +72,23 @@ pub fn would_be_pushed_into_path(ground: Ground, mount: Horse, fresh: Horse) -> 
 
 // The obstacles within this distance that the mount has yet to get past.
 fn still_ahead(ground: Ground, mount: Horse, distance: Int) -> List<Obstacle> {
-  ground.visible_from(mount.along)
+  ground.placed
     .map(one => one.obstacle)
-    .filter(one => 0 <= one.along - mount.along <= distance or one.is_beside(mount.along))
+    .filter(one => one.along - mount.along <= distance and not is_behind(one, mount))
+}
+
+fn is_behind(obstacle: Obstacle, mount: Horse) -> Bool {
+  obstacle.along < mount.along and not obstacle.is_beside(mount.along)
+}
+
+// Those that are in sight, and the rest of the nearest one's clump.
+fn clump_ahead(ground: Ground, mount: Horse) -> List<Obstacle> {
+  nearest = still_ahead(ground, mount, sight).min_by(one => one.along) else return []
+  still_ahead(ground, mount, max(sight, nearest.along - mount.along + clump_length))
+}
+
+fn nearest_in_line(obstacles: [Obstacle], mount: Horse) -> Obstacle? {
+  obstacles.filter(one => is_in_line(one, mount)).min_by(one => one.along)
 }
 
 // Whether any line from one of these to the other runs over the obstacle.
@@ -92,18 +121,67 @@ data Swerve {
 
 Swerve is Ordered
 
-fn way_round(obstacles: [Obstacle], mount: Horse, fresh: read Horse?) -> Way {
-  (up, down) = (try_swerve(obstacles, mount, fresh, -1), try_swerve(obstacles, mount, fresh, 1))
-  (best, way) = if down < up { (down, Way.steer_down) } else { (up, Way.steer_up) }
+fn Swerve.gets_past(self) -> Bool { not @runs_out_of_trail and not @trips }
+
+fn usual_way(obstacles: [Obstacle], mount: Horse, fresh: read Horse?) -> Way {
+  (best, way) = better_of(:steer_up, :steer_down, obstacles, mount, fresh)
   if best.meets_fresh and mount.speed > lope { :rein } else { way }
 }
 
+// Whether a lone rider would trip, who urged on until the usual warning and then did as it said.
+// Its way can change from tick to tick, so it may find a gap even when no one swerve gets past.
+fn would_trip_as_usual(take obstacles: List<Obstacle>, take mount: Horse) -> Bool {
+  while not obstacles.any(one => one.trips(mount.along, mount.across)) {
+    nearest = nearest_in_line(obstacles, mount) else return false
+    if nearest.along - mount.along > warning_distance {
+      mount.obey(Aids { pace: if has_speed_to_spare(mount) { 1 } else { 0 } }, Ground())
+    } else {
+      (best, way) = better_of(:steer_up, :steer_down, obstacles, mount, none)
+      if best.gets_past() { return false }
+      mount.obey(Aids { steer: way.steer }, Ground())
+    }
+
+    obstacles.retain(one => not is_behind(one, mount))
+  }
+
+  true
+}
+
+// On an open trail, the hints urge a rider on for as long as this holds.
+pub fn has_speed_to_spare(mount: Horse) -> Bool { mount.speed < mount.top_speed() - 500 }
+
+// A way that gets past if it's taken now, without reining in unless it has to.
+fn way_out(obstacles: [Obstacle], mount: Horse, fresh: read Horse?) -> Way? {
+  for (up, down) in [
+    (Way.steer_up, Way.steer_down),
+    (Way.rein_and_steer_up, Way.rein_and_steer_down),
+  ] {
+    (best, way) = better_of(up, down, obstacles, mount, fresh)
+    if best.gets_past() and not best.meets_fresh { return way }
+  }
+
+  none
+}
+
+fn better_of(
+  up: Way,
+  down: Way,
+  obstacles: [Obstacle],
+  mount: Horse,
+  fresh: read Horse?,
+) -> (Swerve, Way) {
+  (upward, downward) =
+    (try_swerve(obstacles, mount, fresh, up), try_swerve(obstacles, mount, fresh, down))
+  if downward < upward { (downward, down) } else { (upward, up) }
+}
+
 // Rides a copy of the mount, and supposes that the fresh horse runs straight on.
-fn try_swerve(obstacles: [Obstacle], take mount: Horse, take fresh: Horse?, steer: Aid) -> Swerve {
+fn try_swerve(obstacles: [Obstacle], take mount: Horse, take fresh: Horse?, way: Way) -> Swerve {
+  steer = way.steer
   var swerve = Swerve {}
   while obstacles.any(one => is_in_line(one, mount)) {
     if moved(mount, steer) == mount.across { return Swerve { runs_out_of_trail: true } }
-    mount.obey(Aids { steer }, Ground())
+    mount.obey(Aids { pace: way.pace, steer }, Ground())
     swerve.ticks += 1
     if obstacles.any(one => one.trips(mount.along, mount.across)) { swerve.trips = true }
     if edit fresh is some(other) {

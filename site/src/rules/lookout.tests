@@ -52,6 +52,8 @@ fn aids_for(way: Way) -> Aids {
     :steer_up => Aids { steer: -1 }
     :steer_down => Aids { steer: 1 }
     :rein => Aids { pace: -1 }
+    :rein_and_steer_up => Aids { pace: -1, steer: -1 }
+    :rein_and_steer_down => Aids { pace: -1, steer: 1 }
   }
 }
 
@@ -137,4 +139,31 @@ test "alone, the warnings get past any wall, from any line, drift and speed" (se
     mount = coming_up_to_wall(edit rng)
     expect ride_by_warnings(ground, mount, urges: rng.chance(0.5)).stumbling == 0
   }
+}
+
+// The way that needs no early warning and no rein: steering alone, from 30 m.
+fn way_from_30_m(ground: Ground, mount: Horse) -> Way? {
+  if not still_ahead(ground, mount, 30_000).any(one => is_in_line(one, mount)) { return none }
+  usual_way(still_ahead(ground, mount, 36_000), mount, none)
+}
+
+// Returns whether that way got past.
+fn expect_no_needless_delay(ground: Ground, mount: Horse) -> Bool {
+  steered = ride_past(ground, mount, urges: true, runner => way_from_30_m(ground, runner))
+  expect steered.stumbling > 0 or ride_by_warnings(ground, mount, urges: true) == steered
+  steered.stumbling == 0
+}
+
+test "where steering from 30 m gets past a wall, the warnings ask for just that" (seed: u16) {
+  set_time_limit(2m)
+  var rng = random.new(seed)
+  ground = wall(edit rng)
+  for _ in 0..4 {
+    _ = expect_no_needless_delay(ground, coming_up_to_wall(edit rng))
+  }
+}
+
+test "a rider who gets through a narrow gap, by steering one way and then the other, isn't slowed" {
+  (seed, clump, across) = each((3, 1_577_076, 10_000), (4, 1_163_930, 0), (80, 1_864_761, 0))
+  expect expect_no_needless_delay(Route(seed).ground, coming_up_to(clump, across, 16_999))
 }
