@@ -69,6 +69,13 @@ On the slip and the card, each figure has its limit beside it, and each diagram 
 - Riding over an obstacle costs speed and a tenth of a full wind.
 - A horse sees obstacles up to 36 m ahead. A fresh one holds back if running on would leave it no room to turn.
 
+## Limits
+
+- If a best time can't be saved, Stet's own notice of that comes with the slip, and can lie over the controls of the next ride.
+- The fresh horse can nudge you into an obstacle, with too little warning.
+- A screen under 320 px high may need scrolling.
+- On a phone that's held sideways, the hint lies over the near part of the trail, and the lamps can pass under the clock or the two buttons in the top corners.
+
 ## The rules, and how they're kept
 
 The proofs are about the game's rules, in site/src/rules, and about when the hint says "Step across!" and when a time is recorded. The rules move in ticks, 50 to a second. A try is a ride that starts partway along, so what's proved of the first five rules below holds in practice too. No rule depends on a check at run time.
@@ -95,8 +102,15 @@ The page around the rules is only tested: what it draws and says, and that it ha
 The rule has a limit: a horse that you leave too near an obstacle for any steering to save it still stumbles. It doesn't jump, and a step on three greens is never refused for its sake. Tested, with one random chase on each route: a fresh horse never stumbles. Tested on generated routes: one that you leave stumbles only within 12 m, where a plain model finds no way out either. Which open line a horse prefers, and a fresh horse's pace, are only tested.
 
 **The hints warn of obstacles.**
-- Proved: the hint's words are "Step across!" exactly when a step would succeed. At any other time, an obstacle that's in the mount's path within 20 m brings a warning, of that one or a nearer one. Warnings start at 30 m, but only those last 20 are proved. A warning is always of a real obstacle, whose path the mount is in or within 252 mm of. No other hint says to steer toward a path that's within 1.35 m, if its obstacle is within 20 m.
-- Only tested: that warnings and steers are put into the right words, and that the way round works. With no other horse near, it got past every clump that was tried. A rider who only follows the hints on routes 1 to 100 stumbles at most 100 times in all, or 200 if acting 0.3 s late. The fresh horse can still nudge you into an obstacle with too little warning.
+- Proved: the hint's words are "Step across!" exactly when a step would succeed. At any other time, an obstacle that's in the mount's path within 20 m brings a warning, of that one or a nearer one. Warnings start at 30 m or sooner, but only those last 20 are proved. A warning is always of a real obstacle, whose path the mount is in or within 252 mm of. No other hint says to steer toward a path that's within 1.35 m, if its obstacle is within 20 m.
+- Only tested: that warnings and steers are put into the right words, and that the way round works. With no other horse near, it's tested on generated walls of obstacles, from any line, drift and speed. slow/every_route.sh tries every clump of every route, from both edges and the middle, at 54 and 61 km/h. Both also test that wherever steering from 30 m gets past, a rider who does as the hints say is asked for just that.
+- Tested on routes 1 to 100: a rider who only follows the hints stumbles at most 10 times in all, or 200 if acting 0.3 s late. One who acts at once, and urges on at "Ride for the post office!", is always on time.
+
+**A message that shows is the newest one of this ride or try.**
+- Checked by the compiler: only one action shows a toast. That it replaces the last is only tested, on drawn runs of messages, and so is that each button that starts a ride or a try clears it.
+
+**A touch that began before a card, a slip or the pause menu appeared never presses anything on it.**
+- Only tested, with emulated touch and no real phone: that rule, under each button of the pause menu and the slip and from three riding controls for the card, the half second on each button of the card and the slip, and Pause and Sound with up to three other fingers down.
 
 **A press that's a moment late is forgiven.**
 - Proved: from a tick on which the hint says "Step across!" through the 25th after it, no run of presses and keys makes a false step. A press outside the limits is forgiven only in that time. It then just waits, and more presses do nothing.
@@ -116,9 +130,9 @@ The rule has a limit: a horse that you leave too near an obstacle for any steeri
 - Proved: the mount moves forward and the clock counts on every tick until the mail is delivered. A fresh horse turns for home in just the tick that takes the mount to its flag.
 - Proved: a route's best time is the quicker of the old one and the new. When the logbook is read, each route keeps the quickest of its rows that can be read, and no time is made up. Reading a single row, and saving, are only tested.
 
-Tested at the eight sizes: no message covers the clock, the map, a button, the hint, a gauge, or any part of the canvas that a horse or the lamps can be in. If a best time can't be saved, Stet's own notice of that comes with the slip, and can lie over the controls of the next ride.
+Tested at the eight sizes: no message covers the clock, the map, a button, the hint, a gauge, or any part of the canvas that a horse or the lamps can be in.
 
-Also tested at the eight sizes: a finger can reach every button of the title, the list, the card and the slip, though it may have to scroll down, neither the hint nor the map covers the lamps, and both strides show whole. On a phone that's held sideways, the lamps can still pass under the clock or the two buttons in the top corners.
+Also tested at the eight sizes: a finger can reach every button of the title, the list, the card and the slip, though it may have to scroll down, the longest hint fits, neither the hint nor the map covers the lamps, and both strides show whole.
 
 The slip's figures and diagrams, the other hints, the controls and pausing are tested by playing the page, including whole rides, two of which end on the last tick that's on time and the first that's late. The tests run the sound code, but nobody has listened to it.
 
@@ -128,6 +142,6 @@ That a route can be won is tested with the autopilot from behind the title, whic
 
 - site/src/rules has the game, in whole millimeters and fixed ticks, with no vars or views. Start at ride.stet. A loose horse looks ahead in dodge.stet. The hint is chosen in coach.stet, and its warnings come from lookout.stet. A try's score is kept in practice.stet.
 - site/src/paint draws the canvas. Start at scene.stet.
-- site/src has the state, in game.stet, and the views. Page tests check it against a twin ride, from shadow.tests, and read the canvas with stills.tests.
+- site/src has the state, in game.stet, and the views. The message is in news.stet, and touches.stet decides which touches count. Page tests check it against a twin ride, from shadow.tests, and read the canvas with stills.tests.
 
 The page uses Stet's look, icons, dialog, toasts, shortcuts and data_table. The keys that are held down don't go through widgets/shortcuts, which hears presses and not releases. Its help sheet is left out too, since it couldn't list those keys. The list of stations isn't a data_table, since it's five buttons in the route's order, with nothing to sort or filter. A message is a toast with a hidden button, since no other kind can be taken back.

@@ -1,5 +1,7 @@
 # Reviews
 
+The five bugs below have been fixed. The owner accepted the four other points, and README.md gives them as limits.
+
 ## 2027-01-08, at 4899fdb
 
 I played the built page in Chromium, by keys, mouse and emulated touch, and saw each bug below on a real clock. No real phone or other browser was tried.
