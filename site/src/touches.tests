@@ -28,6 +28,11 @@ test "a finger that's on a riding control when the card comes leaves it there" {
   expect tab.count(css(".try-card")) == 1
   tab.finger_up()
   expect tab.texts(css(".try-card h2")) == ["Made 1 of 1"]
+
+  // A new touch works once the card's half second is up, however lately that finger lifted.
+  wait(if held == 2s { 100ms } else { 500ms })
+  tab.tap("Done")
+  expect tab.is_visible("Take the mail")
 }
 
 fn card_at_lone_elm(tempo: Str = "Full speed") -> BrowserTab {
