@@ -1,3 +1,6 @@
+import test_tabs { css, wait }
+import ./playing { start_ride }
+
 test "the stride can be changed from a Russian keyboard" {
   expect control_for(KeyEvent { key: "ф", code: "KeyA" }) == Control.lengthen
 }
@@ -16,4 +19,21 @@ test "a letter's key is the same control, whatever character it types" {
 test "on a French keyboard, the key that's marked A lengthens the stride, and no other does" {
   expect control_for(KeyEvent { key: "a", code: "KeyQ" }) == Control.lengthen
   expect control_for(KeyEvent { key: "q", code: "KeyA" }) is none
+}
+
+test "opposite keys cancel out, and a finger can take a control over from its key" with test_tabs {
+  tab = start_ride("/?route=7")
+  tab.key_down("left")
+  tab.key_down("right")
+  wait(2s)
+  expect playing.is_held(tab, "Rein") and playing.is_held(tab, "Urge")
+  expect tab.has_text(css(".horse.mount p"), "Quill 36 km/h")
+
+  tab.key_up("left")
+  tab.finger_down("Urge", 10.0, 10.0)
+  tab.key_up("right")
+  wait(1s)
+  expect playing.is_held(tab, "Urge") and tab.has_text(css(".horse.mount p"), "Quill 45 km/h")
+  tab.finger_up()
+  expect not playing.is_held(tab, "Urge")
 }

@@ -1,6 +1,6 @@
 import test_tabs { BoundingBox, BrowserTab, becomes_true, css, wait }
 import ./paint/camera { Camera, trail_meters }
-import ./playing { follow_hints, screens, start_ride }
+import ./playing { follow_hints, open_game, ride_to_town, screens, start_ride }
 
 with test_tabs
 
@@ -86,4 +86,37 @@ test "a message doesn't stay over the Paused dialog, or over the title" {
   expect not tab.is_visible(css(".toast"))
   tab.click("Give up")
   expect not tab.is_visible(css(".toast"))
+}
+
+test "giving up a try goes back to the slip or to the title, whichever that try came from" {
+  set_time_limit(4m)
+  tab = start_ride("/?route=7")
+  tab.set_frame_rate(5)
+  ride_to_town(tab)
+  tab.key_up("right")
+  tab.click(css(".change button[aria-description='Cold Spring']"))
+  tab.press("escape")
+  tab.click("Give up")
+  expect tab.texts(css(".slip .total")) == ["3:12.4"]
+
+  tab.click("Close")
+  tab.click("Practice")
+  tab.click(css(".stations b", text: "Cold Spring"))
+  expect tab.has_text(css(".horse.mount p"), "Ginger 36 km/h")
+  expect tab.attribute(css(".mount .level"), "aria-valuenow") == "50"
+  tab.press("escape")
+  tab.click("Give up")
+  expect tab.is_visible("Take the mail") and tab.count(css(".slip")) == 0
+}
+
+// That ride takes 143 s.
+test "the ride behind the title brings no slip, and saves nothing" {
+  set_time_limit(3m)
+  tab = open_game("/?route=7")
+  tab.set_frame_rate(5)
+  wait(200s)
+  expect tab.count(css(".slip")) == 0 and tab.value("Route") == "7"
+  expect tab.stored_keys(:local) == []
+  tab.click("Logbook")
+  expect tab.is_visible("No mail delivered yet.")
 }

@@ -1,5 +1,6 @@
 import math { tau }
-import test_tabs { TestColor }
+import test_tabs { BrowserTab, TestColor, css, role, wait }
+import ../playing { start_ride }
 import ../rules/ride { Ride }
 import ../shadow { Shadowed, are_level, fresh_horse }
 import ../stills { Still, look_at }
@@ -104,4 +105,44 @@ test "at every station, the ring is at the horse's limit and the ribbons follow 
     expect_guides(ride, radius, is_within: true)
     expect ride.step_across() == :crossed
   }
+}
+
+const red_sign = TestColor { r: 0xc6, g: 0x2f, b: 0x22, a: 255 }
+const brown_sign = TestColor { r: 0x6b, g: 0x5a, b: 0x3a, a: 255 }
+const thorn_leaves = TestColor { r: 0x3b, g: 0x5a, b: 0x32, a: 255 }
+
+data Sign { color: TestColor, top: F64 }
+
+// The signs at the right edge of a canvas that's 390 px wide, from the top down.
+fn signs_at_edge(tab: BrowserTab) -> List<Sign> {
+  var signs = List<Sign>(), above = TestColor {}
+  for y in 150..350 by 2 {
+    color = tab.color_at(css("canvas"), 366.0, F64(y))
+    if color != above and [red_sign, brown_sign].has(color) {
+      signs.push(Sign { color, top: F64(y) })
+    }
+
+    above = color
+  }
+
+  signs
+}
+
+fn shows_thorn_level_with(tab: BrowserTab, sign: Sign) -> Bool {
+  List.filled_by(97, step => tab.color_at(css("canvas"), F64(4 * step), sign.top)).has(thorn_leaves)
+}
+
+test "a sign marks each obstacle that's still off the canvas, in red if it's on my line" {
+  set_time_limit(2m)
+  tab = start_ride("/?route=1")
+  wait(5300ms)
+  expect tab.texts(role(:timer)) == ["0:05.3"]
+  expect tab.texts(css(".hint")) == ["Thorn bush ahead: steer up"]
+  signs = signs_at_edge(tab)
+  expect signs.map(sign => sign.color) == [brown_sign, red_sign]
+  expect not signs.any(sign => shows_thorn_level_with(tab, sign))
+
+  // Both obstacles are thorn bushes, which take over from their signs.
+  wait(1200ms)
+  expect signs.all(sign => shows_thorn_level_with(tab, sign)) and signs_at_edge(tab) == []
 }

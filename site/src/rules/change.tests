@@ -30,3 +30,9 @@ test "the worst measure sets the grade" {
   expect Gap { distance: 13, speed: 0, stride: 8 }.grade(limits) == :clean
   expect Gap { distance: 10, speed: 32, stride: 0 }.grade(limits) == :narrow
 }
+
+test "a change is seamless up to 65% of its limit, and clean up to 90%" {
+  (apart, label) = each((1_300, "Seamless"), (1_400, "Clean"), (1_800, "Clean"), (1_900, "Narrow"))
+  (gap, limits) = (gap_between(sample_horse(), sample_horse(along: apart)), limits_for(:watchful))
+  expect limits.distance == 20 and gap.grade(limits).label == label
+}
