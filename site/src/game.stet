@@ -1,13 +1,13 @@
 // The state of the page, and the clock that moves the ride on.
 import router
 import ./controls
-import ./hints
 import ./logbook
 import ./news
+import ./player
 import ./rules/coach
 import ./rules/horse { ticks_per_second }
 import ./rules/practice { Practice }
-import ./rules/ride { Reading, Ride }
+import ./rules/ride { Ride }
 import ./rules/route { Route, Seed, last_seed }
 import ./sound
 import ./tempo
@@ -142,41 +142,16 @@ task pause_when_left {
 
 pub fn step_across() {
   if @phase != :riding { return }
-  reading = @ride.reading() else return
-  match @ride.step_across() {
-    :crossed => announce_change(reading)
-    :balked => {
-      sound.thud()
-      news.announce(hints.excuse(reading), :warning)
-    }
-    :forgiven | :ignored => return
-  }
-
+  player.step_across(edit @ride)
   if edit @tries is some(tries) { tries.note(@ride) }
 }
 
-fn announce_change(reading: Reading) {
-  sound.change_call()
-  news.announce(hints.praise(reading, @ride.mount), :success)
-}
-
 fn ride_one_tick() {
-  fresh_name = @ride.fresh?.horse.nature.name
-  (station, stumbles) = (@ride.outcomes.size, @ride.stumbles)
-  @ride.tick(controls.aids)
+  player.tick(edit @ride)
   if edit @tries is some(tries) {
     tries.note_tick(@ride)
   } else {
     practice.note_approach(edit @approaches, @ride)
-  }
-
-  sound.hoofbeats(@ride.mount, pitch: 210.0, volume: 0.2)
-  if @ride.fresh is some(fresh) { sound.hoofbeats(fresh.horse, pitch: 330.0, volume: 0.13) }
-  if @ride.stumbles > stumbles { sound.thud() }
-  if @ride.outcomes.get(station) is some(:changed(crossing)) {
-    announce_change(crossing.reading())
-  } else if fresh_name is some(name) and @ride.fresh is none {
-    news.announce("Too late. {name} has turned for home.", :warning)
   }
 }
 
