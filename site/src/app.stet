@@ -13,7 +13,7 @@ import ./slip { Slip }
 import ./stage { Stage }
 import ./top_bar { TopBar }
 
-// Practice never changes the logbook. Only a delivery does, and that requires that no try is open.
+// Practice never changes the logbook. Only a delivery does, and that requires a timed ride.
 claim never uses logbook.record except [game.deliver]
 
 // No message is shown in a way that would leave it up beside a newer one.

@@ -1,4 +1,4 @@
-// The state of the page, and the clock that moves the ride on.
+// Which screen is up and what kind of ride is on, and the ways from each to the next.
 import router
 import ./controls
 import ./logbook
@@ -9,8 +9,9 @@ import ./rules/horse { ticks_per_second }
 import ./rules/practice { Practice }
 import ./rules/ride { Ride }
 import ./rules/route { Route, Seed, last_seed }
+import ./session { Session }
 import ./sound
-import ./tempo
+import ./ticker
 import ./touches
 
 const usual_route = 1860
@@ -18,86 +19,81 @@ const usual_route = 1860
 // A touch this soon after a ride or a try has ended was probably meant for a riding control.
 const time_to_notice = 500ms
 
-// Behind the title, the autopilot shows how it's done. A try is ridden and paused as a timed ride
-// is, but it's never delivered, and ends with its card.
+// A timed ride and a try are ridden and paused alike. The first ends when it's delivered, and the
+// second with its card.
 pub type Phase = title | riding | paused | delivered | card
 
+// Each kind of ride holds its own state, so none of that outlives it.
+type Mode =
+  // Behind the title, the autopilot shows how it's done.
+  | demonstration
+  // This keeps the ride as it stood on coming up to each station, for "Practice this".
+  | timed(approaches: List<Ride>)
+  | practice(Session)
+
 pub var phase = Phase.title
+var mode = Mode.demonstration
 pub var ride = demonstration(Route(route_in_address() else usual_route))
 
-// The part of a tick that has passed since the last one. The rules move in whole ticks, so a ride
-// is the same at any frame rate.
-pub var part_tick = 0.0
-
-// This is none unless the ride is a try at one change.
-pub var tries: Practice? = none
-
-// The timed ride as it stood on coming up to each station, and as it ended if its slip has been
-// left for practice.
-var approaches: List<Ride> = []
-var on_slip: Ride? = none
-
-// A try stands still at first. This is for how much longer, in ticks of real time.
-var still_ticks = 0.0
+// This is none unless the ride is a try. The views read it, and not the session, so that a frame
+// with no tick doesn't redraw them.
+pub live tries: Practice? = if @mode is :practice(session) { session.tries } else { none }
 
 fn route_in_address() -> Seed? { Seed.of(try (try router.query("route")).to_int()) }
 
 pub fn random_route() -> Seed { 1 + Random.below(last_seed) }
 
-pub fn start_over() {
-  if @tries is none { start(@ride.route.seed) } else { begin_try() }
-}
-
 // The route goes in the address, so that it can be sent to a friend.
 pub fn start(seed: Seed) {
   router.replace("?route={seed}")
-  @tries = none
-  @approaches = []
-  @ride = Ride(Route(seed))
-  set_out()
+  set_out(:timed([]), Ride(Route(seed)))
+}
+
+pub fn start_over() {
+  if @mode is :practice(session) { begin_try(session) } else { start(@ride.route.seed) }
 }
 
 pub fn practice_from_title(route: Route, station: Size) {
-  @tries = Practice(practice.standard_starts(route), station)
-  begin_try()
+  begin_try(Session(:title, Practice(practice.standard_starts(route), station)))
 }
 
 pub fn practice_from_slip(station: Size) {
-  @on_slip = @ride
-  @tries = Practice(@approaches, station)
-  begin_try()
+  :timed(approaches) = @mode else panic("only a timed ride has a slip")
+  begin_try(Session(:slip(@ride, approaches), Practice(approaches, station)))
 }
 
 pub fn practice_next_station() {
-  next = @tries?.next() else return
-  @tries = next
-  begin_try()
+  if @mode is :practice(session) and session.at_next_station() is some(next) { begin_try(next) }
 }
 
-fn begin_try() {
-  if edit @tries is some(tries) { @ride = tries.begin() }
-  @still_ticks = F64(ticks_per_second)
-  set_out()
+fn begin_try(take session: Session) {
+  start = session.begin_try()
+  set_out(:practice(session), start)
 }
 
 // Every new ride and try starts here.
-fn set_out() {
+fn set_out(take new_mode: Mode, take new_ride: Ride) {
+  @mode = new_mode
+  @ride = new_ride
   sound.wake()
   news.clear()
-  @part_tick = 0.0
+  ticker.reset()
   enter(:riding)
 }
 
 // Leaves a ride or a try, for the title or for the slip that the try came from.
 pub fn leave() {
-  delivered = @on_slip.take() else return show_title()
-  @tries = none
-  @ride = delivered
-  enter(:delivered)
+  if @mode is :practice(session) and session.origin is :slip(delivered, approaches) {
+    @ride = delivered
+    @mode = :timed(approaches)
+    enter(:delivered)
+  } else {
+    show_title()
+  }
 }
 
 pub fn show_title() {
-  @tries = none
+  @mode = :demonstration
   @ride = demonstration(@ride.route)
   enter(:title)
 }
@@ -127,7 +123,7 @@ fn enter(next: Phase) {
 
   @phase = next
   controls.release_all()
-  if next == :riding and @tries is not none and @still_ticks > 0.0 {
+  if next == :riding and @mode is :practice(session) and session.is_standing_still() {
     controls.hold_keys_that_are_down()
   }
 }
@@ -142,49 +138,45 @@ task pause_when_left {
 
 pub fn step_across() {
   if @phase != :riding { return }
-  player.step_across(edit @ride)
-  if edit @tries is some(tries) { tries.note(@ride) }
-}
-
-fn ride_one_tick() {
-  player.tick(edit @ride)
-  if edit @tries is some(tries) {
-    tries.note_tick(@ride)
+  if edit @mode is :practice(session) {
+    session.step_across(edit @ride)
   } else {
-    practice.note_approach(edit @approaches, @ride)
+    player.step_across(edit @ride)
   }
 }
 
 pub fn advance(seconds: F64) {
   if @phase is :paused | :delivered | :card { return }
   real_ticks = seconds * F64(ticks_per_second)
-  @part_tick += if @tries is none { real_ticks } else { ticks_of_try(real_ticks) }
-  while @part_tick >= 1.0 and not is_try_over() {
-    @part_tick -= 1.0
-    if @phase == :title { coach.autopilot(edit @ride) } else { ride_one_tick() }
-  }
+  match edit @mode {
+    :demonstration => {
+      for _ in 0..ticker.pass(real_ticks) { coach.autopilot(edit @ride) }
+      if @ride.is_delivered() { show_title() }
+    }
+    :timed(approaches) => {
+      for _ in 0..ticker.pass(real_ticks) {
+        player.tick(edit @ride)
+        practice.note_approach(edit approaches, @ride)
+      }
 
-  if is_try_over() {
-    @part_tick = 0.0
-    enter(:card)
-  } else if @tries is none and @ride.is_delivered() {
-    if @phase == :title { show_title() } else { deliver() }
+      if @ride.is_delivered() { deliver() }
+    }
+    :practice(session) => {
+      for _ in 0..ticker.pass(session.spend(real_ticks)) { session.tick(edit @ride) }
+      if session.tries.is_over(@ride) { show_card() }
+    }
   }
 }
-
-// Real time first uses up a try's still second, and then passes at the chosen tempo.
-fn ticks_of_try(real_ticks: F64) -> F64 {
-  stood = min(real_ticks, @still_ticks)
-  @still_ticks -= stood
-  (real_ticks - stood) * tempo.chosen.rate
-}
-
-fn is_try_over() -> Bool { @tries is some(tries) and tries.is_over(@ride) }
 
 pub fn deliver() {
-  proved require @tries is none
+  proved require @mode is :timed(_)
 
   sound.arrival_call()
   logbook.record(@ride)
   enter(:delivered)
+}
+
+fn show_card() {
+  ticker.reset()
+  enter(:card)
 }

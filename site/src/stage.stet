@@ -4,6 +4,7 @@ import page
 import ./game
 import ./paint/camera { Camera }
 import ./paint/scene
+import ./ticker
 
 // After a longer gap between frames, the game slows down rather than jumping ahead.
 const longest_frame_ms = 200.0
@@ -28,7 +29,7 @@ fn animate(canvas: HTMLCanvasElement) {
       pen,
       Camera { width, height, closeness, headroom: headroom() },
       game.ride,
-      game.part_tick,
+      ticker.part_tick,
     )
   }
 }
