@@ -1,5 +1,6 @@
 import test_tabs { css, role, wait }
-import ./playing { follow_hints, ride_to_town, start_ride, start_try, wait_for_card }
+import ./playing { ride_to_town, start_ride, start_try, wait_for_card }
+import ./riders { follow_hints }
 
 with test_tabs
 

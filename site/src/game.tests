@@ -1,6 +1,7 @@
 import test_tabs { BoundingBox, BrowserTab, becomes_true, css, wait }
 import ./paint/camera { Camera, trail_meters }
-import ./playing { follow_hints, open_game, ride_to_town, screens, start_ride }
+import ./playing { open_game, ride_to_town, screens, start_ride }
+import ./riders { follow_hints }
 
 with test_tabs
 

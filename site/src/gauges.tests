@@ -2,6 +2,7 @@ import test_tabs { BrowserTab, css, wait }
 import ./playing { open_game, screens, start_ride }
 import ./rules/horse { Aids }
 import ./rules/route { Route }
+import ./rules/coach { advised_aids }
 import ./shadow { Shadowed }
 
 with test_tabs
@@ -189,11 +190,11 @@ fn marks_in_zones(tab: BrowserTab) -> List<Bool> {
 
 test "every horse's limits and zones are shown, and a gauge is green just when it's within them" {
   set_time_limit(10m)
-  var ride = Shadowed()
+  var ride = Shadowed.timed_ride()
   tab = ride.tab
   for limits in limits_by_station {
     expect_limits(tab, limits)
-    ride.ride_until(twin => twin.fresh is not none)
+    ride.ride_until(advised_aids, twin => twin.fresh is not none)
     expect_limits(tab, limits)
 
     // This looks at every frame once the horses are level, and until then when a gauge should turn.
@@ -205,8 +206,11 @@ test "every horse's limits and zones are shown, and a gauge is green just when i
       is_ready = not met.has(false)
       expect (tab.count(css(".step.ready")) == 1) == is_ready
       if is_ready { break }
-      ride.ride_frames(1)
-      ride.ride_until(twin => shadow.are_level(twin) or truly_met(twin, limits) != met)
+      ride.ride_for(advised_aids, looks: 1)
+      ride.ride_until(
+        advised_aids,
+        twin => shadow.are_level(twin) or truly_met(twin, limits) != met,
+      )
     }
 
     expect ride.step_across() == :crossed

@@ -1,6 +1,7 @@
 import random
 import test_tabs { becomes_true, css, wait }
-import ./playing { aids_named_in, follow_hints, screens, start_ride }
+import ./playing { screens, start_ride }
+import ./riders { aids_named_in, as_hinted, follow_hints, obey, ride_by_hints }
 import ./rules/change { Gap, limits_for }
 import ./rules/ground { Obstacle }
 import ./rules/horse { Aids }
@@ -134,47 +135,29 @@ test "a warning that asks for two keys fits every screen, and holding both gets 
   expect not tab.has_text(css(".hint"), " ahead: ")
 }
 
-fn obey(edit ride: Ride, hint: Str) {
-  if hint == "Step across!" { _ = ride.step_across() }
-  ride.tick(aids_named_in(hint))
-}
-
-// A ride by someone who holds just the keys that the hint names, this many ticks after it shows.
-// Until the first one gets through, they do as `meanwhile` says.
-fn ride_by_hints(seed: Seed, delay: Int, meanwhile: Str = "") -> Ride {
-  var ride = Ride(Route(seed)), unheard = List.filled(delay, Text(meanwhile))
-  while not ride.is_delivered() {
-    unheard.push(next_move(ride))
-    obey(edit ride, unheard.remove(0))
-  }
-
-  ride
+fn to_town(seed: Seed, delay: Int, meanwhile: Str = "") -> Ride {
+  ride_by_hints(Ride(Route(seed)), ride => ride.is_delivered(), delay, meanwhile: meanwhile)
 }
 
 test "the hints lead into no boulder on the routes where they used to" {
-  expect ride_by_hints(each(4_670, 2_633), delay: 0).stumbles == 0
+  expect to_town(each(4_670, 2_633), delay: 0).stumbles == 0
 }
 
-// Whether such a rider makes the change, from the start that the title's list gives.
-fn makes_change_by_hints(seed: Seed, station: Size, delay: Int) -> Bool {
-  var ride = Ride.short_of(Route(seed), station), unheard = List.filled(delay, Text())
-  while ride.outcomes.size == station {
-    unheard.push(next_move(ride))
-    obey(edit ride, unheard.remove(0))
-  }
-
-  ride.changes_made() == 1
+// Whether a try from the title's list ends in a change.
+fn makes_change(seed: Seed, station: Size, delay: Int) -> Bool {
+  start = Ride.short_of(Route(seed), station)
+  ride_by_hints(start, ride => ride.outcomes.size > station, delay).changes_made() == 1
 }
 
 test "a rider who practices by the hints makes nearly every change" {
   set_time_limit(5m)
-  made = List.filled_by(500, at => makes_change_by_hints(1 + at / 5, at % 5, delay: 0))
+  made = List.filled_by(500, at => makes_change(1 + at / 5, at % 5, delay: 0))
   expect made.count(it => it) >= 490
 }
 
 test "a rider who practices half a second late, at half speed, mostly makes the fifth change" {
   set_time_limit(5m)
-  made = List.filled_by(100, at => makes_change_by_hints(1 + at, 4, delay: 13))
+  made = List.filled_by(100, at => makes_change(1 + at, 4, delay: 13))
   expect made.count(it => it) >= 85
 }
 
@@ -217,7 +200,7 @@ const prompt_times: List<Int> = [
 
 test "a rider who only follows the hints seldom stumbles, and is on time" {
   set_time_limit(10m)
-  rides = List.filled_by(100, index => ride_by_hints(index + 1, delay: 0))
+  rides = List.filled_by(100, index => to_town(index + 1, delay: 0))
   expect rides.sum(ride => ride.stumbles) <= 10
   expect rides.count(ride => ride.ticks <= due_ticks) >= 98
   expect rides.sum(ride => ride.changes_made()) >= 495
@@ -238,7 +221,7 @@ test "a rider who follows the hints, and urges on for the post office, is always
 
 test "a rider who follows the hints 0.3 seconds late seldom stumbles, and is mostly on time" {
   set_time_limit(10m)
-  rides = List.filled_by(100, index => ride_by_hints(index + 1, delay: 15))
+  rides = List.filled_by(100, index => to_town(index + 1, delay: 15))
   expect rides.sum(ride => ride.stumbles) <= 200
   expect rides.count(ride => ride.ticks <= due_ticks) >= 65
 }
@@ -247,7 +230,7 @@ test "a rider who follows the hints 0.3 seconds late seldom stumbles, and is mos
 test "a rider who follows the hints half a second late takes no false step" {
   set_time_limit(10m)
   meanwhile = each("Urge on", "")
-  rides = List.filled_by(100, index => ride_by_hints(index + 1, delay: 25, meanwhile: meanwhile))
+  rides = List.filled_by(100, index => to_town(index + 1, delay: 25, meanwhile: meanwhile))
   expect rides.sum(ride => ride.balks) == 0
   expect rides.sum(ride => ride.changes_made()) >= 400
 }
@@ -290,7 +273,7 @@ test "late presses do what a plain model of forgiving them says" (seed: Seed) {
 }
 
 test "a rider who is slow to react can still make most of the changes" {
-  expect ride_by_hints(each(1..=20), delay: 15).changes_made() >= 4
+  expect to_town(each(1..=20), delay: 15).changes_made() >= 4
 }
 
 // The obstacles that a horse on this line would run over, up to so far ahead of it.

@@ -1,5 +1,6 @@
 import test_tabs { BrowserTab, css, open_blank_tab, wait }
-import ./playing { follow_hints, open_game, ride_to_town, screens, start_ride, wait_for_card }
+import ./playing { open_game, ride_to_town, screens, start_ride, wait_for_card }
+import ./riders { follow_hints }
 import ./rules/route { Route }
 
 with test_tabs

@@ -1,13 +1,10 @@
 import random
 import test_tabs { BrowserTab, css, role, wait }
-import ./playing { follow_hints, open_game, ride_to_town, start_ride, start_try, wait_for_card }
-import ./rules/ride { Ride }
-import ./rules/route { Route }
+import ./playing { messages, open_game, ride_to_town, start_ride, start_try, wait_for_card }
+import ./riders { as_hinted, follow_hints }
 import ./shadow { Shadowed }
 
 with test_tabs
-
-fn messages(tab: BrowserTab) -> List<Text> { tab.texts(css(".toast span")) }
 
 test "a second false step's message replaces the first's, and has its own three seconds" {
   set_time_limit(2m)
@@ -29,15 +26,11 @@ test "a second false step's message replaces the first's, and has its own three 
 
 test "a good change soon after a false step doesn't read Not yet" {
   set_time_limit(3m)
-  tab = open_game("/?route=20")
-  tab.click("Practice")
-  tab.click(css(".stations b", text: "Red Butte"))
-  tab.set_frame_rate(50)
-  wait(1s)
-  var go = Shadowed { tab, twin: Ride.short_of(Route(20), 0) }
-  go.follow_hints_to(566)
+  var go = Shadowed.try_at("Red Butte", route: 20)
+  tab = go.tab
+  go.ride_until(as_hinted, twin => twin.ticks == 566)
   expect go.step_across() == :balked and messages(tab) == ["Not yet: 16% out of step."]
-  go.follow_hints_to(662)
+  go.ride_until(as_hinted, twin => twin.ticks == 662)
   expect go.step_across() == :crossed
   for _ in 0..5 {
     expect messages(tab) == ["Narrow change! Ember has the mail."]

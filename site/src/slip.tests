@@ -1,7 +1,9 @@
 import test_tabs { BrowserTab, css, role, wait }
-import ./playing { follow_hints, open_game, ride_to_town, start_ride }
+import ./playing { open_game, ride_to_town, start_ride }
+import ./riders { follow_hints }
 import ./rules/horse { Aids }
 import ./rules/route { Route }
+import ./rules/coach { advised_aids }
 import ./shadow { Shadowed }
 
 with test_tabs
@@ -105,15 +107,15 @@ fn dawdle_until(ride: Ride, arrival: Int) -> (Int, Int) {
 test "a delivery at 2:35.0 is on time, and one that's a tick later is late" {
   set_time_limit(10m)
   (arrival, time, verdict) = each((7_750, "2:35.0", "On time"), (7_751, "2:35.1", "Late"))
-  var ride = Shadowed()
+  var ride = Shadowed.timed_ride()
   for _ in 0..5 {
-    ride.ride_until(twin => twin.is_ready())
+    ride.ride_until(advised_aids, twin => twin.is_ready())
     expect ride.step_across() == :crossed
   }
 
   (reining, resting) = dawdle_until(ride.twin, arrival)
-  ride.hold_for(Aids { pace: -1 }, reining)
-  ride.hold_for(Aids {}, resting)
+  ride.ride_for(_ => Aids { pace: -1 }, looks: reining)
+  ride.ride_for(_ => Aids {}, looks: resting)
   ride_to_town(ride.tab)
   expect ride.tab.texts(css(".total, .stamp b")) == [time, verdict]
   expect ride.tab.count(css(".stamp.late")) == (if verdict == "Late" { 1 } else { 0 })

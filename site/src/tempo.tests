@@ -1,5 +1,7 @@
 import test_tabs { BrowserTab, css, wait }
-import ./playing { keys_named_in, open_game, ride_to_town, start_ride, wait_for_card }
+import ./playing { open_game, ride_to_town, start_ride, wait_for_card }
+import ./riders { aids_named_in, hold }
+import ./rules/horse { Aids }
 import ./words
 
 with test_tabs
@@ -45,12 +47,6 @@ test "the tempo stays as it was chosen, until a reload" {
   expect chosen_tempo(tab) == ["Full speed"]
 }
 
-fn hold(tab: BrowserTab, keys: [Text], time: Duration) {
-  for key in keys { tab.key_down(key) }
-  wait(time)
-  for key in keys { tab.key_up(key) }
-}
-
 // The first change in a dialog: its grade, its figures, and where each hoofprint is drawn.
 fn first_change(tab: BrowserTab) -> List<Text> {
   var shown = tab.texts(css(".change:first-child :is(h3, dd)"))
@@ -70,10 +66,10 @@ test "a ride's keys on the same ticks make the same change in a try, at every te
 
   // The try starts 70 m along, at tick 350. From there the rider chooses a key every 15 ticks.
   wait(7s)
-  var pressed = List<List<Text>>()
+  var pressed = List<Aids>()
   while tab.texts(css(".hint")) != ["Step across!"] {
     expect pressed.size < 100
-    pressed.push(keys_named_in(tab.texts(css(".hint"))[0]))
+    pressed.push(aids_named_in(tab.texts(css(".hint"))[0]))
     hold(tab, pressed[pressed.size - 1], 300ms)
   }
 
@@ -98,7 +94,7 @@ test "a ride's keys on the same ticks make the same change in a try, at every te
     }
 
     wait(1s)
-    for keys in pressed { hold(tab, keys, fifteen_ticks) }
+    for aids in pressed { hold(tab, aids, fifteen_ticks) }
     tab.press("space")
     wait_for_card(tab)
     expect first_change(tab) == in_ride

@@ -1,5 +1,6 @@
 import test_tabs { BrowserTab, css, role, wait }
-import ./playing { follow_hints, is_held, screens, start_ride, start_try }
+import ./playing { is_held, screens, start_ride, start_try }
+import ./riders { follow_hints }
 
 with test_tabs
 

@@ -2,6 +2,7 @@ import math { tau }
 import test_tabs { BrowserTab, TestColor, css, role, wait }
 import ../playing { start_ride }
 import ../rules/ride { Ride }
+import ../rules/coach { advised_aids }
 import ../shadow { Shadowed, are_level, fresh_horse }
 import ../stills { Still, look_at }
 
@@ -97,11 +98,11 @@ fn expect_guides(ride: Shadowed, radius: F64, is_within: Bool) {
 
 test "at every station, the ring is at the horse's limit and the ribbons follow the two strides" {
   set_time_limit(10m)
-  var ride = Shadowed()
+  var ride = Shadowed.timed_ride()
   for radius in [2.2, 2.0, 2.0, 1.8, 1.6] {
-    ride.ride_until(twin => are_level(twin))
+    ride.ride_until(advised_aids, twin => are_level(twin))
     expect_guides(ride, radius, is_within: false)
-    ride.ride_until(twin => twin.is_ready())
+    ride.ride_until(advised_aids, twin => twin.is_ready())
     expect_guides(ride, radius, is_within: true)
     expect ride.step_across() == :crossed
   }

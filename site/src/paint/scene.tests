@@ -1,4 +1,5 @@
 import test_tabs
+import ../rules/coach { advised_aids }
 import ../shadow { Shadowed }
 import ../stills { Still, look_at }
 import ./shapes { Point }
@@ -90,35 +91,36 @@ fn expect_rider_on(ride: Shadowed, coat: Int) {
 
 test "after a good step, there's one rider with the mailbag, on the fresh horse" {
   set_time_limit(5m)
-  var ride = Shadowed()
-  ride.ride_until(twin => twin.is_ready())
+  var ride = Shadowed.timed_ride()
+  ride.ride_until(advised_aids, twin => twin.is_ready())
   expect_rider_on(ride, dolly)
   expect ride.step_across() == :crossed
 
   // In the leap, the rider is over neither saddle, and the red blanket is ahead.
-  ride.ride_frames(1)
+  ride.ride_for(advised_aids, looks: 1)
   look_at(ride, 390, 640, still => {
     blanket = find_rider(still, ride.twin).places_of(red).filter(((_, up)) => up < -0.5)
     expect not blanket.is_empty() and blanket.all(((ahead, _)) => ahead > 0.0)
   })
 
-  ride.ride_frames(2)
+  ride.ride_for(advised_aids, looks: 2)
   expect_rider_on(ride, quill)
 }
 
 test "after a failed step, there's one rider with the mailbag, still on the old horse" {
   set_time_limit(5m)
-  var ride = Shadowed()
+  var ride = Shadowed.timed_ride()
   ride.ride_until(
-    twin => twin.reading() is some(shown) and shown.gap.meets(shown.limits, :distance)
+    advised_aids,
+    twin => twin.reading() is some(shown) and shown.gap.meets(shown.limits, :distance),
   )
   expect ride.step_across() == :balked
 
   // The rider wobbles for a second.
-  ride.ride_frames(2)
+  ride.ride_for(advised_aids, looks: 2)
   expect ride.twin.seat is :balking(_)
   expect_rider_on(ride, dolly)
-  ride.ride_frames(3)
+  ride.ride_for(advised_aids, looks: 3)
   expect ride.twin.seat == :steady
   expect_rider_on(ride, dolly)
 }
