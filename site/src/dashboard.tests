@@ -1,5 +1,5 @@
 import test_tabs { css, role, wait }
-import ./playing { start_ride }
+import ./playing { messages, start_ride }
 
 with test_tabs
 
@@ -14,7 +14,7 @@ test "once the last horse has gone, the distance to town takes the gauges' place
 
   wait(1s)
   expect tab.texts(css(".hint")) == ["Ride for the post office!"]
-  expect tab.texts(css(".toast span")) == ["Too late. Vesper has turned for home."]
+  expect messages(tab) == ["Too late. Vesper has turned for home."]
   expect tab.texts(css(".last-leg")) == ["70 m to Fort Patience"] and tab.count(css(".gauge")) == 0
   expect tab.texts(css(".horse b")) == ["Quill"]
 }

@@ -1,6 +1,6 @@
 import test_tabs { BoundingBox, BrowserTab, becomes_true, css, wait }
 import ./paint/camera { Camera, trail_meters }
-import ./playing { open_game, ride_to_town, screens, start_ride }
+import ./playing { messages, open_game, ride_to_town, screens, start_ride }
 import ./riders { follow_hints }
 
 with test_tabs
@@ -11,8 +11,7 @@ fn step_while_racing_past() -> BrowserTab {
   wait(9s)
   tab.press("space")
   tab.key_up("right")
-  expect tab.texts(css(".toast span"))
-    == ["Not yet: 3.9 m apart, 20.9 km/h off the pace, 28% out of step."]
+  expect messages(tab) == ["Not yet: 3.9 m apart, 20.9 km/h off the pace, 28% out of step."]
   tab
 }
 

@@ -3,6 +3,7 @@ import ./playing { open_game, screens, start_ride }
 import ./rules/horse { Aids }
 import ./rules/route { Route }
 import ./rules/coach { advised_aids }
+import ./rules/samples { fresh_horse }
 import ./shadow { Shadowed }
 
 with test_tabs
@@ -47,7 +48,7 @@ test "the readings and the marks show where the horses are" {
     twin.tick(Aids { steer: if tick < 750 { 0 } else { -1 } })
   }
 
-  (mount, fresh) = (twin.mount, twin.fresh?.horse else panic("no horse is loose"))
+  (mount, fresh) = (twin.mount, fresh_horse(twin))
   aside = F64(mount.across - fresh.across) / 1000.0
   meters = (F64(mount.along - fresh.along) / 1000.0).hypot(aside)
   faster = F64(mount.speed - fresh.speed) * 0.0036
@@ -169,7 +170,7 @@ fn expect_limits(tab: BrowserTab, limits: Limits) {
 
 // Whether each measure is within its limit, by the horses' own places, speeds and phases.
 fn truly_met(ride: Ride, limits: Limits) -> List<Bool> {
-  (mount, fresh) = (ride.mount, shadow.fresh_horse(ride))
+  (mount, fresh) = (ride.mount, fresh_horse(ride))
   apart = (mount.phase - fresh.phase).abs()
   [
     F64(mount.along - fresh.along).hypot(F64(mount.across - fresh.across))

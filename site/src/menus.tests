@@ -1,5 +1,8 @@
 import test_tabs { BrowserTab, css, open_blank_tab, wait }
-import ./playing { open_game, ride_to_town, screens, start_ride, wait_for_card }
+import ./playing {
+  card_buttons, open_game, ride_to_town, screens, slip_buttons, start_ride, tempo_buttons,
+  wait_for_card,
+}
 import ./riders { follow_hints }
 import ./rules/route { Route }
 
@@ -103,23 +106,21 @@ test "a finger can reach every button of the title, the list, the card and the s
   ])
 
   tab.tap("Practice")
-  tempos: List<Text> = ["Full speed", "Three-quarter speed", "Half speed"]
   stations = List.filled_by(5, at => css(".stations li:nth-child({at + 1}) button"))
-  expect_buttons_within_reach(tab, ".stations", tempos + stations + ["Close"])
+  expect_buttons_within_reach(tab, ".stations", tempo_buttons + stations + ["Close"])
 
   tab.tap(stations[0])
   follow_hints(tab)
   tab.tap("Step across")
   wait_for_card(tab)
-  expect_buttons_within_reach(tab, ".try-card", tempos + ["Done", "Next station", "Again"])
+  expect_buttons_within_reach(tab, ".try-card", card_buttons)
 
   tab.tap("Done")
   tab.tap("Take the mail")
   follow_hints(tab)
   tab.tap("Step across")
   ride_to_town(tab)
-  changes = List.filled_by(5, at => css(".change:nth-child({at + 1}) button"))
-  expect_buttons_within_reach(tab, ".slip", changes + ["Close", "New route", "Ride it again"])
-  tab.tap(changes[4])
+  expect_buttons_within_reach(tab, ".slip", slip_buttons())
+  tab.tap(slip_buttons()[4])
   expect tab.texts(css(".clock > *")) == ["0:00.0", "Practice"]
 }

@@ -13,6 +13,15 @@ pub table TempoButton | label: Str            | quarters: Int {
   half                | "Half speed"          | 2
 }
 
+pub const tempo_buttons = TempoButton.all.map(tempo => Text(tempo.label))
+pub const card_buttons = tempo_buttons + ["Done", "Next station", "Again"]
+
+// Each station's "Practice this", and then the footer.
+pub fn slip_buttons() -> List<Text> {
+  List.filled_by(5, at => css(".change:nth-child({at + 1}) button"))
+    + ["Close", "New route", "Ride it again"]
+}
+
 // A small window and few frames make a ride quick to paint. A frame is then five ticks.
 pub fn open_game(address: Str = "/") -> BrowserTab {
   tab = open_tab(address)

@@ -33,8 +33,6 @@ pub fn Shadowed.try_at(station: Str, route: Seed = 7, tempo: TempoButton = :full
   Shadowed { tab, twin: Ride.short_of(Route(route), index), ticks_per_look: 1, tempo }
 }
 
-pub fn fresh_horse(ride: Ride) -> Horse { ride.fresh?.horse else panic("no horse is loose") }
-
 // Whether the mount is within 3 m along the trail of a fresh horse.
 pub fn are_level(ride: Ride) -> Bool {
   ride.fresh is some(fresh) and (fresh.horse.along - ride.mount.along).abs() <= 3_000

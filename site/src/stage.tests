@@ -4,6 +4,8 @@ import ./playing { screens, start_ride }
 import ./rules/horse { Aids }
 import ./rules/ride { Ride }
 import ./rules/route { Route }
+import ./rules/samples { fresh_horse }
+import ./stills { resting_camera }
 
 with test_tabs
 
@@ -72,7 +74,7 @@ fn find_lamps(tab: BrowserTab, x: F64) -> BoundingBox {
 
 // Pauses and resumes, so that the camera comes to rest and the hint shows.
 fn expect_lamps_in_the_clear(tab: BrowserTab, twin: Ride) {
-  (mount, fresh) = (twin.mount, twin.fresh?.horse else panic("no horse is loose"))
+  fresh = fresh_horse(twin)
   tab.press("escape")
   wait(4s)
   for (width, height) in screens {
@@ -80,14 +82,7 @@ fn expect_lamps_in_the_clear(tab: BrowserTab, twin: Ride) {
     wait(100ms)
     tab.press("escape")
     canvas = tab.bounding_box(css("canvas"))
-    closeness = ((7.0 - camera.meters((fresh.along - mount.along).abs())) / 4.0).clamp(0.0, 1.0)
-    lens = Camera {
-      width: canvas.width,
-      height: canvas.height,
-      along: camera.meters(mount.along),
-      closeness,
-    }
-
+    lens = resting_camera(tab, twin)
     x = lens.point(camera.meters(fresh.along), camera.meters(fresh.across)).0
     lamps = find_lamps(tab, x.clamp(40.0, canvas.width - 40.0))
 

@@ -3,27 +3,31 @@ import test_tabs { BrowserTab, TestColor, css, wait }
 import ./paint/camera { Camera, meters }
 import ./paint/shapes { Point }
 import ./rules/horse { Horse }
+import ./rules/ride { Ride }
 import ./shadow { Shadowed }
 
 pub data Still { tab: BrowserTab, camera: Camera }
 
+// Where the camera should come to rest. Its figures are written out here, to check stage.stet's.
+pub fn resting_camera(tab: BrowserTab, ride: Ride) -> Camera {
+  box = tab.bounding_box(css("canvas"))
+  apart = ride.fresh.map(fresh => meters((fresh.horse.along - ride.mount.along).abs())) else 7.0
+  Camera {
+    width: box.width.round(),
+    height: box.height.round(),
+    along: meters(ride.mount.along),
+    closeness: ((7.0 - apart) / 4.0).clamp(0.0, 1.0),
+  }
+}
+
 // Pauses the ride in a window of this size, and calls `read` once the camera has come to rest.
 pub fn look_at(ride: Shadowed, width: Int, height: Int, read: fn(Still)) {
-  (tab, mount) = (ride.tab, ride.twin.mount)
+  tab = ride.tab
   tab.press("escape")
   wait(4s)
   tab.resize(width, height, pixel_ratio: 2.0)
   wait(200ms)
-  box = tab.bounding_box(css("canvas"))
-  apart = ride.twin.fresh.map(fresh => meters((fresh.horse.along - mount.along).abs())) else 7.0
-  camera = Camera {
-    width: box.width.round(),
-    height: box.height.round(),
-    along: meters(mount.along),
-    closeness: ((7.0 - apart) / 4.0).clamp(0.0, 1.0),
-  }
-
-  read(Still { tab, camera })
+  read(Still { tab, camera: resting_camera(tab, ride.twin) })
   tab.resize(390, 640)
   tab.click("Ride on")
 }

@@ -1,5 +1,5 @@
 import test_tabs { BrowserTab, css, wait }
-import ./playing { open_game, ride_to_town, start_ride, wait_for_card }
+import ./playing { TempoButton, open_game, ride_to_town, start_ride, tempo_buttons, wait_for_card }
 import ./riders { aids_named_in, hold }
 import ./rules/horse { Aids }
 import ./words
@@ -36,7 +36,7 @@ test "a try runs at the chosen tempo after its still second, and a timed ride at
 test "the tempo stays as it was chosen, until a reload" {
   tab = open_game()
   tab.click("Practice")
-  expect tab.texts(css(".tempo button")) == ["Full speed", "Three-quarter speed", "Half speed"]
+  expect tab.texts(css(".tempo button")) == tempo_buttons
   expect chosen_tempo(tab) == ["Full speed"]
   tab.press_in("Half speed", "enter")
   tab.click("Close")
@@ -83,18 +83,14 @@ test "a ride's keys on the same ticks make the same change in a try, at every te
   tab.set_frame_rate(10)
   wait(1s)
   tab.click(css(".change:first-child button"))
-  for (label, fifteen_ticks) in [
-    ("Full speed", 300ms),
-    ("Three-quarter speed", 400ms),
-    ("Half speed", 600ms),
-  ] {
-    if label != "Full speed" {
-      tab.click(label)
+  for tempo in TempoButton.all {
+    if tempo != :full {
+      tab.click(tempo.label)
       tab.click("Again")
     }
 
     wait(1s)
-    for aids in pressed { hold(tab, aids, fifteen_ticks) }
+    for aids in pressed { hold(tab, aids, 300ms * 4 / tempo.quarters) }
     tab.press("space")
     wait_for_card(tab)
     expect first_change(tab) == in_ride

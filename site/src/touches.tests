@@ -1,5 +1,5 @@
 import test_tabs { BrowserTab, css, role, wait }
-import ./playing { is_held, screens, start_ride, start_try }
+import ./playing { card_buttons, is_held, screens, slip_buttons, start_ride, start_try }
 import ./riders { follow_hints }
 
 with test_tabs
@@ -79,19 +79,12 @@ test "a finger that's on a riding control when the slip comes leaves it there" {
   expect tab.texts(css(".slip .total")) == ["3:12.4"]
 }
 
-const tempos: List<Text> = ["Full speed", "Three-quarter speed", "Half speed"]
-
-fn slip_buttons() -> List<Text> {
-  List.filled_by(5, at => css(".change:nth-child({at + 1}) button"))
-    + ["Close", "New route", "Ride it again"]
-}
-
 test "no button of the card or the slip takes a touch from its first half second, however long" {
   set_time_limit(8m)
   (is_slip, held) = each((false, 1ms), (false, 5s), (true, 1ms))
   tab = if is_slip { nearly_in_town() } else { card_at_lone_elm() }
   if is_slip { wait(400ms) }
-  buttons = if is_slip { slip_buttons() } else { tempos + ["Done", "Next station", "Again"] }
+  buttons = if is_slip { slip_buttons() } else { card_buttons }
   expect tab.count(css("dialog button:not(.toast *)")) == buttons.size
   shown = tab.screen()
   for time in [0ms, 499ms] {

@@ -3,7 +3,8 @@ import test_tabs { BrowserTab, TestColor, css, role, wait }
 import ../playing { start_ride }
 import ../rules/ride { Ride }
 import ../rules/coach { advised_aids }
-import ../shadow { Shadowed, are_level, fresh_horse }
+import ../rules/samples { fresh_horse }
+import ../shadow { Shadowed, are_level }
 import ../stills { Still, look_at }
 
 with test_tabs

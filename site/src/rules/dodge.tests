@@ -1,14 +1,4 @@
-import ./samples { sample_horse }
-
-// The way past is at the near edge, so that there's room for anything up to 7.5 m across.
-fn boulders(places: [(Int, Across)]) -> Ground {
-  var trail = Ground()
-  for (along, across) in places {
-    if not trail.place(Obstacle { kind: :boulder, along, across }, 16) { panic("it doesn't fit") }
-  }
-
-  trail
-}
+import ./samples { boulders, sample_horse }
 
 test "a horse gets as far as its sure sight, unless it can't turn in time" {
   // It has to move 950 mm, which takes 14 ticks, and it covers 2,486 mm in the first 13.

@@ -1,10 +1,8 @@
+import ./samples { boulders }
+
 fn boulder(along: Int, across: Across) -> Obstacle { Obstacle { kind: :boulder, along, across } }
 
-fn one_boulder() -> Ground {
-  var ground = Ground()
-  _ = ground.place(boulder(50_000, 5_000), 0)
-  ground
-}
+fn one_boulder() -> Ground { boulders([(50_000, 5_000)], way_past: 0) }
 
 test "on empty ground a horse picks the line nearest its wish" {
   expect across_of(Ground().pick_line(0, 5_000, 7_100)) == 7_000
@@ -24,8 +22,7 @@ test "a horse doesn't cut in front of a boulder to get its wish" {
 }
 
 test "a horse that's hemmed in takes the shortest way out" {
-  var ground = Ground()
-  expect ground.place(boulder(30_000, 2_000), 16)
+  ground = boulders([(30_000, 2_000)])
   expect across_of(ground.pick_line(0, 1_000, 9_000)) == 3_500
 }
 

@@ -1,5 +1,5 @@
 import ./ground { Obstacle }
-import ./samples { sample_horse }
+import ./samples { boulders, sample_horse }
 
 fn ridden(ticks: Int, aids: Aids, trail: Ground = Ground()) -> Horse {
   var mount = sample_horse()
@@ -36,8 +36,7 @@ test "steering stops at the trail's edges" {
 }
 
 test "a horse that's ridden over a boulder stumbles, and loses speed and wind" {
-  var trail = Ground()
-  _ = trail.place(Obstacle { kind: :boulder, along: 4_000, across: 5_000 }, 0)
+  trail = boulders([(4_000, 5_000)], way_past: 0)
   expect ridden(10, Aids {}, trail).stumbling == 0
   mount = ridden(11, Aids {}, trail)
   expect (mount.stumbling, mount.speed, mount.wind / 1_000) == (30, 7_000, 89)

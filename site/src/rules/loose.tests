@@ -2,7 +2,7 @@ import random
 import ./ground { Kind, Obstacle }
 import ./horse { Aid, Aids, Shyness }
 import ./route { Route, Seed }
-import ./samples { sample_horse }
+import ./samples { boulders, sample_horse }
 
 // How many ticks a horse puts up with a rider who holds this far to its side, if under 20 seconds.
 fn patience(shyness: Shyness, apart: Int) -> Int? {
@@ -33,8 +33,7 @@ test "a horse shies away from the rider" {
 }
 
 test "a loose horse goes round a boulder in its way" {
-  var trail = Ground()
-  _ = trail.place(Obstacle { kind: :boulder, along: 50_000, across: each(4_000, 5_000, 5_400) }, 0)
+  trail = boulders([(50_000, each(4_000, 5_000, 5_400))], way_past: 0)
   var mount = sample_horse(across: 9_000), fresh = Loose(sample_horse(), 5_000, trail)
   while fresh.horse.along < 90_000 {
     mount.obey(Aids {}, trail)
@@ -57,11 +56,7 @@ test "a spent horse can still catch a fresh one" {
 }
 
 test "a horse that's left in a narrow gap runs through it, and doesn't swerve into either side" {
-  var trail = Ground()
-  for across in [4_000, 6_200] {
-    expect trail.place(Obstacle { kind: :boulder, along: 4_000, across }, 0)
-  }
-
+  trail = boulders([(4_000, 4_000), (4_000, 6_200)], way_past: 0)
   var spare = Loose(sample_horse(), 0, trail)
   for _ in 0..100 {
     spare.drop_back(trail)
@@ -187,8 +182,7 @@ test "a horse that's left just short of an obstacle stumbles only if no steering
 }
 
 test "a fresh horse holds back if running on would leave it no room to turn" {
-  var trail = Ground()
-  expect trail.place(Obstacle { kind: :boulder, along: 4_486, across: 5_000 }, 0)
+  trail = boulders([(4_486, 5_000)], way_past: 0)
   mount = sample_horse(across: 9_000)
   var fresh = Loose(sample_horse(speed: 10_070), 5_000, trail)
   fresh.run_with(mount, trail)

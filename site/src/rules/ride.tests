@@ -1,5 +1,6 @@
 import ./horse { Aid }
 import ./route { Seed }
+import ./samples { fresh_horse }
 
 fn at_first_release() -> Ride {
   var ride = Ride(Route(1))
@@ -11,7 +12,7 @@ fn at_first_release() -> Ride {
 fn matched() -> Ride {
   var ride = at_first_release()
   for _ in 0..150 { ride.tick(Aids {}) }
-  other = ride.fresh?.horse else panic("the fresh horse has gone")
+  other = fresh_horse(ride)
   ride.mount = Horse { ..other, number: 0, nature: ride.mount.nature, across: other.across + 1_000 }
   ride
 }
@@ -51,7 +52,7 @@ test "a rider who is out of step balks, and can't try again for a second" {
 
 // Moves the mount to where a step would succeed, or to where it's only out of step.
 fn place_mount(edit ride: Ride, is_matched: Bool) {
-  other = ride.fresh?.horse else panic("the fresh horse has gone")
+  other = fresh_horse(ride)
   ride.mount = Horse {
     ..other,
     number: 0,
