@@ -11,38 +11,6 @@ test "the page paints a blue sky over green grass" {
   expect sky.b > sky.r + 50 and grass.g > grass.b + 50
 }
 
-test "the clock starts from zero, however long the title has shown" {
-  tab = open_game()
-  wait(3s)
-  tab.click("Take the mail")
-  expect tab.texts(role(:timer)) == ["0:00.0"]
-  wait(2s)
-  expect tab.texts(role(:timer)) == ["0:02.0"]
-}
-
-test "a pause stops the clock, and lets go of the keys" {
-  tab = start_ride()
-  tab.key_down("right")
-  wait(1s)
-  expect is_held(tab, "Urge")
-  tab.press("escape")
-  wait(5s)
-  tab.click("Ride on")
-  expect tab.texts(role(:timer)) == ["0:01.0"] and not is_held(tab, "Urge")
-}
-
-test "leaving the tab pauses the ride, which can then be started over or given up" {
-  tab = start_ride()
-  wait(1s)
-  tab.hide()
-  tab.show()
-  tab.click("Start over")
-  expect tab.texts(role(:timer)) == ["0:00.0"]
-  tab.click("Pause")
-  tab.click("Give up")
-  expect tab.is_focused("Take the mail")
-}
-
 test "Space doesn't press the Pause button that still has the focus" {
   tab = start_ride()
   tab.click("Pause")

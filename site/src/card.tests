@@ -126,18 +126,3 @@ test "a try from the slip starts as the ride stood, and Done goes back to the sa
   tab.click("Give up")
   expect tab.is_visible("Take the mail")
 }
-
-test "a try has a ride's messages, and the last try's don't carry over" {
-  set_time_limit(3m)
-  tab = start_try("Lone Elm")
-  follow_hints(tab)
-  tab.press("space")
-  expect tab.is_visible(css(".toast")) and tab.has_text(css(".toast"), "Ginger has the mail.")
-  wait(600ms)
-  expect not tab.is_visible(css(".toast"))
-  tab.click("Again")
-  expect not tab.is_visible(css(".toast"))
-  wait(6s)
-  tab.press("space")
-  expect tab.is_visible(css(".toast")) and tab.has_text(css(".toast"), "Not yet")
-}

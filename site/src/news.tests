@@ -1,6 +1,9 @@
 import random
-import test_tabs { BrowserTab, css, role, wait }
-import ./playing { messages, open_game, ride_to_town, start_ride, start_try, wait_for_card }
+import test_tabs { BoundingBox, BrowserTab, becomes_true, css, role, wait }
+import ./paint/camera { Camera, trail_meters }
+import ./playing {
+  messages, open_game, ride_to_town, screens, start_ride, start_try, wait_for_card,
+}
 import ./riders { as_hinted, follow_hints }
 import ./shadow { Shadowed }
 
@@ -135,4 +138,95 @@ test "every way into a ride or a try starts it with no message" {
   tab.click("Give up")
   tab.click("Logbook")
   expect_to_start_with_no_message(tab, "Route 7")
+}
+
+test "a try has a ride's messages, and the last try's don't carry over" {
+  set_time_limit(3m)
+  tab = start_try("Lone Elm")
+  follow_hints(tab)
+  tab.press("space")
+  expect tab.is_visible(css(".toast")) and tab.has_text(css(".toast"), "Ginger has the mail.")
+  wait(600ms)
+  expect not tab.is_visible(css(".toast"))
+  tab.click("Again")
+  expect not tab.is_visible(css(".toast"))
+  wait(6s)
+  tab.press("space")
+  expect tab.is_visible(css(".toast")) and tab.has_text(css(".toast"), "Not yet")
+}
+
+fn step_while_racing_past() -> BrowserTab {
+  tab = start_ride("/?route=7")
+  tab.key_down("right")
+  wait(9s)
+  tab.press("space")
+  tab.key_up("right")
+  expect messages(tab) == ["Not yet: 3.9 m apart, 20.9 km/h off the pace, 28% out of step."]
+  tab
+}
+
+// All of the canvas that a horse or the lamps can be in, down to a shadow at the trail's near edge.
+fn riding_room(tab: BrowserTab) -> BoundingBox {
+  canvas = tab.bounding_box(css("canvas"))
+  lens = Camera { width: canvas.width, height: canvas.height, closeness: 1.0 }
+  BoundingBox { ..canvas, height: lens.y(trail_meters) + 0.16 * lens.scale(trail_meters) }
+}
+
+fn expect_message_to_cover_nothing(tab: BrowserTab, words: Str) {
+  parts = ".clock, .route-map, .route-map > *, button:not(.toast *), .hint, .gauge, .horse"
+  for (width, height) in screens[..] + [(1280, 760)] {
+    tab.resize(width, height)
+    expect tab.has_text(css(".toast"), words)
+    for box in tab.bounding_boxes(css(".toast, .toast span")) {
+      expect 0.0 <= box.x and box.x + box.width <= F64(width)
+      expect 0.0 <= box.y and box.y + box.height <= F64(height)
+      expect (tab.bounding_boxes(css(parts)) + [riding_room(tab)]).filter(it => it.overlaps(box))
+        == []
+    }
+  }
+}
+
+test "a failed step's message covers nothing, on any screen" {
+  set_time_limit(2m)
+  expect_message_to_cover_nothing(step_while_racing_past(), "Not yet")
+}
+
+test "a good change's message covers nothing, on any screen" {
+  set_time_limit(2m)
+  tab = start_ride("/?route=7")
+  follow_hints(tab)
+  tab.press("space")
+  expect_message_to_cover_nothing(tab, "has the mail")
+}
+
+test "the message that a horse has turned for home covers nothing, on any screen" {
+  set_time_limit(2m)
+  tab = start_ride("/?route=7")
+  tab.key_down("right")
+  wait(30s)
+  expect becomes_true(30s, () => tab.count(css(".route-map .missed")) == 1)
+  expect_message_to_cover_nothing(tab, "has turned for home")
+}
+
+test "the message that the sound's setting wasn't saved covers nothing, on any screen" {
+  set_time_limit(2m)
+  tab = start_ride()
+
+  // The hint is at its largest when it says to step.
+  follow_hints(tab)
+  tab.set_storage_full(true)
+  tab.press("m")
+  expect tab.count(css(".toast")) == 1
+  expect_message_to_cover_nothing(tab, "couldn't be saved")
+  expect tab.screen().split_text("couldn't be saved").list().size == 2
+}
+
+test "a message doesn't stay over the Paused dialog, or over the title" {
+  set_time_limit(2m)
+  tab = step_while_racing_past()
+  expect tab.is_visible(css(".toast"))
+  tab.press("escape")
+  expect not tab.is_visible(css(".toast"))
+  tab.click("Give up")
+  expect not tab.is_visible(css(".toast"))
 }
