@@ -37,3 +37,24 @@ test "opposite keys cancel out, and a finger can take a control over from its ke
   tab.finger_up()
   expect not playing.is_held(tab, "Urge")
 }
+
+test "two fingers hold two controls, until they're lifted or interrupted" with test_tabs {
+  tab = start_ride()
+  tab.finger_down("Urge", 10.0, 10.0, finger: 1)
+  tab.finger_down("Shorten", 10.0, 10.0, finger: 2)
+  expect playing.is_held(tab, "Urge") and playing.is_held(tab, "Shorten")
+  tab.finger_up(finger: 1)
+  expect not playing.is_held(tab, "Urge") and playing.is_held(tab, "Shorten")
+  tab.cancel_touch()
+  expect not playing.is_held(tab, "Shorten")
+}
+
+test "a mouse that's let go away from its button lets go of the control" with test_tabs {
+  tab = start_ride()
+  tab.hover("Rein")
+  tab.pointer_down()
+  tab.point_at(css("canvas"), 100.0, 100.0)
+  expect playing.is_held(tab, "Rein")
+  tab.pointer_up()
+  expect not playing.is_held(tab, "Rein")
+}

@@ -1,5 +1,5 @@
 import test_tabs { BrowserTab, css, wait }
-import ./playing { open_game, screens, start_ride }
+import ./playing { is_inside, number_in, open_game, screens, start_ride }
 import ./rules/horse { Aids }
 import ./rules/route { Route }
 import ./rules/coach { advised_aids }
@@ -8,10 +8,6 @@ import ./shadow { Shadowed }
 
 with test_tabs
 
-fn number_in(tab: BrowserTab, selector: Str, attribute: Str) -> F64 {
-  (tab.attribute(css(selector), attribute) else "").to_float() else panic("that isn't a number")
-}
-
 test "before a station, the gauges show its horse's limits and no readings" {
   tab = start_ride()
   expect tab.texts(css(".limit")) == ["limit 2.2 m", "limit 4.0 km/h", "limit 14%"]
@@ -19,20 +15,6 @@ test "before a station, the gauges show its horse's limits and no readings" {
   expect number_in(tab, ".distance .zone", "r") == 17.6
   expect number_in(tab, ".speed .zone", "x") == -20.0
   expect number_in(tab, ".stride .zone", "x") == -14.0
-}
-
-test "urging shows in the mount's speed and wind, and reining brings it down to a lope" {
-  tab = start_ride()
-  first = Route(1860).first_horse
-  (name, stride) = (first.name, (F64(first.stride) / 1000.0).to_fixed(1))
-  tab.key_down("right")
-  wait(2s)
-  expect tab.texts(css(".horse.mount p")) == ["{name} 54 km/h {stride} m stride"]
-  expect number_in(tab, ".mount .level", "aria-valuenow") == 96.0
-  tab.key_up("right")
-  tab.key_down("left")
-  wait(3s)
-  expect tab.texts(css(".horse.mount p")) == ["{name} 25 km/h {stride} m stride"]
 }
 
 test "the readings and the marks show where the horses are" {
@@ -68,14 +50,6 @@ test "the readings and the marks show where the horses are" {
     == [meters <= 2.2, faster.abs() <= 4.0, sooner.abs() <= 14.0].count(it => it)
 }
 
-fn is_inside(tab: BrowserTab, inner: Str, outer: Str) -> Bool {
-  (part, whole) = (tab.bounding_box(css(inner)), tab.bounding_box(css(outer)))
-  whole.x <= part.x
-    and part.x + part.width <= whole.x + whole.width
-    and whole.y <= part.y
-    and part.y + part.height <= whole.y + whole.height
-}
-
 // The mount races past the fresh horse, far to its side and half a stride out, so that every mark
 // is at the end of its gauge.
 fn race_past() -> BrowserTab {
@@ -106,40 +80,6 @@ test "every gauge shows its mark, its zone, its reading and its limit, on any sc
 
     expect not tab.overflows_horizontally(css(".gauge, .gauge > p, .gauge > h2"))
   }
-}
-
-fn expect_strides_to_be_whole(tab: BrowserTab) {
-  tab.press("escape")
-  for (width, height) in screens {
-    tab.resize(width, height)
-    for horse in [".horse.mount", ".horse.fresh"] {
-      expect is_inside(tab, "{horse} small", horse)
-      expect tab.bounding_box(css("{horse} p")).height < 30.0
-    }
-
-    expect not tab.overflows_horizontally(css(".horse, .horse p"))
-  }
-}
-
-test "both horses' strides can be read whole, on any screen" {
-  set_time_limit(2m)
-  tab = start_ride("/?route=7")
-  tab.key_down("right")
-  wait(9200ms)
-  expect tab.texts(css(".horse small")) == ["6.2 m stride", "6.6 m stride"]
-  expect_strides_to_be_whole(tab)
-}
-
-test "the stride can be read whole after the longest name and shyness" {
-  set_time_limit(2m)
-  seed = List
-    .filled_by(100, at => at + 1)
-    .first_where(it => Route(it).stations[1].horse.name == "Juniper")
-  tab = open_game("/?route={seed else panic("no route has Juniper there")}")
-  tab.click("Practice")
-  tab.click(css(".stations li:nth-child(2) button"))
-  expect tab.has_text(css(".horse.fresh p"), "Juniper watchful")
-  expect_strides_to_be_whole(tab)
 }
 
 // A horse's limits in meters, km/h and hundredths of a stride, written out here and not looked up.

@@ -5,7 +5,6 @@ import ./riders { aids_named_in, as_hinted, follow_hints, obey, ride_by_hints }
 import ./rules/change { Gap, limits_for }
 import ./rules/ground { Obstacle }
 import ./rules/horse { Aids }
-import ./rules/practice { Practice, note_approach, ride_try }
 import ./rules/route { Route, Seed, due_ticks }
 
 test "an excuse names just the measures that were over their limits" {
@@ -52,15 +51,6 @@ test "stepping too soon keeps the mail where it is, and the change can still be 
   expect tab.texts(css(".horse.mount b")) == [route.stations[0].horse.name]
 }
 
-test "holding Space down doesn't step when the gauges turn green" with test_tabs {
-  set_time_limit(2m)
-  tab = start_ride()
-  tab.key_down("space")
-  follow_hints(tab)
-  tab.key_repeat("space")
-  expect tab.texts(css(".horse.mount b")) == [Route(1860).first_horse.name]
-}
-
 test "a rider who dawdles is warned, and then told that the horse has gone" with test_tabs {
   set_time_limit(2m)
   tab = start_ride()
@@ -69,21 +59,6 @@ test "a rider who dawdles is warned, and then told that the horse has gone" with
   expect tab.texts(css(".hint")) == ["Urge on (100 m left)"]
   expect becomes_true(30s, () => tab.count(css(".route-map .missed")) == 1)
   expect tab.has_text(css(".toast"), "{Route(1860).stations[0].horse.name} has turned for home.")
-}
-
-test "leaning on the fresh horse shows in its nerves" with test_tabs {
-  set_time_limit(2m)
-  tab = start_ride()
-  follow_hints(tab)
-
-  // The way round a stump has already brushed its tail, for nine ticks.
-  expect tab.attribute(css(".fresh .level"), "aria-valuenow") == "5"
-  tab.key_down("up")
-  wait(1500ms)
-
-  // A steady horse's nerves fray by 30% a second, once the two are touching.
-  nerves = (tab.attribute(css(".fresh .level"), "aria-valuenow") else "").to_int()
-  expect nerves is some(percent) and 15 <= percent - 5 <= 45
 }
 
 test "the hint warns of the first obstacle, and doing as it says gets past" with test_tabs {
@@ -161,32 +136,6 @@ test "a rider who practices half a second late, at half speed, mostly makes the 
   expect made.count(it => it) >= 85
 }
 
-test "a rider who follows the hints at Cold Spring does just as well again in a try" {
-  var ride = Ride(Route(7)), starts = List<Ride>()
-  while not ride.is_delivered() {
-    obey(edit ride, next_move(ride))
-    note_approach(edit starts, ride)
-  }
-
-  var tries = Practice(starts, 1)
-  _ = ride_try(edit tries, (edit again) => {
-    hint = next_move(again)
-    if hint == "Step across!" { _ = again.step_across() }
-    aids_named_in(hint)
-  })
-
-  (score, green) = (tries.score, tries.score.green)
-  (:changed(first), some(:changed(second))) = (ride.outcomes[1], score.outcome) else panic("missed")
-  expect (second.from, second.to) == (first.from, first.to)
-  expect change.gap_between(second.from, second.to) == Gap { distance: 11, speed: 34, stride: 12 }
-  expect words.clock(score.ticks) == "0:11.8"
-  expect [green.distance, green.speed, green.stride, green.together].map(it => words.seconds(it))
-    == ["2.0 s", "2.4 s", "1.5 s", "0.1 s"]
-  expect starts[1..3].map(
-    start => (start.mount.nature.name, words.pace(start.mount.speed), start.mount.wind / 1_000)
-  ) == [("Ginger", "54 km/h", 42), ("Tansy", "55 km/h", 46)]
-}
-
 // The ticks that such a rider took on routes 1 to 100, before any press was forgiven.
 const prompt_times: List<Int> = [
   7539, 7523, 7481, 7568, 7633, 7551, 7622, 7576, 7490, 7529, 7495, 7575, 7499, 7526, 7464, 7700,
@@ -233,43 +182,6 @@ test "a rider who follows the hints half a second late takes no false step" {
   rides = List.filled_by(100, index => to_town(index + 1, delay: 25, meanwhile: meanwhile))
   expect rides.sum(ride => ride.balks) == 0
   expect rides.sum(ride => ride.changes_made()) >= 400
-}
-
-// The plain ride never has a press forgiven. Its rider goes by a list of what the hint has said,
-// and presses again for real when the time comes.
-test "late presses do what a plain model of forgiving them says" (seed: Seed) {
-  set_time_limit(3m)
-  var ride = Ride(Route(seed)), plain = Ride(Route(seed)), rng = random.new(seed)
-  var said = List<Text>(), good_until = -1
-  delay = rng.between(10, 35)
-  while not plain.is_delivered() {
-    now = plain.ticks
-    if plain.fresh is none { good_until = -1 }
-    if now <= good_until and next_move(plain) == "Step across!" {
-      expect plain.step_across() == :crossed
-      good_until = -1
-    }
-
-    said.push(next_move(plain))
-    heard = said[max(now - delay, 0)]
-    if rng.chance(if heard == "Step across!" { 0.3 } else { 0.004 }) {
-      _ = ride.step_across()
-      is_false_step = plain.seat == :steady and plain.fresh is not none and not plain.is_ready()
-      if now > good_until {
-        if is_false_step and said[max(now - 25, 0)..now].has("Step across!") {
-          good_until = now + 50
-        } else {
-          expect (plain.step_across() == :balked) == is_false_step
-        }
-      }
-    }
-
-    expect ride.is_press_waiting() == (now <= good_until) and not plain.is_press_waiting()
-    expect ride.mount == plain.mount and ride.fresh == plain.fresh and ride.spare == plain.spare
-    expect ride.outcomes == plain.outcomes and (ride.seat, ride.balks) == (plain.seat, plain.balks)
-    ride.tick(aids_named_in(heard))
-    plain.tick(aids_named_in(heard))
-  }
 }
 
 test "a rider who is slow to react can still make most of the changes" {

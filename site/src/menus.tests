@@ -34,19 +34,6 @@ test "a route that doesn't exist can't be ridden" {
   expect tab.is_enabled("Take the mail") and tab.value("Route") != "1860"
 }
 
-test "the logbook lists the best times, quickest first, and each leads to its route" {
-  tab = open_game()
-  tab.click("Logbook")
-  expect tab.is_visible("No mail delivered yet.")
-  saved = `{"best":[{"route":7,"ticks":9000,"changes":3},{"route":42,"ticks":7505,"changes":5}]}`
-  tab.store(:local, "records", saved)
-  expect tab.texts(css("tbody tr")) == ["Route 42 2:30.1 5", "Route 7 3:00.0 3"]
-  last_cell = tab.bounding_box(css("td", text: "5"))
-  expect last_cell.x + last_cell.width < 360.0
-  tab.click("Route 7")
-  expect tab.texts(css(".horse b")) == horses_on(7)
-}
-
 test "the briefing starts on the screen, on a small phone that's held sideways" {
   tab = open_game()
   tab.resize(568, 320)

@@ -43,6 +43,18 @@ pub fn is_held(tab: BrowserTab, control: Str) -> Bool {
 
 pub fn messages(tab: BrowserTab) -> List<Text> { tab.texts(css(".toast span")) }
 
+pub fn number_in(tab: BrowserTab, selector: Str, attribute: Str) -> F64 {
+  (tab.attribute(css(selector), attribute) else "").to_float() else panic("that isn't a number")
+}
+
+pub fn is_inside(tab: BrowserTab, inner: Str, outer: Str) -> Bool {
+  (part, whole) = (tab.bounding_box(css(inner)), tab.bounding_box(css(outer)))
+  whole.x <= part.x
+    and part.x + part.width <= whole.x + whole.width
+    and whole.y <= part.y
+    and part.y + part.height <= whole.y + whole.height
+}
+
 pub fn ride_to_town(tab: BrowserTab) {
   tab.key_down("right")
   for _ in 0..30 {

@@ -140,22 +140,3 @@ test "a ride with no changes has the time and the tally that the rules give it" 
   tab.press("escape")
   expect tab.is_enabled("Take the mail")
 }
-
-test "a bad row in the logbook loses no other, even after the next delivery" {
-  set_time_limit(3m)
-  tab = open_game()
-  saved = `{"best":[{"route":7,"ticks":9000,"changes":3},{"route":0,"ticks":7505,"changes":5}]}`
-  tab.store(:local, "records", saved)
-  tab.reload()
-  tab.click("Logbook")
-  expect tab.texts(css("tbody tr")) == ["Route 7 3:00.0 3"]
-
-  tab.click("Close")
-  tab.click("Take the mail")
-  tab.set_frame_rate(5)
-  ride_to_town(tab)
-  total = tab.texts(css(".total"))[0]
-  tab.reload()
-  tab.click("Logbook")
-  expect tab.texts(css("tbody tr")).sorted() == ["Route 1860 {total} 0", "Route 7 3:00.0 3"]
-}

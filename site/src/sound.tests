@@ -76,3 +76,13 @@ test "M works on the list of stations, in a try and on its card" {
   wait_for_card(tab)
   expect_m_to_toggle_once_a_press(tab)
 }
+
+test "the sound stays off after a reload, and M turns it back on" {
+  tab = start_ride()
+  tab.click("Sound")
+  tab.reload()
+  tab.click("Take the mail")
+  expect tab.attribute("Sound", "aria-pressed") == "false"
+  tab.press("m")
+  expect tab.attribute("Sound", "aria-pressed") == "true"
+}

@@ -6,15 +6,6 @@ import ./samples { sample_horse }
 // For the page tests, which turn these into keys.
 pub fn advised_aids(ride: Ride) -> Aids { aids_for(advise_anywhere(ride)) }
 
-// What the hint asks for, which unlike the advice takes in obstacles.
-pub fn hinted_aids(ride: Ride) -> Aids {
-  match hint(ride) {
-    :advice(advice) => aids_for(advice)
-    :warning(warning) => Aids { pace: warning.way.pace, steer: warning.way.steer }
-    :hold_on => Aids {}
-  }
-}
-
 test "the coach mends distance first, then speed, then stride" {
   mount = sample_horse()
   expect advise(mount, sample_horse(along: 9_000, phase: 3_000)) == :urge

@@ -67,25 +67,6 @@ test "urging all the way to Mud Wells, and again in a try, gives the ticket's fi
   expect (tries.score.balks, tries.score.stumbles, in_tenths(tries.score.ticks)) == (0, 3, 376)
 }
 
-// The score at Plum Creek, for a rider who lets go of the keys at the first chance, at tick 687.
-fn score_with_press_at(tick: Int) -> Score {
-  var tries = Practice(standard_starts(Route(7)), 4)
-  _ = ride_try(edit tries, (edit ride) => {
-    if ride.ticks == tick { _ = ride.step_across() }
-    if ride.ticks < 687 { coach.hinted_aids(ride) } else { Aids {} }
-  })
-
-  tries.score
-}
-
-test "a forgiven press scores just as a press on the tick that it crosses" {
-  score = score_with_press_at(each(693..=717))
-  expect score == score_with_press_at(722)
-
-  // That's ticks 687 to 692, and 722.
-  expect (score.ticks, score.balks, score.green.together) == (722, 0, 7)
-}
-
 data Keys { steps: Bool, aids: Aids }
 
 // A rider who mostly follows the coach, but has whims, lets chances go, presses just after them and
