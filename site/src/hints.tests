@@ -1,7 +1,7 @@
 import random
 import test_tabs { becomes_true, css, wait }
 import ./playing { screens, start_ride }
-import ./riders { aids_named_in, as_hinted, follow_hints, obey, ride_by_hints }
+import ./riders { aids_named_in, follow_hints, obey, ride_by_hints }
 import ./rules/change { Gap, limits_for }
 import ./rules/ground { Obstacle }
 import ./rules/horse { Aids }
@@ -114,7 +114,8 @@ fn to_town(seed: Seed, delay: Int, meanwhile: Str = "") -> Ride {
   ride_by_hints(Ride(Route(seed)), ride => ride.is_delivered(), delay, meanwhile: meanwhile)
 }
 
-test "the hints lead into no boulder on the routes where they used to" {
+// On these two routes, steering from 30 m isn't enough for the line that the hints leave me on.
+test "the hints get me past a wide clump that I come to fast, along the trail's edge" {
   expect to_town(each(4_670, 2_633), delay: 0).stumbles == 0
 }
 
@@ -136,7 +137,8 @@ test "a rider who practices half a second late, at half speed, mostly makes the 
   expect made.count(it => it) >= 85
 }
 
-// The ticks that such a rider took on routes 1 to 100, before any press was forgiven.
+// The ticks that routes 1 to 100 take a rider who obeys each hint at once. They guard the rules and
+// the hints against a change that nobody meant, which would make a logbook's times unfair.
 const prompt_times: List<Int> = [
   7539, 7523, 7481, 7568, 7633, 7551, 7622, 7576, 7490, 7529, 7495, 7575, 7499, 7526, 7464, 7700,
   7550, 7543, 7533, 7523, 7463, 7496, 7489, 7617, 7520, 7681, 7526, 7579, 7504, 7556, 7528, 7769,
@@ -175,7 +177,8 @@ test "a rider who follows the hints 0.3 seconds late seldom stumbles, and is mos
   expect rides.count(ride => ride.ticks <= due_ticks) >= 65
 }
 
-// The one who urges on from the start used to make 306 false steps, and 363 changes.
+// This guards the forgiving of late presses. Without it, the rider who urges on from the start
+// makes about 306 false steps, and only about 363 changes.
 test "a rider who follows the hints half a second late takes no false step" {
   set_time_limit(10m)
   meanwhile = each("Urge on", "")

@@ -77,7 +77,7 @@ test "the autopilot makes the change when both horses want the same way past an 
   expect_good_demonstration(each(150, 335, 528))
 }
 
-test "the autopilot wins at its first try on the routes that it has found hardest" {
+test "the autopilot makes every change, on time, on the routes that are hardest for it" {
   expect_good_demonstration(each(46, 201, 579, 1_498, 1_781, 3_525, 4_209, 4_401, 4_473, 5_486))
 }
 
@@ -97,7 +97,8 @@ test "no fresh horse hits an obstacle, however it's chased and startled" (seed: 
   expect_no_fresh_horse_stumbles(seed)
 }
 
-test "no fresh horse hits an obstacle on the routes where one used to" {
+// Drawn routes seldom have a chase as hard as these, which guard a fresh horse's looking ahead.
+test "no fresh horse hits an obstacle in the chases that leave it least room" {
   expect_no_fresh_horse_stumbles(each(3_754, 3_809, 4_763, 6_617))
 }
 

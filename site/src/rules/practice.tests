@@ -54,7 +54,7 @@ test "the count is of finished tries at one station, and starts afresh at the ne
   expect (last.station, last.made, last.finished) == (4, 0, 0) and last.next() is none
 }
 
-test "urging all the way to Mud Wells, and again in a try, gives the ticket's figures" {
+test "a try at Mud Wells that only urges scores its own time, stumbles and green ticks" {
   var ride = Ride(Route(7)), starts = List<Ride>()
   while not ride.is_delivered() {
     ride.tick(Aids { pace: 1 })
