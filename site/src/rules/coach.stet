@@ -73,8 +73,11 @@ fn advise_between_stations(ride: Ride) -> Advice {
     return if mount.speed > approach_speed { :rein } else { :hold }
   }
 
-  if lookout.has_speed_to_spare(mount) { :urge } else { :hold }
+  if has_speed_to_spare(mount) { :urge } else { :hold }
 }
+
+// On an open trail, the hints urge a rider on for as long as this holds.
+pub fn has_speed_to_spare(mount: Horse) -> Bool { mount.speed < mount.top_speed() - 500 }
 
 fn advise_anywhere(ride: Ride) -> Advice {
   ride.fresh.map(fresh => advise(ride.mount, fresh.horse)) else advise_between_stations(ride)

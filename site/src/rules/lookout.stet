@@ -1,13 +1,18 @@
 // What's about to trip the mount, and the way round it. This is only advice, and moves no horse.
+//
+// A warning asks for no more than it must. If a clump is easy to pass, the rider is left alone
+// until 30 m from it, and then told which side to take. If it's hard, the rider is told at once of
+// a way that's sure to get past, which may take the reins too. If no way is sure, a side is still
+// named.
+import ./coach
 import ./footing
 import ./ground { Ground, Obstacle, sight, trail_width }
 import ./horse { Aid, Aids, Horse, lope, steering, ticks_per_second }
 import ./loose { are_touching, body_width }
+import ./route { clump_length }
 
-const clump_length = 6_000
-
-// A warning usually comes at this distance, by when all of the clump is in sight.
-const warning_distance = 30_000
+// An easy clump brings a warning at this distance, by when all of it is in sight.
+const warning_distance = sight - clump_length
 
 // How far across a horse goes if its rider steers for 0.3 seconds too long, and then lets go.
 const late_swing = 1_350
@@ -29,8 +34,7 @@ pub spec fn is_close_ahead(obstacle: Obstacle, mount: Horse) -> Bool {
   0 <= obstacle.along - mount.along <= 20_000
 }
 
-// The nearest obstacle that would trip the mount if it held its line. The warning comes sooner, or
-// names another way, only if the usual one wouldn't get past.
+// The nearest obstacle that would trip the mount if it held its course, and the way round.
 pub fn warning(ground: Ground, mount: Horse, fresh: read Horse?) -> Warning? {
   claim every one in ground.placed {
     if is_close_ahead(one.obstacle, mount) and footing.is_in_line(one.obstacle, mount.across) {
@@ -38,7 +42,9 @@ pub fn warning(ground: Ground, mount: Horse, fresh: read Horse?) -> Warning? {
     }
   }
 
-  // It's always of a real obstacle, whose path the mount is in or within a drift of.
+  // It's always of a real obstacle, whose path the mount is in or within a drift of. The obstacle
+  // is at most 36 m of sight and 6 m of clump ahead, which makes 42 m, and is past once it's 2 m
+  // behind. The longest drift dies away from 72 mm a tick, as 63 + 54 + … + 9, which makes 252 mm.
   claim if result is some(given) {
     ground.placed.any(one => one.obstacle == given.obstacle)
       and -2_000 < given.obstacle.along - mount.along <= 42_000
@@ -46,13 +52,22 @@ pub fn warning(ground: Ground, mount: Horse, fresh: read Horse?) -> Warning? {
   }
 
   obstacles = clump_ahead(ground, mount)
-  obstacle = try nearest_in_line(obstacles, mount)
-  if would_trip_as_usual(obstacles, mount) and way_out(obstacles, mount, fresh) is some(way) {
-    return Warning { obstacle, way }
+  obstacle = try nearest_on_course(obstacles, mount)
+  sure_way = if is_hard_to_pass(obstacles, mount) {
+    sure_way_past(obstacles, mount, fresh)
+  } else {
+    none
   }
 
-  if obstacle.along - mount.along > warning_distance { return none }
-  Warning { obstacle, way: usual_way(obstacles, mount, fresh) }
+  match sure_way {
+    some(way) => Warning { obstacle, way }
+    none if is_far_off(obstacle, mount) => none
+    none => Warning { obstacle, way: better_side_or_rein(obstacles, mount, fresh) }
+  }
+}
+
+fn is_far_off(obstacle: Obstacle, mount: Horse) -> Bool {
+  obstacle.along - mount.along > warning_distance
 }
 
 pub fn is_safe_to_steer(ground: Ground, mount: Horse, steer: Aid) -> Bool {
@@ -87,8 +102,8 @@ fn clump_ahead(ground: Ground, mount: Horse) -> List<Obstacle> {
   still_ahead(ground, mount, max(sight, nearest.along - mount.along + clump_length))
 }
 
-fn nearest_in_line(obstacles: [Obstacle], mount: Horse) -> Obstacle? {
-  obstacles.filter(one => is_in_line(one, mount)).min_by(one => one.along)
+fn nearest_on_course(obstacles: [Obstacle], mount: Horse) -> Obstacle? {
+  obstacles.filter(one => is_on_course(one, mount)).min_by(one => one.along)
 }
 
 // Whether any line from one of these to the other runs over the obstacle.
@@ -96,8 +111,9 @@ fn lies_between(obstacle: Obstacle, from: Int, to: Int) -> Bool {
   obstacle.is_in_path(Int(obstacle.across).clamp(min(from, to), max(from, to)))
 }
 
-// A horse's line includes the way that it would drift on if its rider stopped steering now.
-fn is_in_line(obstacle: Obstacle, mount: Horse) -> Bool {
+// A horse's course is its line, and the way that it would drift on if its rider stopped steering
+// now.
+fn is_on_course(obstacle: Obstacle, mount: Horse) -> Bool {
   ticks = mount.drift.abs() / steering
   lies_between(obstacle, mount.across, moved(mount, mount.drift * max(ticks - 1, 0) / 2))
 }
@@ -108,7 +124,7 @@ fn is_in_swing(obstacle: Obstacle, mount: Horse, steer: Aid) -> Bool {
 
 fn moved(mount: Horse, by: Int) -> Int { (mount.across + by).clamp(0, trail_width) }
 
-// What comes of steering one way until the mount's line is clear. The worst faults are first, so
+// What comes of steering one way until the mount's course is clear. The worst faults are first, so
 // the lesser of two is the better.
 data Swerve {
   runs_out_of_trail: Bool = false,
@@ -123,18 +139,20 @@ Swerve is Ordered
 
 fn Swerve.gets_past(self) -> Bool { not @runs_out_of_trail and not @trips }
 
-fn usual_way(obstacles: [Obstacle], mount: Horse, fresh: read Horse?) -> Way {
+// The better side to steer to, or the reins if the fresh horse is in the way there.
+fn better_side_or_rein(obstacles: [Obstacle], mount: Horse, fresh: read Horse?) -> Way {
   (best, way) = better_of(:steer_up, :steer_down, obstacles, mount, fresh)
   if best.meets_fresh and mount.speed > lope { :rein } else { way }
 }
 
-// Whether a lone rider would trip, who urged on until the usual warning and then did as it said.
-// Its way can change from tick to tick, so it may find a gap even when no one swerve gets past.
-fn would_trip_as_usual(take obstacles: List<Obstacle>, take mount: Horse) -> Bool {
+// A clump is hard if it would trip a lone rider who urged on as the coach says while it was far
+// off, and then only steered. The better side can change from tick to tick, so that rider may find
+// a gap even when no one swerve gets past.
+fn is_hard_to_pass(take obstacles: List<Obstacle>, take mount: Horse) -> Bool {
   while not obstacles.any(one => one.trips(mount.along, mount.across)) {
-    nearest = nearest_in_line(obstacles, mount) else return false
-    if nearest.along - mount.along > warning_distance {
-      mount.obey(Aids { pace: if has_speed_to_spare(mount) { 1 } else { 0 } }, Ground())
+    nearest = nearest_on_course(obstacles, mount) else return false
+    if is_far_off(nearest, mount) {
+      mount.obey(Aids { pace: if coach.has_speed_to_spare(mount) { 1 } else { 0 } }, Ground())
     } else {
       (best, way) = better_of(:steer_up, :steer_down, obstacles, mount, none)
       if best.gets_past() { return false }
@@ -147,11 +165,8 @@ fn would_trip_as_usual(take obstacles: List<Obstacle>, take mount: Horse) -> Boo
   true
 }
 
-// On an open trail, the hints urge a rider on for as long as this holds.
-pub fn has_speed_to_spare(mount: Horse) -> Bool { mount.speed < mount.top_speed() - 500 }
-
 // A way that gets past if it's taken now, without reining in unless it has to.
-fn way_out(obstacles: [Obstacle], mount: Horse, fresh: read Horse?) -> Way? {
+fn sure_way_past(obstacles: [Obstacle], mount: Horse, fresh: read Horse?) -> Way? {
   for (up, down) in [
     (Way.steer_up, Way.steer_down),
     (Way.rein_and_steer_up, Way.rein_and_steer_down),
@@ -179,7 +194,7 @@ fn better_of(
 fn try_swerve(obstacles: [Obstacle], take mount: Horse, take fresh: Horse?, way: Way) -> Swerve {
   steer = way.steer
   var swerve = Swerve {}
-  while obstacles.any(one => is_in_line(one, mount)) {
+  while obstacles.any(one => is_on_course(one, mount)) {
     if moved(mount, steer) == mount.across { return Swerve { runs_out_of_trail: true } }
     mount.obey(Aids { pace: way.pace, steer }, Ground())
     swerve.ticks += 1

@@ -134,8 +134,8 @@ test "alone, the warnings get past any wall, from any line, drift and speed" (se
 
 // The way that needs no early warning and no rein: steering alone, from 30 m.
 fn way_from_30_m(ground: Ground, mount: Horse) -> Way? {
-  if not still_ahead(ground, mount, 30_000).any(one => is_in_line(one, mount)) { return none }
-  usual_way(still_ahead(ground, mount, 36_000), mount, none)
+  if not still_ahead(ground, mount, 30_000).any(one => is_on_course(one, mount)) { return none }
+  better_side_or_rein(still_ahead(ground, mount, 36_000), mount, none)
 }
 
 // Returns whether that way got past.

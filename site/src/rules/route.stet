@@ -14,6 +14,9 @@ const between_stations = 380_000
 pub const changing_ground = 310_000
 pub const route_length = first_station + station_count * between_stations
 
+// All of a clump's obstacles lie within this much of the trail's length.
+pub const clump_length = 6_000
+
 // The mail is due this long after the start.
 pub const due_ticks = 155 * ticks_per_second
 
@@ -88,7 +91,7 @@ fn add_clump(edit laid: Ground, edit rng: Rng, start: Int, tries: Int) {
   way_past = rng.below(line_count)
   for _ in 0..tries {
     kind = Kind.all[rng.below(Kind.all.size)]
-    (along, across) = (start + rng.below(6_000), rng.below(trail_width))
+    (along, across) = (start + rng.below(clump_length), rng.below(trail_width))
     if not laid.trips(along, across) { _ = laid.place(Obstacle { kind, along, across }, way_past) }
   }
 }
