@@ -58,7 +58,7 @@ fn press(event: KeyEvent) {
 
 view Tally(score: Score) {
   <dl class="tally">
-    <div><dt>"False steps"</dt><dd>{score.balks}</dd></div>
+    <div><dt>"False steps"</dt><dd>{score.false_steps}</dd></div>
     <div><dt>"Stumbles"</dt><dd>{score.stumbles}</dd></div>
     for measure in Measure.all {
       <div>

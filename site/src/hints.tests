@@ -183,7 +183,7 @@ test "a rider who follows the hints half a second late takes no false step" {
   set_time_limit(10m)
   meanwhile = each("Urge on", "")
   rides = List.filled_by(100, index => to_town(index + 1, delay: 25, meanwhile: meanwhile))
-  expect rides.sum(ride => ride.balks) == 0
+  expect rides.sum(ride => ride.false_steps) == 0
   expect rides.sum(ride => ride.changes_made()) >= 400
 }
 

@@ -29,14 +29,15 @@ test "late presses do what a plain model of forgiving them says" (seed: Seed) {
         if is_false_step and said[max(now - 25, 0)..now].has("Step across!") {
           good_until = now + 50
         } else {
-          expect (plain.step_across() == :balked) == is_false_step
+          expect (plain.step_across() == :false_step) == is_false_step
         }
       }
     }
 
     expect ride.is_press_waiting() == (now <= good_until) and not plain.is_press_waiting()
     expect ride.mount == plain.mount and ride.fresh == plain.fresh and ride.spare == plain.spare
-    expect ride.outcomes == plain.outcomes and (ride.seat, ride.balks) == (plain.seat, plain.balks)
+    expect ride.outcomes == plain.outcomes
+      and (ride.seat, ride.false_steps) == (plain.seat, plain.false_steps)
     ride.tick(aids_named_in(heard))
     plain.tick(aids_named_in(heard))
   }

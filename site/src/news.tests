@@ -32,7 +32,7 @@ test "a good change soon after a false step doesn't read Not yet" {
   var go = Shadowed.try_at("Red Butte", route: 20)
   tab = go.tab
   go.ride_until(as_hinted, twin => twin.ticks == 566)
-  expect go.step_across() == :balked and messages(tab) == ["Not yet: 16% out of step."]
+  expect go.step_across() == :false_step and messages(tab) == ["Not yet: 16% out of step."]
   go.ride_until(as_hinted, twin => twin.ticks == 662)
   expect go.step_across() == :crossed
   for _ in 0..5 {

@@ -23,15 +23,15 @@ pub fn step_across(edit ride: Ride) {
 
 // Whatever is worth reporting adds to one of these. So a change is noticed in the same way, whether
 // it comes at a press, or in a later tick because the press was forgiven.
-data Counts { stumbles: Int, balks: Int, outcomes: Size }
+data Counts { stumbles: Int, false_steps: Int, outcomes: Size }
 
 fn counts_of(ride: Ride) -> Counts {
-  Counts { stumbles: ride.stumbles, balks: ride.balks, outcomes: ride.outcomes.size }
+  Counts { stumbles: ride.stumbles, false_steps: ride.false_steps, outcomes: ride.outcomes.size }
 }
 
 fn report_since(before: Counts, ride: Ride) {
   if ride.stumbles > before.stumbles { sound.thud() }
-  if ride.balks > before.balks and ride.reading() is some(reading) {
+  if ride.false_steps > before.false_steps and ride.reading() is some(reading) {
     sound.thud()
     news.announce(hints.excuse(reading), :warning)
   }

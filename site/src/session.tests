@@ -49,5 +49,5 @@ test "a forgiven press scores just as a press on the tick that it crosses" {
   expect score == score_with_press_at(722)
 
   // That's ticks 687 to 692, and 722.
-  expect (score.ticks, score.balks, score.green.together) == (722, 0, 7)
+  expect (score.ticks, score.false_steps, score.green.together) == (722, 0, 7)
 }

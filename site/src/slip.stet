@@ -128,7 +128,7 @@ view Trail(track: Track) {
 view Tally(ride: Ride) {
   <dl class="tally">
     <div><dt>"Changes made"</dt><dd>"{ride.changes_made()} of {ride.outcomes.size}"</dd></div>
-    <div><dt>"False steps"</dt><dd>{ride.balks}</dd></div>
+    <div><dt>"False steps"</dt><dd>{ride.false_steps}</dd></div>
     <div><dt>"Stumbles"</dt><dd>{ride.stumbles}</dd></div>
     if logbook.best_time(ride.route.seed) is some(best) {
       <div><dt>"Best on this route"</dt><dd>{best}</dd></div>

@@ -125,7 +125,7 @@ test "a ride with no changes has the time and the tally that the rules give it" 
   set_time_limit(3m)
   var twin = Ride(Route(1860))
   for _ in 0..700 { twin.tick(Aids {}) }
-  expect twin.step_across() == :balked
+  expect twin.step_across() == :false_step
   while not twin.is_delivered() { twin.tick(Aids { pace: 1 }) }
 
   tab = start_ride()

@@ -3,7 +3,7 @@ import browser
 import math { pi }
 import ../rules/ground { Obstacle }
 import ../rules/loose { Loose, frayed_nerves }
-import ../rules/ride { Ride, balk_ticks, step_ticks, yard_across }
+import ../rules/ride { Ride, lockout_ticks, step_ticks, yard_across }
 import ../rules/route { due_ticks }
 import ./buildings
 import ./camera { Camera, meters }
@@ -106,8 +106,8 @@ fn perch_of(ride: Ride, part_tick: F64) -> Perch {
     return Perch { pose: Pose { ..mount, along, across }, stretch: arch, lift: 0.5 * arch, depth }
   }
 
-  if ride.seat is :balking(left) {
-    wobble = ((F64(left) - part_tick) / F64(balk_ticks) * pi).sin()
+  if ride.seat is :locked_out(left) {
+    wobble = ((F64(left) - part_tick) / F64(lockout_ticks) * pi).sin()
     return Perch { pose: mount, stretch: wobble, lift: 0.1 * wobble, depth: mount.across }
   }
 

@@ -114,11 +114,11 @@ test "after a failed step, there's one rider with the mailbag, still on the old 
     advised_aids,
     twin => twin.reading() is some(shown) and shown.gap.meets(shown.limits, :distance),
   )
-  expect ride.step_across() == :balked
+  expect ride.step_across() == :false_step
 
   // The rider wobbles for a second.
   ride.ride_for(advised_aids, looks: 2)
-  expect ride.twin.seat is :balking(_)
+  expect ride.twin.seat is :locked_out(_)
   expect_rider_on(ride, dolly)
   ride.ride_for(advised_aids, looks: 3)
   expect ride.twin.seat == :steady

@@ -119,7 +119,7 @@ pub fn hint(ride: Ride) -> Hint {
 
   // The horses may be matched before the rider is back in the saddle.
   advice = advise_anywhere(ride)
-  if ride.seat is :balking(_) or advice == :step { return :hold_on }
+  if ride.seat is :locked_out(_) or advice == :step { return :hold_on }
   if ride.fresh is some(fresh) and lookout.would_be_pushed_into_path(trail, mount, fresh.horse) {
     return :advice(if mount.speed > fresh.horse.speed { :rein } else { :hold })
   }

@@ -65,7 +65,7 @@ fn expect_good_demonstration(seed: Seed) {
     expect (ride.fresh?.horse.stumbling else 0, ride.spare?.horse.stumbling else 0) == (0, 0)
   }
 
-  expect (ride.mount.number, ride.balks) == (5, 0)
+  expect (ride.mount.number, ride.false_steps) == (5, 0)
   expect not ride.outcomes.has(:missed) and ride.ticks <= route.due_ticks
 }
 
@@ -151,7 +151,7 @@ fn summary(ride: Ride) -> Text {
     :skipped => "skipped"
   })
 
-  "{ride.ticks} {ride.stumbles} {ride.balks} [{changes.join(" ")}] {ride.mount.across}"
+  "{ride.ticks} {ride.stumbles} {ride.false_steps} [{changes.join(" ")}] {ride.mount.across}"
 }
 
 // The times in a logbook can be compared only while these figures stay as they are.

@@ -49,7 +49,7 @@ pub fn in_tenths(ticks: Int) -> Int { (ticks * 10).ceil_div(ticks_per_second) }
 // What one try has come to so far. Its times and counts are its own, and not its ride's.
 pub data Score {
   ticks: Int = 0,
-  balks: Int = 0,
+  false_steps: Int = 0,
   stumbles: Int = 0,
   green: Green = Green {},
   outcome: Outcome? = none,
@@ -134,7 +134,7 @@ pub fn Practice.note(edit self, ride: Ride) {
 
   if @score.outcome is not none { return }
   @score.ticks = ride.ticks - @starts[@station].ticks
-  @score.balks = ride.balks - @starts[@station].balks
+  @score.false_steps = ride.false_steps - @starts[@station].false_steps
   @score.stumbles = ride.stumbles - @starts[@station].stumbles
   outcome = ride.outcomes.get(@station) else return
   @finished += 1

@@ -64,7 +64,8 @@ test "a try at Mud Wells that only urges scores its own time, stumbles and green
   var tries = Practice(starts, 2)
   _ = ride_try(edit tries, (edit _) => Aids { pace: 1 })
   expect tries.score.green == Green { distance: 69, speed: 1_040, stride: 505, together: 0 }
-  expect (tries.score.balks, tries.score.stumbles, in_tenths(tries.score.ticks)) == (0, 3, 376)
+  expect (tries.score.false_steps, tries.score.stumbles, in_tenths(tries.score.ticks))
+    == (0, 3, 376)
 }
 
 data Keys { steps: Bool, aids: Aids }
@@ -99,7 +100,7 @@ fn score_within_ride(seed: Seed, keys: [Keys], station: Size) -> Score {
   var ride = Ride(Route(seed)), score = Score {}
   for key in keys {
     is_counted = ride.mount.along >= 70_000 + 380_000 * station
-    if key.steps and ride.step_across() == :balked and is_counted { score.balks += 1 }
+    if key.steps and ride.step_across() == :false_step and is_counted { score.false_steps += 1 }
     if ride.outcomes.size > station { break }
     ride.tick(key.aids)
     if not is_counted { continue }

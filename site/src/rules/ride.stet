@@ -18,7 +18,7 @@ const starting_line = 6_000
 pub const run_up = 60_000
 
 pub const step_ticks = 26
-pub const balk_ticks = 50
+pub const lockout_ticks = 50
 
 // A press is forgiven for this long after a step would have succeeded,
 const grace_ticks = 25
@@ -26,9 +26,9 @@ const grace_ticks = 25
 // and then waits this long for the next chance.
 const waiting_ticks = 50
 
-// A step or a balk takes some ticks to play out, and these hold how many are left. They're only
-// for show and delay: the mail changes horses in the instant that a step begins.
-pub type Seat = steady | stepping(Int) | balking(Int)
+// A leap, or the lockout after a false step, lasts some ticks, and these hold how many are left.
+// They're only for show and delay: the mail changes horses in the instant that a step begins.
+pub type Seat = steady | stepping(Int) | locked_out(Int)
 
 // Both horses, as they were at the moment of a change.
 pub data Crossing { from: Horse, to: Horse, ticks: Int }
@@ -36,7 +36,7 @@ pub data Crossing { from: Horse, to: Horse, ticks: Int }
 // A ride that starts partway along has skipped the stations that are behind it.
 pub type Outcome = changed(Crossing) | missed | skipped
 
-pub type Attempt = crossed | forgiven | balked | ignored
+pub type Attempt = crossed | forgiven | false_step | ignored
 
 pub type Ride {
   pub readonly route: Route,
@@ -49,7 +49,7 @@ pub type Ride {
   pub readonly outcomes: List<Outcome> = [],
   pub readonly seat: Seat = :steady,
   pub readonly ticks: Int = 0,
-  pub readonly balks: Int = 0,
+  pub readonly false_steps: Int = 0,
   pub readonly stumbles: Int = 0,
   // The last tick that went by with a chance to step across.
   ready_at: Int? = none,
@@ -227,16 +227,16 @@ pub fn Ride.step_across(edit self) -> Attempt {
     and not before.is_press_waiting()
   spec is_just_late = before.ready_at is some(at) and before.ticks - at <= 25
   claim (result == :forgiven) == (is_amiss and is_just_late)
-  claim (result == :balked) == (is_amiss and not is_just_late)
+  claim (result == :false_step) == (is_amiss and not is_just_late)
 
   // Only a false step is counted, startles the horse or locks the rider out, and only a forgiven
   // press starts a wait.
-  claim @balks == before.balks + (if result == :balked { 1 } else { 0 })
+  claim @false_steps == before.false_steps + (if result == :false_step { 1 } else { 0 })
   claim @ready_at == before.ready_at
   claim match result {
     :forgiven => identical(self, Ride { ..before, pressed_at: before.ticks })
     :ignored => identical(self, before)
-    :crossed | :balked => @pressed_at is none
+    :crossed | :false_step => @pressed_at is none
   }
 
   if @seat != :steady { return :ignored }
@@ -250,9 +250,9 @@ pub fn Ride.step_across(edit self) -> Attempt {
 
     fresh.shy_from(@mount)
     @fresh = fresh
-    @seat = :balking(balk_ticks)
-    @balks += 1
-    return :balked
+    @seat = :locked_out(lockout_ticks)
+    @false_steps += 1
+    return :false_step
   }
 
   @outcomes.push(:changed(Crossing { from: @mount, to: fresh.horse, ticks: @ticks }))
@@ -281,7 +281,7 @@ pub fn Ride.tick(edit self, aids: Aids) {
 
   // A chance that goes by is remembered, and time alone makes no false step.
   claim @ready_at == if before.is_ready() { some(before.ticks) } else { before.ready_at }
-  claim @balks == before.balks
+  claim @false_steps == before.false_steps
 
   // The mail never changes horses without a press in the last second.
   claim @mount.number == before.mount.number
@@ -358,7 +358,7 @@ fn Ride.move_horses(edit self, aids: Aids) {
 fn Seat.settled(self) -> Seat {
   match self {
     :stepping(left) if left > 1 => :stepping(left - 1)
-    :balking(left) if left > 1 => :balking(left - 1)
+    :locked_out(left) if left > 1 => :locked_out(left - 1)
     else => :steady
   }
 }

@@ -33,21 +33,21 @@ test "a matched rider crosses once, and leaves the old horse loose" {
   var ride = matched()
   expect ride.step_across() == :crossed
   expect ride.step_across() == :ignored
-  expect (ride.mount.number, ride.outcomes.size, ride.balks) == (1, 1, 0)
+  expect (ride.mount.number, ride.outcomes.size, ride.false_steps) == (1, 1, 0)
   expect ride.spare?.horse.number == 0
 }
 
-test "a rider who is out of step balks, and can't try again for a second" {
+test "a rider who is out of step takes a false step, and can't try again for a second" {
   var ride = matched()
   ride.mount.phase = (ride.mount.phase + 2_000) % 10_000
-  expect ride.step_across() == :balked
+  expect ride.step_across() == :false_step
   expect ride.fresh?.shying == 50
   for _ in 0..50 {
     expect ride.step_across() == :ignored
     ride.tick(Aids {})
   }
 
-  expect (ride.mount.number, ride.balks, ride.seat) == (0, 1, :steady)
+  expect (ride.mount.number, ride.false_steps, ride.seat) == (0, 1, :steady)
 }
 
 // Moves the mount to where a step would succeed, or to where it's only out of step.
@@ -80,7 +80,7 @@ test "a press is forgiven up to 25 ticks after a chance, and leaves no mark on t
 test "a press that's 26 ticks after a chance is a false step" {
   var ride = matched()
   tick_out_of_step(edit ride, 26)
-  expect ride.step_across() == :balked
+  expect ride.step_across() == :false_step
 }
 
 test "a forgiven press takes a chance in the next 50 ticks, however often it's repeated" {
@@ -96,7 +96,7 @@ test "a forgiven press takes a chance in the next 50 ticks, however often it's r
 
   place_mount(edit ride, is_matched: true)
   ride.tick(Aids {})
-  expect (ride.changes_made(), ride.balks) == (if is_taken { 1 } else { 0 }, 0)
+  expect (ride.changes_made(), ride.false_steps) == (if is_taken { 1 } else { 0 }, 0)
   expect ride.is_ready() == not is_taken
 }
 
@@ -108,7 +108,7 @@ test "once a forgiven press has run out, the next one is a false step" {
   expect ride.is_press_waiting() and ride.step_across() == :ignored
   tick_out_of_step(edit ride, 1)
   expect not ride.is_press_waiting()
-  expect ride.step_across() == :balked
+  expect ride.step_across() == :false_step
 }
 
 test "a forgiven press is dropped when the horse turns for home, even on a tick with a chance" {
@@ -121,7 +121,7 @@ test "a forgiven press is dropped when the horse turns for home, even on a tick 
   place_mount(edit ride, is_matched: true)
   ride.tick(Aids {})
   expect ride.spare is some(spare) and can_change(ride.mount, spare.horse)
-  expect ride.outcomes == [Outcome.missed] and not ride.is_press_waiting() and ride.balks == 0
+  expect ride.outcomes == [Outcome.missed] and not ride.is_press_waiting() and ride.false_steps == 0
 }
 
 test "a rider who steers into the fresh horse is held off" {

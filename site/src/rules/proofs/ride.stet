@@ -8,9 +8,9 @@ pub fn false_steps_just_after_hint(take ride: Ride, moves: [Move]) -> Int {
   proved require ride.is_ready()
   claim result == 0
 
-  (chance, balks) = (ride.ticks, ride.balks)
+  (chance, false_steps) = (ride.ticks, ride.false_steps)
   for move in moves {
-    invariant chance <= ride.ticks <= chance + 25 and ride.balks == balks
+    invariant chance <= ride.ticks <= chance + 25 and ride.false_steps == false_steps
 
     // The chance is still there, or is remembered, or was taken in a leap that lasts longer.
     invariant ride.is_ready()
@@ -23,5 +23,5 @@ pub fn false_steps_just_after_hint(take ride: Ride, moves: [Move]) -> Int {
     }
   }
 
-  ride.balks - balks
+  ride.false_steps - false_steps
 }
