@@ -5,7 +5,6 @@ import ./logbook
 import ./news
 import ./player
 import ./rules/coach
-import ./rules/horse { ticks_per_second }
 import ./rules/practice { Practice }
 import ./rules/ride { Ride }
 import ./rules/route { Route, Seed, last_seed }
@@ -13,6 +12,7 @@ import ./session { Session }
 import ./sound
 import ./ticker
 import ./touches
+import ./rules/timing
 
 const usual_route = 1860
 
@@ -147,7 +147,7 @@ pub fn step_across() {
 
 pub fn advance(seconds: F64) {
   if @phase is :paused | :delivered | :card { return }
-  real_ticks = seconds * F64(ticks_per_second)
+  real_ticks = seconds * F64(timing.ticks_per_second)
   match edit @mode {
     :demonstration => {
       for _ in 0..ticker.pass(real_ticks) { coach.autopilot(edit @ride) }
@@ -156,7 +156,7 @@ pub fn advance(seconds: F64) {
     :timed(approaches) => {
       for _ in 0..ticker.pass(real_ticks) {
         player.tick(edit @ride)
-        practice.note_approach(edit approaches, @ride)
+        practice.keep_approach(edit approaches, @ride)
       }
 
       if @ride.is_delivered() { deliver() }

@@ -41,6 +41,13 @@ pub fn is_held(tab: BrowserTab, control: Str) -> Bool {
   tab.attribute(control, "aria-pressed") == "true"
 }
 
+// This reads the Sound button, even from behind a dialog.
+pub fn is_sound_on(tab: BrowserTab) -> Bool {
+  pressed = tab.attribute(css("[aria-label=Sound]"), "aria-pressed")
+  expect pressed == "true" or pressed == "false"
+  pressed == "true"
+}
+
 pub fn messages(tab: BrowserTab) -> List<Text> { tab.texts(css(".toast span")) }
 
 pub fn number_in(tab: BrowserTab, selector: Str, attribute: Str) -> F64 {

@@ -1,9 +1,10 @@
 // A session of practice, which lasts from leaving the title or the slip until going back there.
 import ./player
-import ./rules/horse { ticks_per_second }
+import ./rules/horse
 import ./rules/practice { Practice }
 import ./rules/ride { Ride }
 import ./tempo
+import ./rules/timing
 
 // Where the session began, with all that it takes to bring a slip back.
 pub type Origin = title | slip(delivered: Ride, approaches: List<Ride>)
@@ -23,7 +24,7 @@ pub fn Session.at_next_station(self) -> Session? { Session(@origin, try @tries.n
 
 // Returns the ride that the try starts from.
 pub fn Session.begin_try(edit self) -> Ride {
-  @still_ticks = F64(ticks_per_second)
+  @still_ticks = F64(timing.ticks_per_second)
   @tries.begin()
 }
 
@@ -40,10 +41,10 @@ pub fn Session.spend(edit self, real_ticks: F64) -> F64 {
 pub fn Session.tick(edit self, edit ride: Ride) {
   if @tries.is_over(ride) { return }
   player.tick(edit ride)
-  @tries.note_tick(ride)
+  @tries.count_tick(ride)
 }
 
 pub fn Session.step_across(edit self, edit ride: Ride) {
   player.step_across(edit ride)
-  @tries.note(ride)
+  @tries.update_score(ride)
 }

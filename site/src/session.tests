@@ -3,7 +3,7 @@ import ./hints { next_move }
 import ./riders { aids_named_in, as_hinted, obey }
 import ./rules/change { Gap }
 import ./rules/horse { Aids }
-import ./rules/practice { Score, note_approach, ride_try, standard_starts }
+import ./rules/practice { Score, keep_approach, ride_try, standard_starts }
 import ./rules/route { Route }
 import ./words
 
@@ -11,7 +11,7 @@ test "a rider who follows the hints at Cold Spring does just as well again in a 
   var ride = Ride(Route(7)), starts = List<Ride>()
   while not ride.is_delivered() {
     obey(edit ride, next_move(ride))
-    note_approach(edit starts, ride)
+    keep_approach(edit starts, ride)
   }
 
   var tries = Practice(starts, 1)

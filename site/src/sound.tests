@@ -1,5 +1,5 @@
 import test_tabs { BrowserTab, css }
-import ./playing { open_game, ride_to_town, start_ride, wait_for_card }
+import ./playing { is_sound_on, open_game, ride_to_town, start_ride, wait_for_card }
 
 with test_tabs
 
@@ -13,10 +13,10 @@ test "M turns the sound off and on while the ride stays paused" {
   tab = start_ride()
   tab.press("escape")
   tab.press("m")
-  expect tab.attribute(css("[aria-label=Sound]"), "aria-pressed") == "false"
+  expect not is_sound_on(tab)
   expect tab.is_visible("Ride on")
   hold_m(tab)
-  expect tab.attribute(css("[aria-label=Sound]"), "aria-pressed") == "true"
+  expect is_sound_on(tab)
   expect tab.is_visible("Ride on")
 }
 
@@ -26,7 +26,7 @@ test "an m that's typed in the Route box leaves the sound as it was" {
   expect tab.value("Route") == "m"
   tab.type("Route", "7")
   tab.click("Take the mail")
-  expect tab.attribute("Sound", "aria-pressed") == "true"
+  expect is_sound_on(tab)
 }
 
 // The title has no Sound button, so this looks at what's saved.
@@ -82,7 +82,7 @@ test "the sound stays off after a reload, and M turns it back on" {
   tab.click("Sound")
   tab.reload()
   tab.click("Take the mail")
-  expect tab.attribute("Sound", "aria-pressed") == "false"
+  expect not is_sound_on(tab)
   tab.press("m")
-  expect tab.attribute("Sound", "aria-pressed") == "true"
+  expect is_sound_on(tab)
 }

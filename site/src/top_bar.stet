@@ -33,7 +33,7 @@ pub view TopBar() {
 view BarButton(on.press, children: view(), ...button) {
   <button
     class="icon"
-    on.pointerup={if touches.take_tap_in_company(event) { on.press() }}
+    on.pointerup={if touches.take_multi_touch_tap(event) { on.press() }}
     on.click={on.press()}
     ...
   >

@@ -2,20 +2,20 @@
 // if that wasn't there when it landed.
 import browser
 
-// The fingers that have landed on this screen since it opened to them.
-var welcome = Set<Int>()
-var opens_at = Clock.monotonic()
+// These have landed since `shut_out_until`.
+var fingers_that_may_press = Set<Int>()
+var shut_out_until = Clock.monotonic()
 
 // The finger whose click may be about to come. Not every browser says that in the click itself.
 var lifted: Int? = none
 
 // Whether the latest finger landed while another was down.
-var has_company = false
+var is_multi_touch = false
 
 // No touch that has begun by now presses anything, and nor does one that begins within `time`.
 pub fn shut_out(time: Duration) {
-  @welcome = Set()
-  @opens_at = Clock.monotonic() + time
+  @fingers_that_may_press = Set()
+  @shut_out_until = Clock.monotonic() + time
 }
 
 task watch_touches {
@@ -40,13 +40,17 @@ fn land(event: browser.PointerEvent) {
     return
   }
 
-  @has_company = not event.is_primary
-  if Clock.monotonic() >= @opens_at { @welcome.add(finger) } else { @welcome.swap_remove(finger) }
+  @is_multi_touch = not event.is_primary
+  if Clock.monotonic() >= @shut_out_until {
+    @fingers_that_may_press.add(finger)
+  } else {
+    @fingers_that_may_press.swap_remove(finger)
+  }
 }
 
 // A click with no count comes from a keyboard.
 fn stop_if_shut_out(event: MouseEvent) {
-  if event.detail > 0 and @lifted is some(finger) and not @welcome.has(finger) {
+  if event.detail > 0 and @lifted is some(finger) and not @fingers_that_may_press.has(finger) {
     event.prevent_default()
     event.stop_propagation()
   }
@@ -54,9 +58,9 @@ fn stop_if_shut_out(event: MouseEvent) {
 
 // A browser clicks only for a finger that's alone. This says whether one that wasn't has just
 // tapped the handler's element, and if so makes sure that no click follows.
-pub fn take_tap_in_company(event: PointerEvent) -> Bool {
+pub fn take_multi_touch_tap(event: PointerEvent) -> Bool {
   is_inside = 0.0 <= event.x <= event.width and 0.0 <= event.y <= event.height
-  is_tap = event.touch and @has_company and is_inside and @welcome.has(event.id)
-  if is_tap { @welcome.swap_remove(event.id) }
+  is_tap = event.touch and @is_multi_touch and is_inside and @fingers_that_may_press.has(event.id)
+  if is_tap { @fingers_that_may_press.swap_remove(event.id) }
   is_tap
 }

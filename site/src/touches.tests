@@ -1,5 +1,7 @@
 import test_tabs { BrowserTab, css, role, wait }
-import ./playing { card_buttons, is_held, screens, slip_buttons, start_ride, start_try }
+import ./playing {
+  card_buttons, is_held, is_sound_on, screens, slip_buttons, start_ride, start_try,
+}
 import ./riders { follow_hints }
 
 with test_tabs
@@ -184,7 +186,7 @@ test "a second finger's tap works Sound and Pause, while the first holds Urge" {
   wait(1s)
   touch_middle(tab, "Sound", finger: 2)
   tab.finger_up(finger: 2)
-  expect not is_held(tab, "Sound") and is_held(tab, "Urge")
+  expect not is_sound_on(tab) and is_held(tab, "Urge")
   wait(1s)
   touch_middle(tab, "Pause", finger: 2)
   tab.finger_up(finger: 2)
@@ -212,7 +214,7 @@ test "Sound and Pause act once for each tap, whatever other fingers are down" {
       wait(held)
       tab.finger_up()
       is_on = not is_on
-      expect is_held(tab, "Sound") == is_on
+      expect is_sound_on(tab) == is_on
     }
 
     touch_middle(tab, "Pause")
@@ -220,7 +222,7 @@ test "Sound and Pause act once for each tap, whatever other fingers are down" {
     for index, _ in others { tab.finger_up(finger: index + 2) }
     expect tab.is_visible("Ride on")
     tab.press("escape")
-    expect is_held(tab, "Sound") == is_on
+    expect is_sound_on(tab) == is_on
   }
 }
 
@@ -228,25 +230,25 @@ test "a click or Enter switches Sound once, and a finger that slides off or is i
   set_time_limit(2m)
   tab = start_ride()
   tab.tap("Sound")
-  expect not is_held(tab, "Sound")
+  expect not is_sound_on(tab)
   tab.click("Sound")
-  expect is_held(tab, "Sound")
+  expect is_sound_on(tab)
   tab.tap("Sound")
   tab.press_in("Sound", "enter")
-  expect is_held(tab, "Sound")
+  expect is_sound_on(tab)
 
   touch_middle(tab, "Sound")
   tab.finger_move("Sound", 10.0, 120.0)
   tab.finger_up()
-  expect is_held(tab, "Sound")
+  expect is_sound_on(tab)
   touch_middle(tab, "Urge", finger: 2)
   touch_middle(tab, "Sound")
   tab.finger_move("Sound", 10.0, 120.0)
   tab.finger_up()
-  expect is_held(tab, "Sound")
+  expect is_sound_on(tab)
   touch_middle(tab, "Sound")
   tab.cancel_touch()
-  expect is_held(tab, "Sound")
+  expect is_sound_on(tab)
 }
 
 test "Sound takes a tap during which another finger lands, or lifts" {
@@ -254,11 +256,11 @@ test "Sound takes a tap during which another finger lands, or lifts" {
   touch_middle(tab, "Sound")
   touch_middle(tab, "Urge", finger: 2)
   tab.finger_up()
-  expect not is_held(tab, "Sound") and is_held(tab, "Urge")
+  expect not is_sound_on(tab) and is_held(tab, "Urge")
   touch_middle(tab, "Sound")
   tab.finger_up(finger: 2)
   tab.finger_up()
-  expect is_held(tab, "Sound")
+  expect is_sound_on(tab)
 }
 
 // The second tap lands outside the menu, where a later one would close it.

@@ -23,8 +23,7 @@ pub fn advise(mount: Horse, fresh: Horse) -> Advice {
   fall_in_step(mount, fresh, limits)
 }
 
-// The coach says to step exactly when a step would succeed.
-pub proof fn advice_is_safe(mount: Horse, fresh: Horse) {
+pub proof fn advises_step_just_when_it_would_succeed(mount: Horse, fresh: Horse) {
   claim (advise(mount, fresh) == :step) == change.can_change(mount, fresh)
 }
 

@@ -98,7 +98,7 @@ test "no fresh horse hits an obstacle, however it's chased and startled" (seed: 
 }
 
 // Drawn routes seldom have a chase as hard as these, which guard a fresh horse's looking ahead.
-test "no fresh horse hits an obstacle in the chases that leave it least room" {
+test "no fresh horse hits an obstacle in the chases where it has to dodge" {
   expect_no_fresh_horse_stumbles(each(3_754, 3_809, 4_763, 6_617))
 }
 

@@ -5,7 +5,8 @@ import ./footing {
   gets_further, has_way, has_way_at, is_clear, is_in_line, is_on, pulled_up, runs_clear,
 }
 import ./ground { Across, Ground, Obstacle, Placed, longest_reach, sight, trail_width }
-import ./horse { Horse, Speed, braking, swerve, ticks_per_second, walk }
+import ./horse { Horse, Speed, braking, swerve, walk }
+import ./timing
 
 part proofs/dodge
 
@@ -126,7 +127,7 @@ fn clear_run(ground: Ground, along: Int, speed: Speed, first: Span) -> Int {
   }
 
   visible = ground.visible_from(along)
-  var spans: List<Span> = [first], pace = speed, at = along + speed / ticks_per_second
+  var spans: List<Span> = [first], pace = speed, at = along + speed / timing.ticks_per_second
   while at <= along + sure_sight {
     // The spans are all the places that the horse could have reached without a stumble.
     invariant every until in along..=along + 34_000 {
@@ -162,7 +163,7 @@ fn clear_run(ground: Ground, along: Int, speed: Speed, first: Span) -> Int {
 
     spans = reached
     pace = slowed(pace)
-    at += pace / ticks_per_second
+    at += pace / timing.ticks_per_second
   }
 
   prove cover(spans, spans[0].low)

@@ -1,9 +1,10 @@
 // Tries at one change. A try is an ordinary Ride, so this only says where it starts, and keeps
 // score.
 import ./change { Measure }
-import ./horse { ticks_per_second }
+import ./horse
 import ./ride { Crossing, Outcome, Reading, Ride, run_up }
 import ./route { Route }
+import ./timing
 
 // For how many ticks each gauge was green, and all three at once.
 pub data Green { distance: Size = 0, speed: Size = 0, stride: Size = 0, together: Size = 0 }
@@ -32,8 +33,8 @@ pub fn Green.weakest(self) -> Measure {
   claim result == :distance or least < (@distance + 4) / 5
   claim result != :stride or least < (@speed + 4) / 5
 
-  (distance, speed) = (in_tenths(@distance), in_tenths(@speed))
-  stride = in_tenths(@stride)
+  (distance, speed) = (timing.in_tenths(@distance), timing.in_tenths(@speed))
+  stride = timing.in_tenths(@stride)
   if distance <= min(speed, stride) {
     :distance
   } else if speed <= stride {
@@ -42,9 +43,6 @@ pub fn Green.weakest(self) -> Measure {
     :stride
   }
 }
-
-// Tenths of a second, rounded up.
-pub fn in_tenths(ticks: Int) -> Int { (ticks * 10).ceil_div(ticks_per_second) }
 
 // What one try has come to so far. Its times and counts are its own, and not its ride's.
 pub data Score {
@@ -78,7 +76,7 @@ pub fn standard_starts(route: Route) -> List<Ride> {
 
 // Keeps the ride as it stands, if its last tick was the first to bring it within a station's
 // run-up.
-pub fn note_approach(edit starts: List<Ride>, ride: Ride) {
+pub fn keep_approach(edit starts: List<Ride>, ride: Ride) {
   spec next = ride.route.stations.get(old starts.size)
   claim if next is some(station) and station.along - ride.mount.along <= 60_000 {
     starts == old starts + [ride]
@@ -105,7 +103,8 @@ pub fn Practice.next(self) -> Practice? {
   if @has_next() { Practice(@starts, @station + 1) } else { none }
 }
 
-pub fn Practice.note_tick(edit self, ride: Ride) {
+// Adds a tick to each gauge that's green, and updates the score. Call it just once after each tick.
+pub fn Practice.count_tick(edit self, ride: Ride) {
   // Nothing counts once a try has ended.
   claim if old @score.outcome is not none { identical(self, old self) }
 
@@ -117,11 +116,12 @@ pub fn Practice.note_tick(edit self, ride: Ride) {
     @score.green.add(reading)
   }
 
-  @note(ride)
+  @update_score(ride)
 }
 
-// Brings the score up to date with the ride, after a step or a tick.
-pub fn Practice.note(edit self, ride: Ride) {
+// Reads the try's time, counts and outcome from the ride. It adds no green time, so a step, which
+// takes no tick, needs only this.
+pub fn Practice.update_score(edit self, ride: Ride) {
   spec before = old self
   claim if before.score.outcome is not none { identical(self, before) }
 

@@ -8,9 +8,9 @@ pub fn ride_try(edit tries: Practice, rider: fn(edit Ride) -> Aids) -> Ride {
   var ride = tries.begin()
   while not tries.is_over(ride) {
     aids = rider(edit ride)
-    tries.note(ride)
+    tries.update_score(ride)
     ride.tick(aids)
-    tries.note_tick(ride)
+    tries.count_tick(ride)
   }
 
   ride
@@ -58,13 +58,13 @@ test "a try at Mud Wells that only urges scores its own time, stumbles and green
   var ride = Ride(Route(7)), starts = List<Ride>()
   while not ride.is_delivered() {
     ride.tick(Aids { pace: 1 })
-    note_approach(edit starts, ride)
+    keep_approach(edit starts, ride)
   }
 
   var tries = Practice(starts, 2)
   _ = ride_try(edit tries, (edit _) => Aids { pace: 1 })
   expect tries.score.green == Green { distance: 69, speed: 1_040, stride: 505, together: 0 }
-  expect (tries.score.false_steps, tries.score.stumbles, in_tenths(tries.score.ticks))
+  expect (tries.score.false_steps, tries.score.stumbles, timing.in_tenths(tries.score.ticks))
     == (0, 3, 376)
 }
 
@@ -135,7 +135,7 @@ test "a try that's given a ride's keys on the same ticks ends as that station di
   for key in keys {
     if key.steps { _ = ride.step_across() }
     ride.tick(key.aids)
-    note_approach(edit starts, ride)
+    keep_approach(edit starts, ride)
   }
 
   expect starts.size == 5
