@@ -321,7 +321,9 @@ dialog h2 { font-size: 1.6rem; }
 
 .tempo { display: flex; gap: 0.35rem; margin-top: 0.75rem; }
 .tempo button { flex: auto; height: auto; padding: 0.25rem 0.5rem; line-height: 1.1; white-space: normal; }
-dialog .tempo button[aria-pressed="true"]:is(*, :hover) { background: var(--ink); color: var(--paper); }
+/* The second selector outranks the hover color that all these buttons get, so the chosen one stays dark. */
+dialog .tempo button[aria-pressed="true"],
+dialog .tempo button[aria-pressed="true"]:hover { background: var(--ink); color: var(--paper); }
 
 .stations ol { display: grid; gap: 0.35rem; margin: 0.75rem 0; padding: 0; list-style: none; }
 .stations li { margin: 0; }

@@ -32,7 +32,7 @@ view Page() {
       if game.phase == :title { <menus.Title/> } else { <TopBar/> }
       if game.phase == :riding {
         hint = hints.next_move(game.ride)
-        <p class="hint" class.ready={game.ride.is_ready()} class.long={hint.contains(" and ")}>
+        <p class="hint" class.ready={game.ride.is_ready()} class.long={hints.is_long(hint)}>
           {hint}
         </p>
       }

@@ -70,7 +70,9 @@ pub fn release_all() {
 }
 
 pub view HoldButton(control: Control) {
-  // The keyboard has its own key for each of these, so Tab passes them by.
+  // The keyboard has its own key for each of these, so Tab passes them by. The empty
+  // on.pointermove makes the button follow a pointer that slides off it, so that it still hears the
+  // release. Without that, the control would stay held.
   <button
     class="plain control {control.name}"
     tabindex="-1"

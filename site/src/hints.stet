@@ -34,6 +34,10 @@ table way_round(way: Way) -> Str {
   :rein_and_steer_down => "rein in and steer down"
 }
 
+// Whether a hint needs smaller type to fit a phone. That's a warning that asks for two keys, and no
+// other hint has an "and".
+pub fn is_long(hint: Str) -> Bool { hint.contains(" and ") }
+
 fn onward(advice: Advice, ride: Ride) -> Text {
   station = ride.station() else return "Ride for the post office!"
   ahead = "{station.name} in {words.distance(station.along - ride.mount.along)}"

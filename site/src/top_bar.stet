@@ -2,7 +2,7 @@
 import icons { Icon }
 import ./game
 import ./rules/ride { Outcome }
-import ./rules/route { due_ticks, route_length }
+import ./rules/route { due_ticks, route_length, station_count }
 import ./sound
 import ./tempo
 import ./touches
@@ -42,7 +42,11 @@ view BarButton(on.press, children: view(), ...button) {
 }
 
 view RouteMap() {
-  <div class="route-map" role="img" aria-label="{game.ride.outcomes.size} of 5 stations behind you">
+  <div
+    class="route-map"
+    role="img"
+    aria-label="{game.ride.outcomes.size} of {station_count} stations behind you"
+  >
     for index, station in game.ride.route.stations key index {
       outcome: read Outcome? = game.ride.outcomes.get(index)
       is_marked = game.tries is none or game.tries?.station == index

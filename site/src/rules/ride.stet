@@ -163,7 +163,6 @@ pub fn Ride.limits(self) -> Gap? {
   claim if @reading() is some(shown) { result == some(shown.limits) }
   claim result == @station().map(station => limits_for(station.horse.shyness))
 
-  if @reading() is some(shown) { return shown.limits }
   @station().map(station => limits_for(station.horse.shyness))
 }
 
@@ -370,7 +369,10 @@ fn make_room(edit mount: Horse, other: Horse) {
   mount.across = (mount.across + (clear - mount.across).clamp(-150, 150)).clamp(0, trail_width)
 }
 
+// A groom holds the horse by the far edge. Once it's let go it makes for a line nearer the middle,
+// which leaves a rider room to draw alongside on either side.
 pub const yard_across = 1_000
+const fresh_horse_line = 4_000
 
 fn Ride.release_horse(edit self) {
   station = @waiting_station() else return
@@ -383,7 +385,7 @@ fn Ride.release_horse(edit self) {
     speed: walk,
   }
 
-  @fresh = Loose(released, 4_000, @route.ground)
+  @fresh = Loose(released, fresh_horse_line, @route.ground)
 }
 
 fn Ride.turn_horse_home(edit self) {
