@@ -8,11 +8,11 @@ import ./rules/coach
 import ./rules/practice { Practice }
 import ./rules/ride { Ride }
 import ./rules/route { Route, Seed, last_seed }
+import ./rules/timing { ticks_per_second }
 import ./session { Session }
 import ./sound
 import ./ticker
 import ./touches
-import ./rules/timing
 
 const usual_route = 1860
 
@@ -67,8 +67,8 @@ pub fn practice_next_station() {
 }
 
 fn begin_try(take session: Session) {
-  start = session.begin_try()
-  set_out(:practice(session), start)
+  new_ride = session.begin_try()
+  set_out(:practice(session), new_ride)
 }
 
 // Every new ride and try starts here.
@@ -147,7 +147,7 @@ pub fn step_across() {
 
 pub fn advance(seconds: F64) {
   if @phase is :paused | :delivered | :card { return }
-  real_ticks = seconds * F64(timing.ticks_per_second)
+  real_ticks = seconds * F64(ticks_per_second)
   match edit @mode {
     :demonstration => {
       for _ in 0..ticker.pass(real_ticks) { coach.autopilot(edit @ride) }

@@ -3,8 +3,8 @@ import ./player
 import ./rules/horse
 import ./rules/practice { Practice }
 import ./rules/ride { Ride }
+import ./rules/timing { ticks_per_second }
 import ./tempo
-import ./rules/timing
 
 // Where the session began, with all that it takes to bring a slip back.
 pub type Origin = title | slip(delivered: Ride, approaches: List<Ride>)
@@ -24,7 +24,7 @@ pub fn Session.at_next_station(self) -> Session? { Session(@origin, try @tries.n
 
 // Returns the ride that the try starts from.
 pub fn Session.begin_try(edit self) -> Ride {
-  @still_ticks = F64(timing.ticks_per_second)
+  @still_ticks = F64(ticks_per_second)
   @tries.begin()
 }
 

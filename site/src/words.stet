@@ -1,6 +1,6 @@
 // The rules' numbers, as the page writes them.
 import ./rules/change { Gap, Measure }
-import ./rules/timing
+import ./rules/timing { in_tenths }
 
 pub table measure_name(measure: Measure) -> Str {
   :distance => "Distance"
@@ -20,11 +20,11 @@ fn tenths(count: Int) -> Text { "{count / 10}.{count % 10}" }
 
 // Minutes, seconds and tenths. It's rounded up, so that a late ride never shows the due time.
 pub fn clock(ticks: Int) -> Text {
-  count = timing.in_tenths(ticks)
+  count = in_tenths(ticks)
   "{count / 600}:{(count % 600 / 10).zero_pad(2)}.{count % 10}"
 }
 
-pub fn seconds(ticks: Int) -> Text { "{tenths(timing.in_tenths(ticks))} s" }
+pub fn seconds(ticks: Int) -> Text { "{tenths(in_tenths(ticks))} s" }
 
 pub fn pace(millimeters_per_second: Int) -> Text {
   "{(millimeters_per_second * 36 + 5_000) / 10_000} km/h"

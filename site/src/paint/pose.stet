@@ -1,9 +1,9 @@
 // How a horse holds itself in one frame of its gallop.
 import math { pi, tau }
 import ../rules/horse { Coat, Hoof, Horse, full_stride, full_wind, stumble_ticks }
+import ../rules/timing { ticks_per_second }
 import ./camera { meters }
 import ./shapes { mix }
-import ../rules/timing
 
 pub data Pose {
   coat: Coat,
@@ -21,7 +21,7 @@ pub data Pose {
 
 // Carries the horse on by part of a tick, so that it moves smoothly at any frame rate.
 pub fn Pose.new(runner: Horse, part_tick: F64) -> Pose {
-  covered = meters(runner.speed / timing.ticks_per_second) * part_tick
+  covered = meters(runner.speed / ticks_per_second) * part_tick
   stumbled = F64(stumble_ticks - runner.stumbling) + part_tick
   Pose {
     coat: runner.nature.coat,

@@ -6,7 +6,7 @@ import ./footing {
 }
 import ./ground { Across, Ground, Obstacle, Placed, longest_reach, sight, trail_width }
 import ./horse { Horse, Speed, braking, swerve, walk }
-import ./timing
+import ./timing { ticks_per_second }
 
 part proofs/dodge
 
@@ -127,7 +127,7 @@ fn clear_run(ground: Ground, along: Int, speed: Speed, first: Span) -> Int {
   }
 
   visible = ground.visible_from(along)
-  var spans: List<Span> = [first], pace = speed, at = along + speed / timing.ticks_per_second
+  var spans: List<Span> = [first], pace = speed, at = along + speed / ticks_per_second
   while at <= along + sure_sight {
     // The spans are all the places that the horse could have reached without a stumble.
     invariant every until in along..=along + 34_000 {
@@ -163,7 +163,7 @@ fn clear_run(ground: Ground, along: Int, speed: Speed, first: Span) -> Int {
 
     spans = reached
     pace = slowed(pace)
-    at += pace / timing.ticks_per_second
+    at += pace / ticks_per_second
   }
 
   prove cover(spans, spans[0].low)

@@ -1,7 +1,7 @@
 // One horse: what it's like, how it runs, and how it answers a rider.
 import ./footing
 import ./ground { Across, Ground, trail_width }
-import ./timing
+import ./timing { ticks_per_second }
 
 // In millimeters a second. No speed is zero, since nothing in the relay stops.
 pub const walk = 1_500
@@ -105,9 +105,7 @@ pub fn Horse.obey(edit self, aids: Aids, ground: Ground) {
 pub fn Horse.stride_under(self, aid: Aid) -> Int { @nature.stride * (100 + 13 * aid) / 100 }
 
 // How much its phase moves on in a tick, in strides of this length.
-pub fn Horse.beat(self, stride: Int) -> Int {
-  @speed / timing.ticks_per_second * full_stride / stride
-}
+pub fn Horse.beat(self, stride: Int) -> Int { @speed / ticks_per_second * full_stride / stride }
 
 // Wind goes with the square of the effort, so an even pace gets further than a sprint.
 fn Horse.tire(edit self) {
@@ -121,7 +119,7 @@ pub fn Horse.run(edit self, stride: Int, ground: Ground) {
   claim @number == old @number
 
   reached = @phase + @beat(stride)
-  @along += @speed / timing.ticks_per_second
+  @along += @speed / ticks_per_second
   @across = (@across + @drift).clamp(0, trail_width)
   if Hoof.all.first_where(hoof => @phase < hoof.lands_at <= reached) is some(hoof) {
     @leave_print(hoof)

@@ -10,7 +10,7 @@ import ./ground { Ground, Obstacle, sight, trail_width }
 import ./horse { Aid, Aids, Horse, lope, steering }
 import ./loose { are_touching, body_width }
 import ./route { clump_length }
-import ./timing
+import ./timing { ticks_per_second }
 
 // An easy clump brings a warning at this distance, by when all of it is in sight.
 const warning_distance = sight - clump_length
@@ -201,7 +201,7 @@ fn try_swerve(obstacles: [Obstacle], take mount: Horse, take fresh: Horse?, way:
     swerve.ticks += 1
     if obstacles.any(one => one.trips(mount.along, mount.across)) { swerve.trips = true }
     if edit fresh is some(other) {
-      other.along += other.speed / timing.ticks_per_second
+      other.along += other.speed / ticks_per_second
       is_that_way = (other.across - mount.across).sign() == steer
       if is_that_way and are_touching(mount, other) { swerve.meets_fresh = true }
     }

@@ -4,7 +4,7 @@ import ./change { Measure }
 import ./horse
 import ./ride { Crossing, Outcome, Reading, Ride, run_up }
 import ./route { Route }
-import ./timing
+import ./timing { in_tenths }
 
 // For how many ticks each gauge was green, and all three at once.
 pub data Green { distance: Size = 0, speed: Size = 0, stride: Size = 0, together: Size = 0 }
@@ -33,8 +33,8 @@ pub fn Green.weakest(self) -> Measure {
   claim result == :distance or least < (@distance + 4) / 5
   claim result != :stride or least < (@speed + 4) / 5
 
-  (distance, speed) = (timing.in_tenths(@distance), timing.in_tenths(@speed))
-  stride = timing.in_tenths(@stride)
+  (distance, speed) = (in_tenths(@distance), in_tenths(@speed))
+  stride = in_tenths(@stride)
   if distance <= min(speed, stride) {
     :distance
   } else if speed <= stride {

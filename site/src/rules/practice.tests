@@ -64,7 +64,7 @@ test "a try at Mud Wells that only urges scores its own time, stumbles and green
   var tries = Practice(starts, 2)
   _ = ride_try(edit tries, (edit _) => Aids { pace: 1 })
   expect tries.score.green == Green { distance: 69, speed: 1_040, stride: 505, together: 0 }
-  expect (tries.score.false_steps, tries.score.stumbles, timing.in_tenths(tries.score.ticks))
+  expect (tries.score.false_steps, tries.score.stumbles, in_tenths(tries.score.ticks))
     == (0, 3, 376)
 }
 

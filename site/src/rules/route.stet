@@ -2,7 +2,7 @@
 import random { Rng }
 import ./ground { Ground, Kind, Obstacle, line_count, trail_width }
 import ./horse { Coat, Nature, Shyness }
-import ./timing
+import ./timing { ticks_per_second }
 
 pub const last_seed = 9_999
 pub type Seed = Int where 1 <= it <= last_seed, "Routes are numbered from 1 to 9999."
@@ -19,7 +19,7 @@ pub const route_length = first_station + station_count * between_stations
 pub const clump_length = 6_000
 
 // The mail is due this long after the start.
-pub const due_ticks = 155 * timing.ticks_per_second
+pub const due_ticks = 155 * ticks_per_second
 
 const horse_names: List<Text> = [
   "Juniper", "Biscuit", "Comet", "Dolly", "Ember", "Flint", "Ginger", "Hazel", "Jasper", "Lark",
