@@ -1,6 +1,6 @@
-import test_tabs { BoundingBox, BrowserTab, TestColor, css, wait }
+import test_tabs { BoundingBox, BrowserTab, TestColor, css, role, wait }
 import ./paint/camera { Camera }
-import ./playing { screens, start_ride }
+import ./playing { open_game, screens, start_ride }
 import ./rules/horse { Aids }
 import ./rules/ride { Ride }
 import ./rules/route { Route }
@@ -105,4 +105,16 @@ test "neither the hint nor the map covers the lamps, on any screen, even at the 
   var twin = Ride(Route(7))
   for _ in 0..460 { twin.tick(Aids { pace: 1, steer }) }
   expect_lamps_in_the_clear(tab, twin)
+}
+
+test "the game keeps time at five frames a second, and slows down below that" {
+  (rate, time) = each((5, "0:05.0"), (4, "0:04.0"), (2, "0:02.0"))
+  tab = open_game()
+  tab.set_frame_rate(rate)
+
+  // A wait ends with a frame of its own. From a whole second, that's one that was due anyway.
+  wait(700ms)
+  tab.click("Take the mail")
+  wait(5s)
+  expect tab.texts(role(:timer)) == [time]
 }
